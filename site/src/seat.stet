@@ -1,0 +1,146 @@
+// The back seat: a row of nine tiles with a lap at each end, and the two ways that tiles move.
+
+pub const row_size = 9
+pub const middle = 4
+
+pub table Side | other: Side {
+  left         | :right
+  right        | :left
+}
+
+// The id tells apart two tiles with the same letter, so that each can be followed as it moves.
+pub data Tile { key id: Int, letter: Char }
+
+// One or two tiles, given by their places in the lap, in the order that they'll read in the row.
+pub type Push = one(Int) | two(Int, Int)
+
+// Each lap begins with the tile that has been there longest.
+pub type Seat {
+  pub readonly left: List<Tile>,
+  pub readonly row: List<Tile>,
+  pub readonly right: List<Tile>,
+}
+  claim @row.size == row_size
+
+pub fn Seat.new(take left: List<Tile>, take row: List<Tile>, take right: List<Tile>) -> Seat {
+  require row.size == row_size
+
+  Seat { left, row, right }
+}
+
+pub fn Seat.lap(self, side: Side) -> [Tile] {
+  match side {
+    :left => @left
+    :right => @right
+  }
+}
+
+pub fn Seat.tiles(self) -> List<Tile> { @left + @row + @right }
+
+pub fn Push.places(self) -> List<Int> {
+  match self {
+    :one(place) => [place]
+    :two(first, second) => [first, second]
+  }
+}
+
+pub fn Push.fits(self, lap_size: Int) -> Bool {
+  match self {
+    :one(place) => 0 <= place < lap_size
+    :two(first, second) => 0 <= first < lap_size and 0 <= second < lap_size and first != second
+  }
+}
+
+// Pushes tiles in from one side. As many drop off the far end, into the other lap.
+pub fn Seat.pushed(self, side: Side, push: Push) -> Seat {
+  require push.fits(@lap(side).size)
+  spec entering = push.places().map(place => @lap(side)[place])
+  spec staying = row_size - entering.size
+  claim is_permutation(result.tiles(), @tiles())
+  claim result.lap(side).size == @lap(side).size - entering.size
+  claim if side == :left {
+    result.row == entering + @row[..staying] and result.right == @right + @row[staying..]
+  }
+
+  claim if side == :right {
+    result.row == @row[entering.size..] + entering and result.left == @left + @row[..entering.size]
+  }
+
+  (held, kept) = take_out(@lap(side), push)
+  match side {
+    :left => {
+      edge = row_size - held.size
+      Seat { left: kept, row: held + @row[..edge], right: @right + @row[edge..] }
+    }
+    :right => Seat { left: @left + @row[..held.size], row: @row[held.size..] + held, right: kept }
+  }
+}
+
+// Splits a lap into the tiles that are pushed and those that are kept.
+fn take_out(lap: [Tile], push: Push) -> (List<Tile>, List<Tile>) {
+  require push.fits(lap.size)
+
+  match push {
+    :one(place) => ([lap[place]], lap[..place] + lap[place + 1..])
+    :two(first, second) => {
+      (low, high) = (min(first, second), max(first, second))
+      ([lap[first], lap[second]], lap[..low] + lap[low + 1..high] + lap[high + 1..])
+    }
+  }
+}
+
+// Whose lap fills the gap that a bend leaves. It's the sibling beside the gap, unless that would
+// leave them nothing to push.
+pub fn Seat.gap_filler(self, toward: Side) -> Side {
+  if @lap(toward.other).size > 1 { toward.other } else { toward }
+}
+
+// A bend slides the row one place. The end tile drops into the lap on that side, and the oldest
+// tile of a lap slips into the gap at the other end.
+pub fn Seat.slid(self, toward: Side) -> Seat {
+  claim is_permutation(result.tiles(), @tiles())
+  claim if toward == :right {
+    result.row[1..] == @row[..row_size - 1]
+  } else {
+    result.row[..row_size - 1] == @row[1..]
+  }
+
+  claim every side: Side {
+    if @lap(side).size > 0 { result.lap(side).size > 0 }
+  }
+
+  var left = @left, right = @right, row = @row
+  match toward {
+    :left => left.push(row.remove(0))
+    :right => right.push(row.remove(row_size - 1))
+  }
+
+  loose = match @gap_filler(toward) {
+    :left => left.remove(0)
+    :right => right.remove(0)
+  }
+
+  match toward {
+    :left => row.push(loose)
+    :right => row.insert(0, loose)
+  }
+
+  Seat { left, row, right }
+}
+
+pub fn spell(tiles: [Tile]) -> Text {
+  var text = ""
+  for tile in tiles { text.push_char(tile.letter) }
+
+  text
+}
+
+// Makes a tile of each letter, numbered from the left lap through the row to the right lap.
+pub fn Seat.of(left: Str, row: Str, right: Str) -> Seat? {
+  var tiles = List<Tile>()
+  for letter in "{left}{row}{right}".chars { tiles.push(Tile { id: tiles.size, letter }) }
+
+  (start, end) = (left.char_count(), left.char_count() + row.char_count())
+  if end - start != row_size { return none }
+  Seat(tiles[..start], tiles[start..end], tiles[end..])
+}
