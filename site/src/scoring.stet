@@ -1,7 +1,7 @@
 // Reads the row to find the word that scores.
 
 import ./dictionary { is_word }
-import ./seat { middle, row_size }
+import ./seat { Tile, middle, row_size, spell }
 
 const shortest_word = 3
 
@@ -15,18 +15,18 @@ pub fn Word.covers(self, place: Int) -> Bool { @start <= place < @end() }
 pub fn points(word: Word?) -> Int { word?.text.size else 0 }
 
 // Whether the letters from `start` up to `end` are a word that may score.
-pub spec fn may_score(row: Str, used: [Text], start: Int, end: Int) -> Bool {
-  0 <= start <= 4 < end <= 9
+pub spec fn may_score(row: [Tile], used: [Text], start: Int, end: Int) -> Bool {
+  0 <= start <= 4 < end <= row.size
     and end - start >= 3
-    and is_word(row[start..end])
-    and not used.has(row[start..end])
+    and is_word(spell(row[start..end]))
+    and not used.has(spell(row[start..end]))
 }
 
 // Of two that are equally long, this gives the one that starts further left.
-pub fn longest_new_word(row: Str, used: [Text]) -> Word? {
+pub fn longest_new_word(row: [Tile], used: [Text]) -> Word? {
   require row.size == row_size
   claim if result is some(word) {
-    may_score(row, used, word.start, word.end()) and word.text == row[word.start..word.end()]
+    may_score(row, used, word.start, word.end()) and word.text == spell(row[word.start..word.end()])
   }
 
   claim every start in 0..9 {
@@ -38,7 +38,7 @@ pub fn longest_new_word(row: Str, used: [Text]) -> Word? {
   var best: Word? = none
   for start in 0..=middle {
     for end in max(middle + 1, start + shortest_word)..=row_size {
-      text = row[start..end]
+      text = spell(row[start..end])
       if text.size > points(best) and is_word(text) and not used.has(text) {
         best = Word { text, start }
       }

@@ -1,21 +1,25 @@
+import ./seat { seat_of }
+
+fn word_in(row: Str, used: [Text]) -> Word? { longest_new_word(seat_of("X {row} X").row, used) }
+
 test "a word scores only if it covers the middle seat" {
-  expect longest_new_word("XXCATXXXX", []) == Word { text: "CAT", start: 2 }
-  expect longest_new_word("XXXXCATXX", []) == Word { text: "CAT", start: 4 }
-  expect longest_new_word("XCATXXXXX", []) is none
-  expect longest_new_word("XXXXXCATX", []) is none
+  expect word_in("XXCATXXXX", []) == Word { text: "CAT", start: 2 }
+  expect word_in("XXXXCATXX", []) == Word { text: "CAT", start: 4 }
+  expect word_in("XCATXXXXX", []) is none
+  expect word_in("XXXXXCATX", []) is none
 }
 
-test "a word reads from left to right" { expect longest_new_word("XXXTACXXX", []) is none }
+test "a word reads from left to right" { expect word_in("XXXTACXXX", []) is none }
 
 test "the longest word is the one that scores" {
-  expect longest_new_word("XXSTARTXX", []) == Word { text: "START", start: 2 }
-  expect longest_new_word("RESTORING", []) == Word { text: "RESTORING", start: 0 }
+  expect word_in("XXSTARTXX", []) == Word { text: "START", start: 2 }
+  expect word_in("RESTORING", []) == Word { text: "RESTORING", start: 0 }
 }
 
 test "a word that has been used gives way to the longest one that hasn't" {
-  expect longest_new_word("XXSTARTXX", ["START"])?.text == "STAR"
-  expect longest_new_word("XXSTARTXX", ["START", "STAR"])?.text == "TART"
-  expect longest_new_word("XXXCATXXX", ["CAT"]) is none
+  expect word_in("XXSTARTXX", ["START"])?.text == "STAR"
+  expect word_in("XXSTARTXX", ["START", "STAR"])?.text == "TART"
+  expect word_in("XXXCATXXX", ["CAT"]) is none
 }
 
 test "a word is worth a point a letter" {

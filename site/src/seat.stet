@@ -8,8 +8,10 @@ pub table Side | other: Side {
   right        | :left
 }
 
+pub type Letter = u8 where 'A' <= it <= 'Z'
+
 // The id tells apart two tiles with the same letter, so that each can be followed as it moves.
-pub data Tile { key id: Int, letter: Char }
+pub data Tile { key id: Int, letter: Letter }
 
 // One or two tiles, given by their places in the lap, in the order that they'll read in the row.
 pub type Push = one(Int) | two(Int, Int)
@@ -109,7 +111,7 @@ pub fn Seat.slid(self, toward: Side) -> Seat {
     if @lap(side).size > 0 { result.lap(side).size > 0 }
   }
 
-  var left = @left, right = @right, row = @row
+  var left = copy @left, right = copy @right, row = copy @row
   match toward {
     :left => left.push(row.remove(0))
     :right => right.push(row.remove(row_size - 1))
@@ -129,8 +131,10 @@ pub fn Seat.slid(self, toward: Side) -> Seat {
 }
 
 pub fn spell(tiles: [Tile]) -> Text {
+  claim result.bytes == tiles.map(tile => tile.letter)
+
   var text = ""
-  for tile in tiles { text.push_char(tile.letter) }
+  for tile in tiles { text.push(tile.letter) }
 
   text
 }
@@ -138,9 +142,11 @@ pub fn spell(tiles: [Tile]) -> Text {
 // Makes a tile of each letter, numbered from the left lap through the row to the right lap.
 pub fn Seat.of(left: Str, row: Str, right: Str) -> Seat? {
   var tiles = List<Tile>()
-  for letter in "{left}{row}{right}".chars { tiles.push(Tile { id: tiles.size, letter }) }
+  for id, byte in "{left}{row}{right}".bytes {
+    tiles.push(Tile { id, letter: try Letter.of(byte) })
+  }
 
-  (start, end) = (left.char_count(), left.char_count() + row.char_count())
-  if end - start != row_size { return none }
-  Seat(tiles[..start], tiles[start..end], tiles[end..])
+  if row.size != row_size { return none }
+  end = left.size + row_size
+  Seat(tiles[..left.size], tiles[left.size..end], tiles[end..])
 }

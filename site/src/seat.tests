@@ -7,15 +7,15 @@ pub fn seat_of(picture: Str) -> Seat {
 pub fn picture(seat: Seat) -> Text { "{spell(seat.left)} {spell(seat.row)} {spell(seat.right)}" }
 
 test "a push from the left drops tiles into the right lap" {
-  seat = seat_of("ABC 123456789 XY")
-  expect picture(seat.pushed(:left, :one(1))) == "AC B12345678 XY9"
-  expect picture(seat.pushed(:left, :two(2, 0))) == "B CA1234567 XY89"
+  seat = seat_of("ABC JKLMNOPQR XY")
+  expect picture(seat.pushed(:left, :one(1))) == "AC BJKLMNOPQ XYR"
+  expect picture(seat.pushed(:left, :two(2, 0))) == "B CAJKLMNOP XYQR"
 }
 
 test "a push from the right drops tiles into the left lap" {
-  seat = seat_of("ABC 123456789 XY")
-  expect picture(seat.pushed(:right, :one(0))) == "ABC1 23456789X Y"
-  expect picture(seat.pushed(:right, :two(1, 0))) == "ABC12 3456789YX "
+  seat = seat_of("ABC JKLMNOPQR XY")
+  expect picture(seat.pushed(:right, :one(0))) == "ABCJ KLMNOPQRX Y"
+  expect picture(seat.pushed(:right, :two(1, 0))) == "ABCJK LMNOPQRYX "
 }
 
 test "a push needs tiles that are in the lap, and can't use one twice" {
@@ -25,17 +25,22 @@ test "a push needs tiles that are in the lap, and can't use one twice" {
 }
 
 test "a bend fills its gap with the oldest tile on that side" {
-  seat = seat_of("ABC 123456789 XY")
-  expect picture(seat.slid(:right)) == "BC A12345678 XY9"
-  expect picture(seat.slid(:left)) == "ABC1 23456789X Y"
+  seat = seat_of("ABC JKLMNOPQR XY")
+  expect picture(seat.slid(:right)) == "BC AJKLMNOPQ XYR"
+  expect picture(seat.slid(:left)) == "ABCJ KLMNOPQRX Y"
 }
 
 test "a bend takes nobody's last tile, so the other lap fills the gap" {
-  expect picture(seat_of("A 123456789 XY").slid(:right)) == "A X12345678 Y9"
-  expect picture(seat_of("ABC 123456789 ").slid(:left)) == "BC1 23456789A "
+  expect picture(seat_of("A JKLMNOPQR XY").slid(:right)) == "A XJKLMNOPQ YR"
+  expect picture(seat_of("ABC JKLMNOPQR ").slid(:left)) == "BCJ KLMNOPQRA "
 }
 
 test "a row has exactly nine tiles" {
-  expect Seat.of("A", "12345678", "B") is none
-  expect Seat.of("A", "1234567890", "B") is none
+  expect Seat.of("A", "JKLMNOPQ", "B") is none
+  expect Seat.of("A", "JKLMNOPQRS", "B") is none
+}
+
+test "a tile has a capital letter" {
+  expect Seat.of("a", "JKLMNOPQR", "B") is none
+  expect Seat.of("A", "JKLMNOPÉ", "B") is none
 }

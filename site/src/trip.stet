@@ -1,0 +1,104 @@
+// A whole game: whose turn it is, what a turn does, and who has scored what.
+
+import ./scoring { Word, longest_new_word, may_score, points }
+import ./seat { Push, Seat, Side, Tile, spell }
+
+// The road has a stretch for each turn. A bend slides the row toward one side.
+pub type Stretch = straight | bend(toward: Side)
+
+// A turn that has been played, and the seat as it came to rest.
+pub data Turn { side: Side, push: Push, seat: Seat, word: Word? }
+
+pub type Trip {
+  pub readonly start: Seat,
+  pub readonly road: List<Stretch>,
+  pub readonly seat: Seat,
+  pub readonly turns: List<Turn>,
+  pub readonly used: List<Text>,
+}
+  // Tiles are never created or lost.
+  claim is_permutation(@seat.tiles(), @start.tiles())
+  // No word scores twice.
+  claim @used == @turns.filter_map(turn => turn.word?.text)
+  claim every later in 0..@used.size {
+    every earlier in 0..later { @used[earlier] != @used[later] }
+  }
+  // The sibling whose turn it is always has a tile to push.
+  claim @seat.lap(side_at(@turns.size)).size > 0
+  claim @turns.size <= @road.size
+
+// The left sibling goes first.
+pub fn side_at(turn: Int) -> Side {
+  if turn % 2 == 0 { :left } else { :right }
+}
+
+pub fn Trip.new(take start: Seat, take road: List<Stretch>) -> Trip {
+  require start.left.size > 0
+
+  Trip { start, road, seat: start, turns: [], used: [] }
+}
+
+pub fn Trip.side(self) -> Side { side_at(@turns.size) }
+pub fn Trip.lap(self) -> [Tile] { @seat.lap(@side()) }
+pub fn Trip.is_over(self) -> Bool { @turns.size == @road.size }
+pub fn Trip.allows(self, push: Push) -> Bool { not @is_over() and push.fits(@lap().size) }
+
+// The side that the row will slide toward after this turn's push, if there's a bend.
+pub fn Trip.bend(self) -> Side? {
+  some(:bend(toward)) = @road.get(@turns.size) else return none
+  toward
+}
+
+// What a push would do. The row is read once, when both the push and any bend are over.
+pub fn Trip.preview(self, push: Push) -> Turn {
+  require @allows(push)
+  spec row = result.seat.row
+  claim result.side == @side() and result.push == push
+  claim result.seat == match @road[@turns.size] {
+    :straight => @seat.pushed(@side(), push)
+    :bend(toward) => @seat.pushed(@side(), push).slid(toward)
+  }
+
+  claim if result.word is some(word) {
+    may_score(row, @used, word.start, word.end())
+      and word.text == spell(row[word.start..word.end()])
+  }
+
+  claim every start in 0..9 {
+    every end in 0..=9 {
+      if may_score(row, @used, start, end) { end - start <= points(result.word) }
+    }
+  }
+
+  var seat = @seat.pushed(@side(), push)
+  if @bend() is some(toward) { seat = seat.slid(toward) }
+  Turn { side: @side(), push, seat, word: longest_new_word(seat.row, @used) }
+}
+
+pub fn Trip.play(edit self, push: Push) {
+  require @allows(push)
+  spec turn = old @preview(push)
+  claim @turns == old @turns + [turn] and @seat == turn.seat
+  claim @start == old @start and @road == old @road
+
+  played = @preview(push)
+  if played.word is some(word) { @used.push(word.text) }
+  @seat = played.seat
+  @turns.push(played)
+}
+
+pub fn Trip.words(self, side: Side) -> List<Word> {
+  @turns.filter(turn => turn.side == side).filter_map(turn => turn.word)
+}
+
+pub fn Trip.score(self, side: Side) -> Int {
+  @turns.sum(turn => if turn.side == side { points(turn.word) } else { 0 })
+}
+
+// This is none while the scores are level.
+pub fn Trip.leader(self) -> Side? {
+  claim every side: Side { (result == side) == (@score(side) > @score(side.other)) }
+
+  (left, right) = (@score(:left), @score(:right))
+  if left > right { :left } else if right > left { :right } else { none }
+}
