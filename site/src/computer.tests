@@ -1,0 +1,26 @@
+import ./seat { seat_of }
+import ./trip { straight_trip }
+
+fn word_chosen(trip: Trip, mood: Mood, seed: Int) -> Text? {
+  trip.preview(choose(trip, mood, seed)).word?.text
+}
+
+test "in any mood, the computer takes the longest word" (mood: Mood, seed: u8) {
+  expect word_chosen(straight_trip("TXSC ARTXXXXXX XX", 2), mood, seed) == "START"
+}
+
+test "the computer finds a word that needs the bend" (mood: Mood, seed: u8) {
+  trip = Trip(seat_of("XXC ATXXXXXXX XX"), [:bend(:right)])
+  expect word_chosen(trip, mood, seed) == "CAT"
+}
+
+// Pushing one tile leaves DOG within the right sibling's reach, and pushing two doesn't.
+test "with no word to make, its mood decides what it leaves" (seed: u8) {
+  trip = straight_trip("XXX XXXXXDOGX XX", 2)
+  expect choose(trip, :sweet, seed) is :one(_)
+  expect choose(trip, :sly, seed) is :two(_, _)
+}
+
+test "the computer can play its last tile, on the last turn" (mood: Mood) {
+  expect choose(straight_trip("X XXXXXXXXX XX", 1), mood, 0) == :one(0)
+}
