@@ -1,0 +1,88 @@
+// Sets up a trip, by dealing the tiles and laying out the road.
+
+import random { Rng }
+import ./computer
+import ./scoring { longest_new_word }
+import ./seat { Seat }
+import ./trip { Stretch, Trip, side_at }
+
+const lap_size = 7
+const vowels_per_lap = 2
+const vowel_bag = "AAAEEEEIIOO"
+const consonant_bag = "BCDDGHLLMNNPPRRRSSSTTTT"
+
+const turns_per_leg = 6
+const deals_to_try = 10
+
+pub table Destination | label: Str    | legs: Int {
+  pool                | "the pool"    | 2
+  grandma             | "Grandma's"   | 3
+  seaside             | "the seaside" | 5
+}
+
+pub fn Destination.turns(self) -> Int { @legs * turns_per_leg }
+
+// Some deals hardly allow a word, so this tries several and keeps the liveliest.
+pub fn new_trip(destination: Destination, seed: Int) -> Trip {
+  var rng = random.new(seed)
+  road = lay_road(destination, edit rng)
+  trips = List.filled_by(deals_to_try, _ => deal_with_opening(road, edit rng))
+  trips.max_by(trip => liveliness(trip)) else panic("there's always a deal")
+}
+
+// Each leg has one bend for each sibling, so that neither is favored. Most bends go the same way
+// as the push, which carries fresh letters to the middle.
+fn lay_road(destination: Destination, edit rng: Rng) -> List<Stretch> {
+  var road = List.filled(destination.turns(), Stretch.straight)
+  for leg in 0..destination.legs {
+    is_with_push = leg == 0 or rng.chance(0.75)
+
+    // The first round is straight, so that a newcomer sees a plain push before a bend.
+    first_round = if leg == 0 { 1 } else { 0 }
+    for sibling in 0..2 {
+      turn = leg * turns_per_leg + 2 * rng.between(first_round, 2) + sibling
+      pusher = side_at(turn)
+      road[turn] = :bend(if is_with_push { pusher.other } else { pusher })
+    }
+  }
+
+  road
+}
+
+// Deals until no word is lying on the middle, but the first push can put one there.
+fn deal_with_opening(road: [Stretch], edit rng: Rng) -> Trip {
+  loop {
+    trip = Trip(deal(edit rng), road)
+    if longest_new_word(trip.seat.row, []) is not none { continue }
+    if computer.best_turn(trip)?.word is not none { return trip }
+  }
+}
+
+// Consonants and vowels take turns along the row, which makes words far likelier.
+fn deal(edit rng: Rng) -> Seat {
+  var vowels = shuffled(vowel_bag, edit rng), consonants = shuffled(consonant_bag, edit rng)
+  row = List.filled_by(seat.row_size, place => {
+    if place % 2 == 0 { consonants.remove(0) } else { vowels.remove(0) }
+  })
+
+  laps = List.filled_by(2, _ => {
+    var lap = List.filled_by(lap_size, place => {
+      if place < vowels_per_lap { vowels.remove(0) } else { consonants.remove(0) }
+    })
+
+    rng.shuffle(edit lap)
+    lap.utf8_lossy()
+  })
+
+  Seat.of(laps[0], row.utf8_lossy(), laps[1]) else panic("the bags hold only letters")
+}
+
+fn shuffled(bag: Str, edit rng: Rng) -> List<u8> { rng.sample(bag.bytes, bag.size) }
+
+// Rehearses the opening of a trip, and counts the words of the sibling who does worse.
+fn liveliness(start: Trip) -> Int {
+  var trip = copy start
+  for turn in 0..2 * turns_per_leg { trip.play(computer.choose(trip, :bored, turn)) }
+
+  min(trip.words(:left).size, trip.words(:right).size)
+}
