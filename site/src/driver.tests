@@ -1,0 +1,34 @@
+// Helpers that set up a game in a tab, and read back what the page draws.
+
+import json
+import test_tabs { BrowserTab, css, open_blank_tab }
+import ./record { Opponent, Record, Settings }
+import ./trip { Stretch }
+
+// Opens the page on a seat that's written as "LAP ROW LAP".
+pub fn open_game(
+  picture: Str,
+  road: [Stretch] = [:straight, :straight, :straight, :straight],
+  opponent: Opponent = :friend,
+) -> BrowserTab {
+  [left, row, right] = picture.split(' ').list() else panic("a seat has three parts")
+  record = Record { settings: Settings { opponent }, left, row, right, road }
+  tab = open_blank_tab()
+  tab.store(:local, "game", json.encode(record))
+  tab.visit("/")
+  tab
+}
+
+// The letters in one area, in the order of the places at which they're drawn.
+pub fn letters_in(tab: BrowserTab, area: Str) -> Text {
+  tiles = ".tile[data-area={area}]"
+  List
+    .filled_by(tab.count(css(tiles)), place => {
+      tab.texts(css("{tiles}[data-place='{place}']")).join("+")
+    })
+    .join("")
+}
+
+pub fn drawn(tab: BrowserTab) -> Text {
+  "{letters_in(tab, "left")} {letters_in(tab, "row")} {letters_in(tab, "right")}"
+}

@@ -1,0 +1,28 @@
+/* A tile is placed by its top left corner, at --x and --y, in a square that's --size wide. */
+.tile {
+  position: absolute;
+  z-index: 5;
+  top: 0;
+  left: 0;
+  display: grid;
+  place-content: center;
+  width: calc(0.88 * var(--u));
+  height: calc(0.86 * var(--u));
+  border-radius: 16%;
+  background: linear-gradient(#fffaf0, #f6e7c6);
+  box-shadow: 0 calc(0.07 * var(--u)) 0 #c9a86f, 0 calc(0.11 * var(--u)) calc(0.08 * var(--u)) #0006;
+  color: var(--ink);
+  font: 800 calc(0.56 * var(--u)) / 1 var(--font-heading);
+  transform-origin: 0 0;
+  transform: translate(calc(var(--x) * var(--u)), calc(var(--y) * var(--u))) scale(var(--size))
+    translate(calc(0.06 * var(--u)), calc(0.03 * var(--u)));
+  pointer-events: none;
+
+  --column: mod(var(--place), var(--lap-columns));
+  --size: var(--lap-pitch);
+  --y: calc(var(--lap-top) + (var(--place) - var(--column)) / var(--lap-columns) * var(--size));
+}
+
+[data-area="left"] { --x: calc(var(--lap-inset) + var(--column) * var(--size)); }
+[data-area="right"] { --x: calc(var(--width) - var(--lap-inset) - (var(--column) + 1) * var(--size)); }
+[data-area="row"] { --x: calc(var(--row-left) + var(--place)); --y: var(--row-top); --size: 1; }
