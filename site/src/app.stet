@@ -1,4 +1,5 @@
 import ./car { Car }
+import ./scores { WordLists }
 
 view Page() {
   <main>
@@ -9,5 +10,6 @@ view Page() {
       </hgroup>
     </header>
     <Car/>
+    <WordLists/>
   </main>
 }

@@ -1,5 +1,5 @@
 import test_tabs { css, open_tab }
-import ./driver { drawn, letters_in, open_game }
+import ./driver { drawn, letters_in, open_game, pick, play, scores, socket, status }
 
 with test_tabs
 
@@ -14,4 +14,76 @@ test "both laps and the row are drawn" {
 
 test "a saved game that can't be played gives way to a new one" {
   expect open_game("ABC SHORT XY").count(css(".tile")) == 23
+}
+
+test "two friends take turns, and tiles drop into each other's laps" {
+  tab = open_game("ABC JKLMNOPQR XY")
+  expect status(tab) == "The trip begins. Tess, pick one or two tiles."
+  expect tab.is_disabled("Push") and tab.is_disabled(socket("right", "X"))
+  play(tab, "CA")
+  expect drawn(tab) == "B CAJKLMNOP XYQR"
+  expect tab.is_disabled("Push") and tab.is_disabled(socket("left", "B"))
+  play(tab, "Y")
+  expect drawn(tab) == "BC AJKLMNOPY XQR"
+  expect status(tab) == "Ned made no new word. Tess, pick one or two tiles."
+}
+
+test "scores and word lists add up, and the trip ends with a winner" {
+  tab = open_game("TSQ ARTZZZZZZ JK")
+  pick(tab, "ST")
+  expect status(tab) == "Push to score 5 for START!"
+  tab.click("Push")
+  expect status(tab) == "Tess scored 5 for START. Ned, pick one or two tiles."
+  play(tab, "J")
+  play(tab, "S")
+  play(tab, "K")
+  expect scores(tab) == ["9", "0"]
+  expect tab.texts(css(".words.left li")) == ["START 5", "TART 4"]
+  expect tab.texts(css(".words.right li")).is_empty()
+  expect status(tab) == "Ned made no new word. Tess wins, 9 to 0."
+  expect tab.count(css(".lap button:enabled")) == 0
+}
+
+test "a word that has scored is called out before it's pushed again" {
+  tab = open_game("ABC ZZZDOGZZZ XY")
+  play(tab, "A")
+  pick(tab, "X")
+  expect status(tab) == "DOG has already scored on this trip."
+  tab.click("Push")
+  expect scores(tab) == ["3", "0"]
+}
+
+test "picks can be swapped, replaced and put back" {
+  tab = open_game("ABC JKLMNOPQR XY")
+  pick(tab, "AA")
+  expect tab.is_disabled("Push") and tab.is_disabled("Swap")
+  pick(tab, "ABC")
+  tab.click("Swap")
+  play(tab, "")
+  expect drawn(tab) == "B CAJKLMNOP XYQR"
+}
+
+test "the game carries on after a reload" {
+  tab = open_game("ABC ZZZDOGZZZ XY")
+  play(tab, "A")
+  tab.reload()
+  expect drawn(tab) == "BC AZZZDOGZZ XYZ"
+  expect scores(tab) == ["3", "0"]
+}
+
+test "the game goes on when nothing can be saved" {
+  tab = open_game("ABC JKLMNOPQR XY")
+  tab.set_storage_full(true)
+  play(tab, "CA")
+  play(tab, "Y")
+  expect drawn(tab) == "BC AJKLMNOPY XQR"
+}
+
+test "a push in one tab clears the picks in another" {
+  tab = open_game("ABC JKLMNOPQR XY")
+  other = open_tab("/")
+  pick(other, "B")
+  play(tab, "CA")
+  expect drawn(other) == "B CAJKLMNOP XYQR"
+  expect other.is_disabled("Push")
 }

@@ -62,6 +62,17 @@
   background: linear-gradient(#f4b9422b 45%, #f4b942cc);
 }
 
+.commentary {
+  position: absolute;
+  z-index: 3;
+  inset: calc((var(--row-top) + 1.17) * var(--u)) 12px calc((var(--height) - var(--floor-top)) * var(--u));
+  display: grid;
+  place-content: center;
+  margin: 0;
+  font: 700 max(14px, 0.26 * var(--u)) / 1.2 var(--font-heading);
+  text-align: center;
+}
+
 /* On a phone the row takes the whole width, and the siblings sit up behind it. */
 @container (width < 700px) {
   .car {

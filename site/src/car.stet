@@ -1,16 +1,34 @@
 // The inside of the car, as it looks from the front seat.
 
+import ./commentary
+import ./game
+import ./laps { Controls, Lap }
+import ./scores { ScoreTag }
 import ./seat { Side }
 import ./sibling { Sibling }
 import ./tiles { Tiles }
 
+live status = if game.planned is some(turn) {
+  commentary.forecast(turn)
+} else if game.trip.is_over() {
+  "{commentary.last_turn(game.trip)} {commentary.verdict(game.trip)}"
+} else {
+  "{commentary.last_turn(game.trip)} {commentary.prompt(game.trip)}"
+}
+
 pub view Car() {
   <div class="car">
     <div class="backrest"></div>
-    for side in Side.all { <Sibling side={side}/> }
+    for side in Side.all {
+      <Sibling side={side}/>
+      <ScoreTag side={side}/>
+    }
     <div class="cushion"></div>
     <div class="middle-seat"></div>
     <div class="floor"></div>
+    <p class="commentary" role="status">{@status}</p>
     <Tiles/>
+    for side in Side.all { <Lap side={side}/> }
+    <Controls/>
   </div>
 }

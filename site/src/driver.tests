@@ -32,3 +32,18 @@ pub fn letters_in(tab: BrowserTab, area: Str) -> Text {
 pub fn drawn(tab: BrowserTab) -> Text {
   "{letters_in(tab, "left")} {letters_in(tab, "row")} {letters_in(tab, "right")}"
 }
+
+pub fn socket(side: Str, letter: Str) -> Text { css(".lap.{side} button", text: letter) }
+
+// Clicks these letters in the lap whose turn it is. Each has to be there just once.
+pub fn pick(tab: BrowserTab, letters: Str) {
+  for letter in letters.chars { tab.click(css(".lap.active button", text: "{letter}")) }
+}
+
+pub fn play(tab: BrowserTab, letters: Str) {
+  pick(tab, letters)
+  tab.click("Push")
+}
+
+pub fn status(tab: BrowserTab) -> Text { tab.texts(css(".commentary")).join("") }
+pub fn scores(tab: BrowserTab) -> List<Text> { tab.texts(css(".score")) }

@@ -1,0 +1,28 @@
+// The sentences that say what has happened and what to do next.
+
+import ./scoring { longest_new_word, points }
+import ./sibling { name }
+import ./trip { Trip, Turn }
+
+pub fn last_turn(trip: Trip) -> Text {
+  turn = trip.turns.last() else return "The trip begins."
+  match turn.word {
+    some(word) => "{name(turn.side)} scored {points(word)} for {word.text}."
+    none => "{name(turn.side)} made no new word."
+  }
+}
+
+pub fn prompt(trip: Trip) -> Text { "{name(trip.side())}, pick one or two tiles." }
+
+pub fn forecast(turn: Turn) -> Text {
+  if turn.word is some(word) { return "Push to score {points(word)} for {word.text}!" }
+  match longest_new_word(turn.seat.row, []) {
+    some(used) => "{used.text} has already scored on this trip."
+    none => "That lands no word on the middle, but you can still push."
+  }
+}
+
+pub fn verdict(trip: Trip) -> Text {
+  winner = trip.leader() else return "It's a tie, at {trip.score(:left)} each."
+  "{name(winner)} wins, {trip.score(winner)} to {trip.score(winner.other)}."
+}

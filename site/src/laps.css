@@ -1,0 +1,80 @@
+.lap, .controls { position: absolute; z-index: 3; }
+
+.lap {
+  --pitch: calc(var(--lap-pitch) * var(--u));
+  --rim: calc(0.09 * var(--u));
+
+  top: calc(var(--lap-top) * var(--u) - var(--rim));
+  display: grid;
+  grid-template: repeat(var(--lap-rows), var(--pitch)) / repeat(var(--lap-columns), var(--pitch));
+  padding: var(--rim);
+  border-radius: calc(0.22 * var(--u));
+  background: color-mix(in srgb, var(--side) 30%, #2b2524);
+  transition: background 0.3s, box-shadow 0.3s;
+}
+
+.lap.left { left: calc(var(--lap-inset) * var(--u) - var(--rim)); }
+.lap.right { right: calc(var(--lap-inset) * var(--u) - var(--rim)); direction: rtl; }
+.lap.active { background: var(--side); box-shadow: 0 0 0 2px var(--cream); }
+
+.socket {
+  border-radius: 20%;
+  color: transparent;
+  font: 800 calc(0.5 * var(--pitch)) / 1 var(--font-heading);
+  text-align: center;
+}
+
+.socket:enabled:hover, .socket:focus-visible { background: var(--mustard); }
+.socket:focus-visible { outline: 3px solid var(--cream); outline-offset: -1px; }
+.socket[aria-pressed="true"] { background: #0004; color: #fff9; }
+
+.controls {
+  top: calc((var(--lap-top) - 0.09) * var(--u));
+  left: calc(6.12 * var(--u));
+  display: grid;
+  grid-template: calc(0.95 * var(--u)) calc(0.62 * var(--u)) / 1fr 1fr;
+  gap: calc(0.16 * var(--u)) calc(0.08 * var(--u));
+  width: calc(2.76 * var(--u));
+}
+
+.controls button {
+  display: flex;
+  align-items: center;
+  justify-content: center;
+  gap: 0.3em;
+  border-radius: calc(0.18 * var(--u));
+  white-space: nowrap;
+}
+
+.controls button:disabled { opacity: 0.4; }
+.controls button:focus-visible { outline: 3px solid var(--cream); outline-offset: 2px; }
+
+.push {
+  --face: var(--side);
+
+  grid-column: span 2;
+  background: var(--face);
+  box-shadow: 0 4px 0 color-mix(in srgb, var(--face), black 35%);
+  color: white;
+  font: 800 calc(0.38 * var(--u)) / 1 var(--font-heading);
+}
+
+.right .push { flex-direction: row-reverse; }
+.push.scoring { --face: var(--mustard); color: var(--ink); }
+.push:enabled:active { translate: 0 3px; box-shadow: none; }
+
+.minor { background: #fff2; color: var(--cream); font-size: max(12px, 0.2 * var(--u)); font-weight: 600; }
+.minor:enabled:hover { background: #fff4; }
+
+@container (width < 700px) {
+  .controls {
+    top: calc((var(--height) - 1.6) * var(--u));
+    left: calc(0.25 * var(--u));
+    grid-template: calc(1.25 * var(--u)) / 1fr 1.6fr 1fr;
+    gap: calc(0.2 * var(--u));
+    width: calc(8.8 * var(--u));
+  }
+
+  .push { grid-area: 1 / 2; font-size: calc(0.5 * var(--u)); }
+  .minor { font-size: 14px; }
+}

@@ -1,0 +1,54 @@
+// The trays on the siblings' laps, and the buttons between them.
+
+import icons { Icon }
+import ./game
+import ./seat { Side, spell }
+import ./sibling
+
+// The tiles are drawn over this by `Tiles`, so that they can move freely. Each has a button
+// underneath, which stays in the lap while the tile is picked.
+pub view Lap(side: Side) {
+  live is_active = game.can_pick and game.trip.side() == side
+
+  <div
+    class="lap {side.name}"
+    class.active={@is_active}
+    role="group"
+    aria-label="{sibling.name(side)}'s lap"
+  >
+    for place, tile in game.trip.seat.lap(side) key place {
+      <button
+        class="plain socket"
+        disabled={not @is_active}
+        aria-pressed={@is_active and game.picks.places().has(place)}
+        on.click={game.toggle_pick(place)}
+      >
+        {spell([tile])}
+      </button>
+    }
+  </div>
+}
+
+pub view Controls() {
+  live side = game.trip.side()
+
+  <div class="controls {@side.name}">
+    <button
+      class="plain push"
+      class.scoring={game.planned?.word is not none}
+      disabled={game.planned is none}
+      on.click={game.push_picks()}
+    >
+      "Push"
+      <Icon name={if @side == :left { icons.arrow_big_right } else { icons.arrow_big_left }}/>
+    </button>
+    <button
+      class="plain minor"
+      disabled={game.picks.places().size < 2}
+      on.click={game.swap_picks()}
+    >
+      <Icon name={icons.arrow_left_right}/>
+      "Swap"
+    </button>
+  </div>
+}

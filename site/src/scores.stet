@@ -1,0 +1,30 @@
+// Each sibling's score, and the words that it came from.
+
+import ./game
+import ./scoring { points }
+import ./seat { Side }
+import ./sibling { name }
+
+pub view ScoreTag(side: Side) {
+  live is_playing = not game.trip.is_over() and game.trip.side() == side
+
+  <p class="tag {side.name}" class.playing={@is_playing}>
+    <span class="who">{name(side)}</span>
+    <strong class="score" key={game.trip.score(side)}>{game.trip.score(side)}</strong>
+  </p>
+}
+
+pub view WordLists() {
+  <div class="word-lists">
+    for side in Side.all {
+      words = game.trip.words(side)
+      <section class="words {side.name}">
+        <h2>"{name(side)}'s words"</h2>
+        if words.is_empty() { <p class="muted">"None yet."</p> }
+        <ol>
+          for word in words key word.text { <li>"{word.text} " <b>{points(word)}</b></li> }
+        </ol>
+      </section>
+    }
+  </div>
+}
