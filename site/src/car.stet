@@ -3,6 +3,7 @@
 import ./commentary
 import ./game
 import ./laps { Controls, Lap }
+import ./planner { Planner }
 import ./scores { ScoreTag }
 import ./seat { Side }
 import ./sibling { Sibling }
@@ -27,6 +28,7 @@ pub view Car() {
     <div class="middle-seat"></div>
     <div class="floor"></div>
     <p class="commentary" role="status">{@status}</p>
+    <Planner/>
     <Tiles/>
     for side in Side.all { <Lap side={side}/> }
     <Controls/>

@@ -1,0 +1,34 @@
+// The two lines on the backrest that show where the letters would land.
+
+import ./game
+import ./outlook { Outlook, outlooks }
+import ./seat { spell }
+
+pub view Planner() {
+  <div class="planner {game.trip.side().name}">
+    if game.can_pick {
+      <p class="caption">
+        "After a push of one tile or two"
+        if game.trip.bend() is not none { ", and the bend" }
+      </p>
+      for each in outlooks(game.trip, game.picks) { <Line outlook={each}/> }
+    }
+  </div>
+}
+
+view Line(outlook: Outlook) {
+  letters = outlook.row.map(cell => cell.map(tile => spell([tile])) else "?")
+
+  <div
+    class="line"
+    class.chosen={outlook.is_chosen}
+    role="img"
+    aria-label="With {outlook.count.with_noun("tile", "tiles")}: {letters.join("").replace("?", " blank ")}"
+  >
+    for place, cell in outlook.row key place {
+      <span class.blank={cell is none} class.scores={outlook.word?.covers(place) else false}>
+        {letters[place]}
+      </span>
+    }
+  </div>
+}

@@ -1,0 +1,47 @@
+import test_tabs { BrowserTab, css }
+import ./driver { letters_in, open_game, pick }
+import ./trip { Stretch }
+
+with test_tabs
+
+fn lines(tab: BrowserTab) -> List<Text> {
+  tab.texts(css(".planner .line")).map(line => line.replace(" ", ""))
+}
+
+test "the blanks fill in as tiles are picked, and a word is marked" {
+  tab = open_game("TSQ ARTJKLMNO XY")
+  expect lines(tab) == ["?ARTJKLMN", "??ARTJKLM"]
+  pick(tab, "S")
+  expect lines(tab) == ["SARTJKLMN", "S?ARTJKLM"]
+  expect tab.count(css(".planner .scores")) == 0
+  pick(tab, "T")
+  expect lines(tab) == ["?ARTJKLMN", "STARTJKLM"]
+  expect tab.texts(css(".planner .scores")).join("") == "START"
+}
+
+test "the right sibling's blanks are on the right" {
+  tab = open_game("ABC JKLMNOPQR XY")
+  pick(tab, "A")
+  tab.click("Push")
+  expect lines(tab) == ["JKLMNOPQ?", "KLMNOPQ??"]
+}
+
+test "the lines allow for a bend, and for picking the tile that it would have taken" {
+  tab = open_game("ABCD JKLMNOPQR XY", road: [:bend(:right)])
+  expect lines(tab) == ["A?JKLMNOP", "A??JKLMNO"]
+  pick(tab, "A")
+  expect lines(tab) == ["BAJKLMNOP", "BA?JKLMNO"]
+}
+
+test "with one tile in the lap, there's no line for two" {
+  expect lines(open_game("A JKLMNOPQR XY")) == ["?JKLMNOPQ"]
+}
+
+test "the chosen line is the row that the push leaves" {
+  stretch: Stretch = each(:straight, :bend(:left), :bend(:right))
+  tab = open_game("AB JKLMNOPQR XY", road: [stretch])
+  pick(tab, each("A", "BA"))
+  promised = tab.texts(css(".chosen span")).join("")
+  tab.click("Push")
+  expect letters_in(tab, "row") == promised
+}
