@@ -13,6 +13,7 @@
   --upholstery: #24706c;
 }
 
+body { overflow-x: clip; }
 html { background: light-dark(#fbf2df, #1b1a22); }
 
 main {

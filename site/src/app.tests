@@ -1,5 +1,5 @@
 import test_tabs { css, open_tab }
-import ./driver { drawn, letters_in, open_game, pick, play, scores, socket, status }
+import ./driver { drawn, letters_in, open_game, pick, play, push, scores, socket, status }
 
 with test_tabs
 
@@ -32,7 +32,7 @@ test "scores and word lists add up, and the trip ends with a winner" {
   tab = open_game("TSQ ARTZZZZZZ JK")
   pick(tab, "ST")
   expect status(tab) == "Push to score 5 for START!"
-  tab.click("Push")
+  push(tab)
   expect status(tab) == "Tess scored 5 for START. Ned, pick one or two tiles."
   play(tab, "J")
   play(tab, "S")
@@ -49,7 +49,7 @@ test "a word that has scored is called out before it's pushed again" {
   play(tab, "A")
   pick(tab, "X")
   expect status(tab) == "DOG has already scored on this trip."
-  tab.click("Push")
+  push(tab)
   expect scores(tab) == ["3", "0"]
 }
 
@@ -59,7 +59,7 @@ test "picks can be swapped, replaced and put back" {
   expect tab.is_disabled("Push") and tab.is_disabled("Swap")
   pick(tab, "ABC")
   tab.click("Swap")
-  play(tab, "")
+  push(tab)
   expect drawn(tab) == "B CAJKLMNOP XYQR"
 }
 

@@ -25,7 +25,12 @@
   box-shadow: 0 0 0 6px var(--paint), 0 18px 36px -12px #0007;
   color: var(--cream);
   user-select: none;
+  transform-origin: 50% 100%;
+  transition: rotate 0.4s;
 }
+
+.car[data-swerve="left"] { --lean: -7deg; rotate: -1.2deg; }
+.car[data-swerve="right"] { --lean: 7deg; rotate: 1.2deg; }
 
 .backrest, .cushion, .floor, .middle-seat { position: absolute; }
 

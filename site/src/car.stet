@@ -9,7 +9,9 @@ import ./seat { Side }
 import ./sibling { Sibling }
 import ./tiles { Tiles }
 
-live status = if game.planned is some(turn) {
+live status = if game.playback is some(now) {
+  commentary.in_motion(now.turn, now.beat)
+} else if game.planned is some(turn) {
   commentary.forecast(turn)
 } else if game.trip.is_over() {
   "{commentary.last_turn(game.trip)} {commentary.verdict(game.trip)}"
@@ -18,7 +20,7 @@ live status = if game.planned is some(turn) {
 }
 
 pub view Car() {
-  <div class="car">
+  <div class="car" data-swerve={game.swerve?.name}>
     <div class="backrest"></div>
     for side in Side.all {
       <Sibling side={side}/>

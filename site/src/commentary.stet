@@ -2,6 +2,7 @@
 
 import ./scoring { longest_new_word, points }
 import ./sibling { name }
+import ./spots { Beat }
 import ./trip { Trip, Turn }
 
 pub fn last_turn(trip: Trip) -> Text {
@@ -20,6 +21,10 @@ pub fn forecast(turn: Turn) -> Text {
     some(used) => "{used.text} has already scored on this trip."
     none => "That lands no word on the middle, but you can still push."
   }
+}
+
+pub fn in_motion(turn: Turn, beat: Beat) -> Text {
+  if beat == :bending { "Hold on! Here's the bend." } else { "{name(turn.side)} pushes…" }
 }
 
 pub fn verdict(trip: Trip) -> Text {

@@ -1,7 +1,7 @@
 // Helpers that set up a game in a tab, and read back what the page draws.
 
 import json
-import test_tabs { BrowserTab, css, open_blank_tab }
+import test_tabs { BrowserTab, css, open_blank_tab, wait }
 import ./record { Opponent, Record, Settings }
 import ./trip { Stretch }
 
@@ -42,7 +42,13 @@ pub fn pick(tab: BrowserTab, letters: Str) {
 
 pub fn play(tab: BrowserTab, letters: Str) {
   pick(tab, letters)
+  push(tab)
+}
+
+// Pushes what's picked, and waits for the tiles to settle.
+pub fn push(tab: BrowserTab) {
   tab.click("Push")
+  wait(1800ms)
 }
 
 pub fn status(tab: BrowserTab) -> Text { tab.texts(css(".commentary")).join("") }

@@ -3,18 +3,33 @@
 import storage
 import ./picks { Picks }
 import ./record { Record, Settings, read_record }
-import ./seat { Push }
-import ./trip { Turn }
+import ./seat { Push, Side }
+import ./scoring { Word }
+import ./spots { Beat }
+import ./trip { Trip, Turn }
 
 var first_game = Record(Settings {}, Random.below(1_000_000_000))
 
 live saved =
   storage.slot("game", @first_game, from_text: read_record, on.outside_change: forget_turn())
 
-pub var picks = Picks()
+// A turn is saved at once, and then played out on the screen a beat at a time.
+pub data Playback { before: Trip, turn: Turn, beat: Beat }
 
-pub live trip = @saved.value.replay() else panic("only playable games are read or saved")
-pub live can_pick = not @trip.is_over()
+pub var picks = Picks()
+pub var playback: Playback? = none
+
+live latest = @saved.value.replay() else panic("only playable games are read or saved")
+
+// The trip as it's shown, which doesn't include a turn until that has played out.
+pub live trip = @playback?.before else @latest
+pub live can_pick = @playback is none and not @trip.is_over()
+
+// The side that a bend is throwing everything toward, right now.
+pub live swerve: Side? = if @playback?.beat == :bending { @trip.bend() } else { none }
+
+// The word that the last turn scored, for as long as it's lying where it landed.
+pub live fresh_word: Word? = if @playback is none { @trip.turns.last()?.word } else { none }
 
 // What the tiles that are picked would do.
 pub live planned: Turn? = match @picks.push {
@@ -29,14 +44,37 @@ pub fn toggle_pick(place: Int) {
 pub fn swap_picks() { @picks.swap() }
 
 pub fn push_picks() {
-  if @planned is some(turn) { play(turn.push) }
+  if @planned is some(turn) { play(turn.push, [:shoving, :dropping]) }
 }
 
-fn play(push: Push) {
+action play(push: Push, beats: List<Beat>) {
+  skip if running
+
+  before = @latest
+  turn = before.preview(push)
+  @picks = Picks()
+
   // Another tab may have played this turn already, and then the push is for a seat that's gone.
   expected = @saved.value
-  @saved.change(it => if it == expected { it.pushes.push(push) })
-  @picks = Picks()
+  is_saved = @saved.change(it => {
+    if it != expected { return false }
+    it.pushes.push(push)
+    true
+  })
+
+  if not is_saved { return }
+
+  bend: List<Beat> = if before.bend() is none { [] } else { [:bending] }
+  for beat in beats + bend {
+    @playback = Playback { before, turn, beat }
+    await sleep(beat.length)
+  }
+
+  @playback = none
 }
 
-fn forget_turn() { @picks = Picks() }
+fn forget_turn() {
+  play.stop()
+  @playback = none
+  @picks = Picks()
+}

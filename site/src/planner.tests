@@ -1,5 +1,5 @@
 import test_tabs { BrowserTab, css }
-import ./driver { letters_in, open_game, pick }
+import ./driver { letters_in, open_game, pick, push }
 import ./trip { Stretch }
 
 with test_tabs
@@ -22,7 +22,7 @@ test "the blanks fill in as tiles are picked, and a word is marked" {
 test "the right sibling's blanks are on the right" {
   tab = open_game("ABC JKLMNOPQR XY")
   pick(tab, "A")
-  tab.click("Push")
+  push(tab)
   expect lines(tab) == ["JKLMNOPQ?", "KLMNOPQ??"]
 }
 
@@ -42,6 +42,6 @@ test "the chosen line is the row that the push leaves" {
   tab = open_game("AB JKLMNOPQR XY", road: [stretch])
   pick(tab, each("A", "BA"))
   promised = tab.texts(css(".chosen span")).join("")
-  tab.click("Push")
+  push(tab)
   expect letters_in(tab, "row") == promised
 }

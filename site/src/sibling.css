@@ -3,7 +3,9 @@
   top: calc(var(--sibling-top) * var(--u));
   width: calc(var(--sibling-width) * var(--u));
   overflow: visible;
+  rotate: var(--lean, 0deg);
   transform-origin: 50% 100%;
+  transition: rotate 0.4s;
 }
 
 .left { left: calc(0.15 * var(--u)); --skin: #b9774e; --hair: #33201c; }

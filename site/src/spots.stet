@@ -1,11 +1,24 @@
-// Where each tile is drawn. Tiles stay in order of id, so each keeps its element as it moves.
+// Where each tile is drawn, at rest and at each beat of a turn.
 
-import ./seat { Seat, Side, Tile }
+import ./seat { Push, Seat, Side, Tile, row_size }
+import ./trip { Turn }
 
-pub type Spot = row(place: Int) | lap(side: Side, place: Int)
+// A place in the row can be off either end, for a tile that's about to go on or has just come off.
+pub type Spot =
+  | row(place: Int)
+  | lap(side: Side, place: Int)
+  | held(side: Side, place: Int, row_place: Int)
 
 pub data Placed { key id: Int, tile: Tile, spot: Spot }
 
+pub table Beat | length: Duration {
+  lining_up    | 700ms
+  shoving      | 400ms
+  dropping     | 450ms
+  bending      | 900ms
+}
+
+// The tiles are in order of id, so that each keeps its element and glides to its next spot.
 pub fn at_rest(seat: Seat) -> List<Placed> {
   var placed = List<Placed>()
   for place, tile in seat.row { placed.push(Placed { id: tile.id, tile, spot: :row(place) }) }
@@ -17,4 +30,38 @@ pub fn at_rest(seat: Seat) -> List<Placed> {
   }
 
   placed.sorted_by(each => each.id)
+}
+
+// The tiles of a push wait just off the end of the row.
+pub fn lined_up(seat: Seat, side: Side, push: Push) -> List<Placed> {
+  places = push.places()
+  first_row_place = if side == :left { -places.size } else { row_size }
+  var placed = at_rest(seat)
+  for edit each in placed {
+    :lap(owner, place) = each.spot else continue
+    if owner == side and places.find(place) is some(order) {
+      each.spot = :held(side, place, first_row_place + order)
+    }
+  }
+
+  placed
+}
+
+fn shoved(seat: Seat, side: Side, push: Push) -> List<Placed> {
+  shift = push.places().size * if side == :left { 1 } else { -1 }
+  var placed = lined_up(seat, side, push)
+  for edit each in placed {
+    if each.spot is :row(place) | :held(_, _, place) { each.spot = :row(place + shift) }
+  }
+
+  placed
+}
+
+pub fn during(before: Seat, turn: Turn, beat: Beat) -> List<Placed> {
+  match beat {
+    :lining_up => lined_up(before, turn.side, turn.push)
+    :shoving => shoved(before, turn.side, turn.push)
+    :dropping => at_rest(before.pushed(turn.side, turn.push))
+    :bending => at_rest(turn.seat)
+  }
 }

@@ -16,6 +16,7 @@
   transform-origin: 0 0;
   transform: translate(calc(var(--x) * var(--u)), calc(var(--y) * var(--u))) scale(var(--size))
     translate(calc(0.06 * var(--u)), calc(0.03 * var(--u)));
+  transition: transform 0.38s cubic-bezier(0.3, 0, 0.25, 1.12);
   pointer-events: none;
 
   --column: mod(var(--place), var(--lap-columns));
@@ -26,3 +27,34 @@
 [data-area="left"] { --x: calc(var(--lap-inset) + var(--column) * var(--size)); }
 [data-area="right"] { --x: calc(var(--width) - var(--lap-inset) - (var(--column) + 1) * var(--size)); }
 [data-area="row"] { --x: calc(var(--row-left) + var(--place)); --y: var(--row-top); --size: 1; }
+
+.held { z-index: 6; box-shadow: 0 0 0 3px var(--mustard), 0 calc(0.12 * var(--u)) calc(0.1 * var(--u)) #0008; }
+
+/* A phone has no room beside the row, so there a picked tile waits in its lap. */
+@container (width >= 700px) {
+  .held {
+    --x: calc(var(--row-left) + var(--row-place) * 1.03 - 0.12);
+    --y: calc(var(--row-top) - 0.06);
+    --size: 1;
+
+    cursor: pointer;
+    pointer-events: auto;
+  }
+}
+
+.scored {
+  background: linear-gradient(#ffe08a, var(--mustard));
+  animation: hop 0.5s calc(var(--place) * 50ms);
+}
+
+.loose::after {
+  content: "";
+  position: absolute;
+  inset: -7% -7% -14%;
+  border: 3px dotted var(--mustard);
+  border-radius: 22%;
+  animation: rattle 0.5s infinite alternate;
+}
+
+@keyframes hop { 40% { translate: 0 calc(-0.28 * var(--u)); } }
+@keyframes rattle { from { rotate: -4deg; } to { rotate: 4deg; } }

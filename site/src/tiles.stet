@@ -4,19 +4,49 @@ import ./game
 import ./seat { spell }
 import ./spots { Placed }
 
+live placed = if game.playback is some(now) {
+  spots.during(now.before.seat, now.turn, now.beat)
+} else if game.planned is some(turn) {
+  spots.lined_up(game.trip.seat, turn.side, turn.push)
+} else {
+  spots.at_rest(game.trip.seat)
+}
+
+// The tile that the coming bend would shake out of a lap and into the row.
+live loose_id: Int? = if game.can_pick and game.trip.bend() is some(toward) {
+  pushed = game.planned.map(turn => game.trip.seat.pushed(turn.side, turn.push)) else game.trip.seat
+  pushed.lap(pushed.gap_filler(toward)).first()?.id
+} else {
+  none
+}
+
 pub view Tiles() {
   <div role="img" aria-label="The row reads {spell(game.trip.seat.row)}">
-    for placed in spots.at_rest(game.trip.seat) { <TileFace placed={placed}/> }
+    for each in @placed { <TileFace placed={each}/> }
   </div>
 }
 
 view TileFace(placed: Placed) {
   (area, place) = match placed.spot {
     :row(at) => ("row", at)
-    :lap(side, at) => (side.name, at)
+    :lap(side, at) | :held(side, at, _) => (side.name, at)
   }
 
-  <div class="tile" data-area={area} data-place={place} style.--place={place}>
+  row_place = if placed.spot is :held(_, _, at) { at } else { place }
+
+  // Only a tile that's lined up takes clicks. The keyboard uses its button in the lap.
+  <div
+    class="tile"
+    role="presentation"
+    class.held={placed.spot is :held(_, _, _)}
+    class.loose={@loose_id == placed.id}
+    class.scored={area == "row" and (game.fresh_word?.covers(place) else false)}
+    data-area={area}
+    data-place={place}
+    style.--place={place}
+    style.--row-place={row_place}
+    on.click={game.toggle_pick(place)}
+  >
     {spell([placed.tile])}
   </div>
 }

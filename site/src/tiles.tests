@@ -1,0 +1,73 @@
+import test_tabs { BrowserTab, css, open_tab, wait }
+import ./driver { drawn, open_game, pick, play, scores }
+
+with test_tabs
+
+fn at_row_place(tab: BrowserTab, place: Int) -> List<Text> {
+  tab.texts(css(".tile[data-area=row][data-place='{place}']"))
+}
+
+test "a turn plays out as a shove, a drop and a bend" {
+  tab = open_game("ABDO GJKLMNPQR XY", road: [:bend(:right), :straight])
+  pick(tab, "DO")
+  tab.click("Push")
+  expect at_row_place(tab, 0) == ["D"] and at_row_place(tab, 10) == ["R"]
+  wait(500ms)
+  expect drawn(tab) == "AB DOGJKLMNP XYQR"
+  wait(500ms)
+  expect drawn(tab) == "B ADOGJKLMN XYQRP"
+  expect tab.count(css(".lap button:enabled")) == 0
+  wait(1s)
+  expect tab.count(css(".lap.right button:enabled")) == 5
+}
+
+test "the word that scored lights up once the tiles settle" {
+  tab = open_game("ABC JKLDOGMNP XY")
+  pick(tab, "A")
+  tab.click("Push")
+  expect scores(tab) == ["0", "0"] and tab.count(css(".scored")) == 0
+  wait(1s)
+  expect scores(tab) == ["3", "0"] and tab.texts(css(".scored")) == ["D", "O", "G"]
+}
+
+test "every tile is drawn at every moment" {
+  tab = open_game("ABC JKLMNOPQR XY", road: [:bend(:left), :bend(:right)])
+  always(
+    () => tab.texts(css(".tile")).join("") == "ABCJKLMNOPQRXY",
+    () => {
+      play(tab, "CA")
+      play(tab, "YQ")
+    },
+  )
+}
+
+test "the tile that's marked as loose is the one that the bend takes" {
+  tab = open_game("ABCD JKLMNOPQR XY", road: [:bend(:right)])
+  expect tab.texts(css(".loose")) == ["A"]
+  pick(tab, "A")
+  expect tab.texts(css(".loose")) == ["B"]
+}
+
+test "a tile that's lined up goes back when it's clicked" {
+  tab = open_game("ABC JKLMNOPQR XY")
+  pick(tab, "CA")
+  tab.click(css(".held", text: "C"))
+  expect tab.texts(css(".held")) == ["A"]
+}
+
+test "pressing Push twice plays one turn, and a reload partway through keeps it" {
+  tab = open_game("ABC JKLMNOPQR XY")
+  pick(tab, "A")
+  tab.double_click("Push")
+  tab.reload()
+  expect drawn(tab) == "BC AJKLMNOPQ XYR"
+}
+
+test "a tab that's still playing out a turn catches up with the next one" {
+  tab = open_game("ABC JKLMNOPQR XY")
+  other = open_tab("/")
+  pick(tab, "A")
+  tab.click("Push")
+  play(other, "X")
+  expect drawn(tab) == "BCA JKLMNOPQX YR"
+}
