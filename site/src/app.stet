@@ -1,4 +1,6 @@
+import widgets/tooltips
 import ./car { Car }
+import ./route { Route }
 import ./scores { WordLists }
 
 view Page() {
@@ -9,7 +11,9 @@ view Page() {
         <p>"Shove letters in from your side. Land a word on the middle."</p>
       </hgroup>
     </header>
+    <Route/>
     <Car/>
     <WordLists/>
+    <tooltips.Tooltips/>
   </main>
 }

@@ -83,7 +83,7 @@
   .car {
     --u: min(100cqw / 9.3, 58px);
     --width: 9.3;
-    --height: 15.4;
+    --height: calc(11.15 + var(--lap-rows) * var(--lap-pitch));
     --sibling-top: 1.5;
     --sibling-width: 2.5;
     --backrest-top: 4.1;
@@ -93,13 +93,14 @@
     --lap-top: 9.15;
     --lap-inset: 0.22;
     --lap-columns: 4;
-    --lap-rows: 4;
+    --lap-rows: 3;
     --lap-pitch: 1.06;
 
     border-radius: var(--u) var(--u) 14px 14px;
     box-shadow: 0 0 0 3px var(--paint);
   }
 
-  .backrest { z-index: 1; }
+  .car.crowded { --lap-rows: 4; }
+  .backrest { z-index: 1; border-radius: calc(0.3 * var(--u)); }
   .cushion, .floor, .middle-seat { z-index: 2; }
 }

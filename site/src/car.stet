@@ -4,6 +4,8 @@ import ./commentary
 import ./game
 import ./laps { Controls, Lap }
 import ./planner { Planner }
+import ./route { BendSign }
+import ./scenery { RearWindow }
 import ./scores { ScoreTag }
 import ./seat { Side }
 import ./sibling { Sibling }
@@ -19,8 +21,13 @@ live status = if game.playback is some(now) {
   "{commentary.last_turn(game.trip)} {commentary.prompt(game.trip)}"
 }
 
+// A phone's trays hold twelve tiles, and grow when a lap has more.
+live is_crowded = Side.all.any(side => game.trip.seat.lap(side).size > 12)
+
 pub view Car() {
-  <div class="car" data-swerve={game.swerve?.name}>
+  <div class="car" class.crowded={@is_crowded} data-swerve={game.swerve?.name}>
+    <RearWindow/>
+    <BendSign/>
     <div class="backrest"></div>
     for side in Side.all {
       <Sibling side={side}/>

@@ -21,6 +21,8 @@ pub var playback: Playback? = none
 
 live latest = @saved.value.replay() else panic("only playable games are read or saved")
 
+pub live settings = @saved.value.settings
+
 // The trip as it's shown, which doesn't include a turn until that has played out.
 pub live trip = @playback?.before else @latest
 pub live can_pick = @playback is none and not @trip.is_over()

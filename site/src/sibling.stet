@@ -31,11 +31,11 @@ view Body() {
 view Bunches() {
   <circle class="hair" cx="42" cy="56" r="36"/>
   <circle class="hair" cx="198" cy="56" r="36"/>
-  <path class="bobbles" d="M52 76L70 54M188 76L170 54"/>
 }
 
 view Fringe() {
   <path class="hair" d="M46 116Q38 32 120 32T194 116Q180 84 132 68Q90 102 46 116Z"/>
+  <path class="bobbles" d="M48 72L68 46M192 72L172 46"/>
 }
 
 view Cap() {

@@ -20,6 +20,9 @@ live loose_id: Int? = if game.can_pick and game.trip.bend() is some(toward) {
   none
 }
 
+// The last word stops glowing once someone is planning the next.
+live lit_word = if game.planned is none { game.fresh_word } else { none }
+
 pub view Tiles() {
   <div role="img" aria-label="The row reads {spell(game.trip.seat.row)}">
     for each in @placed { <TileFace placed={each}/> }
@@ -40,7 +43,7 @@ view TileFace(placed: Placed) {
     role="presentation"
     class.held={placed.spot is :held(_, _, _)}
     class.loose={@loose_id == placed.id}
-    class.scored={area == "row" and (game.fresh_word?.covers(place) else false)}
+    class.scored={area == "row" and (@lit_word?.covers(place) else false)}
     data-area={area}
     data-place={place}
     style.--place={place}
