@@ -1,7 +1,13 @@
+import icons { Icon }
 import widgets/tooltips
 import ./car { Car }
+import ./new_trip { NewTripDialog }
 import ./route { Route }
 import ./scores { WordLists }
+
+type Popup = new_trip
+
+var popup: Popup? = none
 
 view Page() {
   <main>
@@ -10,10 +16,15 @@ view Page() {
         <h1>"The Middle of the Seat"</h1>
         <p>"Shove letters in from your side. Land a word on the middle."</p>
       </hgroup>
+      <button aria-label="New trip" on.click={@popup = :new_trip}>
+        <Icon name={icons.car}/>
+        <span class="wide-only">"New trip"</span>
+      </button>
     </header>
     <Route/>
     <Car/>
     <WordLists/>
+    if @popup == :new_trip { <NewTripDialog on.close={@popup = none}/> }
     <tooltips.Tooltips/>
   </main>
 }

@@ -15,10 +15,8 @@ live status = if game.playback is some(now) {
   commentary.in_motion(now.turn, now.beat)
 } else if game.planned is some(turn) {
   commentary.forecast(turn)
-} else if game.trip.is_over() {
-  "{commentary.last_turn(game.trip)} {commentary.verdict(game.trip)}"
 } else {
-  "{commentary.last_turn(game.trip)} {commentary.prompt(game.trip)}"
+  "{commentary.last_turn(game.trip)} {commentary.prompt(game.trip, game.is_computer_thinking)}"
 }
 
 // A phone's trays hold twelve tiles, and grow when a lap has more.

@@ -13,7 +13,11 @@ pub fn last_turn(trip: Trip) -> Text {
   }
 }
 
-pub fn prompt(trip: Trip) -> Text { "{name(trip.side())}, pick one or two tiles." }
+pub fn prompt(trip: Trip, is_computer: Bool) -> Text {
+  if trip.is_over() { return verdict(trip) }
+  who = name(trip.side())
+  if is_computer { "{who} is thinking…" } else { "{who}, pick one or two tiles." }
+}
 
 pub fn forecast(turn: Turn) -> Text {
   if turn.word is some(word) { return "Push to score {points(word)} for {word.text}!" }

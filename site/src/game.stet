@@ -1,6 +1,7 @@
 // The game that's being played.
 
 import storage
+import ./computer
 import ./picks { Picks }
 import ./record { Record, Settings, read_record }
 import ./seat { Push, Side }
@@ -8,7 +9,9 @@ import ./scoring { Word }
 import ./spots { Beat }
 import ./trip { Trip, Turn }
 
-var first_game = Record(Settings {}, Random.below(1_000_000_000))
+const thinking_time = 1400ms
+
+var first_game = Record(Settings {}, new_seed())
 
 live saved =
   storage.slot("game", @first_game, from_text: read_record, on.outside_change: forget_turn())
@@ -25,7 +28,11 @@ pub live settings = @saved.value.settings
 
 // The trip as it's shown, which doesn't include a turn until that has played out.
 pub live trip = @playback?.before else @latest
-pub live can_pick = @playback is none and not @trip.is_over()
+pub live is_under_way = not @trip.turns.is_empty() and not @trip.is_over()
+
+live is_waiting = @playback is none and not @trip.is_over()
+pub live is_computer_thinking = @is_waiting and @settings.mood(@trip.side()) is not none
+pub live can_pick = @is_waiting and not @is_computer_thinking
 
 // The side that a bend is throwing everything toward, right now.
 pub live swerve: Side? = if @playback?.beat == :bending { @trip.bend() } else { none }
@@ -39,6 +46,13 @@ pub live planned: Turn? = match @picks.push {
   else => none
 }
 
+fn new_seed() -> Int { Random.below(1_000_000_000) }
+
+pub fn start(chosen: Settings) {
+  forget_turn()
+  @saved.set(Record(chosen, new_seed()))
+}
+
 pub fn toggle_pick(place: Int) {
   if @can_pick { @picks.toggle(place) }
 }
@@ -47,6 +61,15 @@ pub fn swap_picks() { @picks.swap() }
 
 pub fn push_picks() {
   if @planned is some(turn) { play(turn.push, [:shoving, :dropping]) }
+}
+
+task play_for_computer {
+  run while @is_computer_thinking
+  restart on @saved.value
+
+  await sleep(thinking_time)
+  mood = @settings.mood(@latest.side()) else return
+  play(computer.choose(@latest, mood, new_seed()), [:lining_up, :shoving, :dropping])
 }
 
 action play(push: Push, beats: List<Beat>) {

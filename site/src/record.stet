@@ -4,12 +4,17 @@
 import json { Json }
 import ./computer { Mood }
 import ./deal { Destination }
-import ./seat { Push, Seat, spell }
+import ./seat { Push, Seat, Side, spell }
 import ./trip { Stretch, Trip }
 
 pub type Opponent = friend | computer(mood: Mood)
 
 pub data Settings { opponent: Opponent = :computer(:sweet), destination: Destination = :grandma }
+
+// The computer, if it's playing, is always the right sibling.
+pub fn Settings.mood(self, side: Side) -> Mood? {
+  if side == :right and @opponent is :computer(mood) { mood } else { none }
+}
 
 pub data Record {
   settings: Settings,

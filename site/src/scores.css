@@ -20,6 +20,7 @@
 .tag.left { left: calc(0.55 * var(--u)); rotate: -3deg; }
 .tag.right { right: calc(0.55 * var(--u)); rotate: 3deg; }
 .tag.playing { background: var(--side); color: white; }
+.tag small { display: block; color: inherit; font: 400 max(10px, 0.16 * var(--u)) / 1.2 var(--font-sans); }
 .score { font-size: calc(0.5 * var(--u)); font-weight: 800; animation: bump 0.5s; }
 
 @keyframes bump { 35% { scale: 1.5; } }

@@ -9,7 +9,14 @@ pub view ScoreTag(side: Side) {
   live is_playing = not game.trip.is_over() and game.trip.side() == side
 
   <p class="tag {side.name}" class.playing={@is_playing}>
-    <span class="who">{name(side)}</span>
+    <span>
+      {name(side)}
+      if game.settings.opponent != :friend {
+        <small>
+          if game.settings.mood(side) is none { "you" } else { "computer" }
+        </small>
+      }
+    </span>
     <strong class="score" key={game.trip.score(side)}>{game.trip.score(side)}</strong>
   </p>
 }

@@ -1,0 +1,69 @@
+import test_tabs { BrowserTab, css, open_tab, wait }
+import ./driver { drawn, open_game, pick, play, scores, status }
+
+with test_tabs
+
+fn choose(tab: BrowserTab, choice: Str) { tab.click(css("label b", text: choice)) }
+
+test "the computer takes its turn, and finds its word" {
+  tab = open_game("ABC JKLMSTAQQ TXR", opponent: :computer(:sly))
+  play(tab, "AB")
+  wait(5s)
+  expect status(tab) == "Ned scored 5 for START. Tess, pick one or two tiles."
+  expect scores(tab) == ["0", "5"]
+}
+
+test "nobody can pick the computer's tiles while it thinks" {
+  tab = open_game("ABC JKLMNOPQR XY", opponent: :computer(:bored))
+  pick(tab, "A")
+  tab.click("Push")
+  wait(1s)
+  expect status(tab) == "Tess made no new word. Ned is thinking…"
+  expect tab.count(css(".lap button:enabled")) == 0
+}
+
+test "the computer still moves after a reload, and only once with two tabs open" {
+  tab = open_game("ABC JKLMNOPQR XY", opponent: :computer(:bored))
+  other = open_tab("/")
+  pick(tab, "A")
+  tab.click("Push")
+  tab.reload()
+  wait(20s)
+  expect tab.is_visible("Turn 3 of 4")
+  expect drawn(other) == drawn(tab)
+}
+
+test "a new trip has the opponent and the length that were chosen" {
+  tab = open_tab("/")
+  expect tab.texts(css(".tag small")) == ["you", "computer"]
+  tab.click("New trip")
+  choose(tab, "A friend")
+  choose(tab, "To the seaside")
+  tab.click("Set off")
+  expect tab.texts(css(".route p")) == ["Turn 1 of 30 to the seaside"]
+  expect tab.texts(css(".tag small")).is_empty()
+}
+
+test "canceling a new trip leaves the game and its settings alone" {
+  tab = open_game("ABC JKLMNOPQR XY")
+  play(tab, "A")
+  tab.click("New trip")
+  expect tab.is_visible("Setting off ends the trip that you're on.")
+  choose(tab, "Sly computer")
+  tab.click("Cancel")
+  wait(10s)
+  expect drawn(tab) == "BC AJKLMNOPQ XYR"
+}
+
+test "setting off at any moment of a round leaves nothing of the old trip" {
+  tab = open_game("ABC JKLMSTAQQ TXR", opponent: :computer(:bored))
+  pick(tab, "AB")
+  tab.click("Push")
+  wait(each(100ms, 1500ms, 2500ms, 3200ms))
+  tab.click("New trip")
+  tab.click("Set off")
+  dealt = drawn(tab)
+  wait(10s)
+  expect drawn(tab) == dealt and tab.count(css(".tile")) == 23
+  expect status(tab) == "The trip begins. Tess, pick one or two tiles."
+}
