@@ -1,5 +1,7 @@
 import icons { Icon }
 import widgets/tooltips
+import ./arrival { Arrival }
+import ./game
 import ./car { Car }
 import ./new_trip { NewTripDialog }
 import ./route { Route }
@@ -24,6 +26,7 @@ view Page() {
     <Route/>
     <Car/>
     <WordLists/>
+    if game.trip.is_over() { <Arrival/> }
     if @popup == :new_trip { <NewTripDialog on.close={@popup = none}/> }
     <tooltips.Tooltips/>
   </main>

@@ -30,25 +30,29 @@ pub view Lap(side: Side) {
 }
 
 pub view Controls() {
-  live side = game.trip.side()
-
-  <div class="controls {@side.name}">
-    <button
-      class="plain push"
-      class.scoring={game.planned?.word is not none}
-      disabled={game.planned is none}
-      on.click={game.push_picks()}
-    >
-      "Push"
-      <Icon name={if @side == :left { icons.arrow_big_right } else { icons.arrow_big_left }}/>
-    </button>
-    <button
-      class="plain minor"
-      disabled={game.picks.places().size < 2}
-      on.click={game.swap_picks()}
-    >
-      <Icon name={icons.arrow_left_right}/>
-      "Swap"
-    </button>
+  <div class="controls {game.trip.side().name}">
+    if game.trip.is_over() {
+      <button class="plain push scoring" on.click={game.start(game.settings)}>"Again"</button>
+    } else {
+      <TurnButtons/>
+    }
   </div>
+}
+
+view TurnButtons() {
+  <button
+    class="plain push"
+    class.scoring={game.planned?.word is not none}
+    disabled={game.planned is none}
+    on.click={game.push_picks()}
+  >
+    "Push"
+    <Icon
+      name={if game.trip.side() == :left { icons.arrow_big_right } else { icons.arrow_big_left }}
+    />
+  </button>
+  <button class="plain minor" disabled={game.picks.places().size < 2} on.click={game.swap_picks()}>
+    <Icon name={icons.arrow_left_right}/>
+    "Swap"
+  </button>
 }

@@ -1,0 +1,58 @@
+// The end of a trip: who won, with which words, and which ones got away.
+
+import widgets/dialog
+import ./commentary
+import ./game
+import ./recap { Miss }
+import ./seat { Side }
+import ./sibling { name }
+
+// The pause lets the last word be seen before the result covers it.
+const pause = 1200ms
+
+pub view Arrival() {
+  var is_open = false
+  live misses = recap.misses(game.trip)
+
+  task open_soon {
+    await sleep(pause)
+    @is_open = true
+  }
+
+  if @is_open {
+    <dialog.Dialog aria-label="The end of the trip" on.close={@is_open = false}>
+      <hgroup>
+        <p>"Are we there yet? Yes! We're at {game.settings.destination.label}."</p>
+        <h2>{commentary.verdict(game.trip)}</h2>
+      </hgroup>
+      <div class="results">
+        for side in Side.all {
+          <Result side={side} misses={@misses.filter(miss => miss.side == side)}/>
+        }
+      </div>
+      <footer>
+        <button on.click={@is_open = false}>"See the seat"</button>
+        <button class="primary" autofocus on.click={game.start(game.settings)}>
+          "Drive again"
+        </button>
+      </footer>
+    </dialog.Dialog>
+  }
+}
+
+view Result(side: Side, misses: [Miss]) {
+  words = game.trip.words(side).map(word => word.text)
+
+  <section class="result {side.name}" class.winner={game.trip.leader() == side}>
+    <h3>{name(side)} <strong>" {game.trip.score(side)}"</strong></h3>
+    <p class="made">
+      if words.is_empty() { "No words this time." } else { {words.join(", ")} }
+    </p>
+    if not misses.is_empty() {
+      <h4>"The ones that got away"</h4>
+      <p class="missed">
+        {misses.map(miss => "{miss.word} (turn\u{a0}{miss.turn_number})").join(", ")}
+      </p>
+    }
+  </section>
+}

@@ -1,0 +1,40 @@
+import test_tabs { BrowserTab, css, wait }
+import ./driver { open_game, play }
+
+with test_tabs
+
+fn finish(picture: Str, first: Str, second: Str) -> BrowserTab {
+  tab = open_game(picture, road: [:straight, :straight])
+  play(tab, first)
+  play(tab, second)
+  wait(2s)
+  tab
+}
+
+test "the result names the winner, the words and what got away" {
+  tab = finish("STQ ARTJDOGKL XY", "Q", "X")
+  expect tab.texts(css("dialog h2")) == ["Ned wins, 3 to 0."]
+  expect tab.texts(css(".result h3")) == ["Tess 0", "Ned 3"]
+  expect tab.texts(css(".winner h3")) == ["Ned 3"]
+  expect tab.texts(css(".made")) == ["No words this time.", "DOG"]
+  expect tab.texts(css(".left .missed")) == ["START (turn 1)"]
+  expect tab.count(css(".right .missed")) == 0
+}
+
+test "level scores are a tie" {
+  tab = finish("ABC JKLMNOPQR XY", "A", "X")
+  expect tab.texts(css("dialog h2")) == ["It's a tie, at 0 each."]
+  expect tab.count(css(".winner")) == 0
+}
+
+test "another trip can start from the result, or from the seat behind it" {
+  tab = finish("ABC JKLMNOPQR XY", "A", "X")
+  if each(false, true) {
+    tab.click("See the seat")
+    tab.click("Again")
+  } else {
+    tab.click("Drive again")
+  }
+
+  expect tab.is_visible("Turn 1 of 18") and tab.count(css("dialog")) == 0
+}
