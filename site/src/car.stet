@@ -15,6 +15,8 @@ live status = if game.playback is some(now) {
   commentary.in_motion(now.turn, now.beat)
 } else if game.planned is some(turn) {
   commentary.forecast(turn)
+} else if game.hint is some(best) {
+  commentary.hint(best)
 } else {
   "{commentary.last_turn(game.trip)} {commentary.prompt(game.trip, game.is_computer_thinking)}"
 }

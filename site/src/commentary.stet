@@ -27,6 +27,13 @@ pub fn forecast(turn: Turn) -> Text {
   }
 }
 
+pub fn hint(best: Turn) -> Text {
+  "Psst, {name(best.side)}: " + match best.word {
+    some(word) => "you can make a word of {word.text.size} letters."
+    none => "there's no word this turn, so push anything."
+  }
+}
+
 pub fn in_motion(turn: Turn, beat: Beat) -> Text {
   if beat == :bending { "Hold on! Here's the bend." } else { "{name(turn.side)} pushes…" }
 }

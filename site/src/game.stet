@@ -20,6 +20,9 @@ live saved =
 pub data Playback { before: Trip, turn: Turn, beat: Beat }
 
 pub var picks = Picks()
+
+// The best that this turn allows, once the player has asked.
+pub var hint: Turn? = none
 pub var playback: Playback? = none
 
 live latest = @saved.value.replay() else panic("only playable games are read or saved")
@@ -46,6 +49,9 @@ pub live planned: Turn? = match @picks.push {
   else => none
 }
 
+pub live reveals_left = @saved.value.reveals_left(@trip.side())
+pub live can_reveal = @hint?.word is not none and @saved.value.may_reveal()
+
 fn new_seed() -> Int { Random.below(1_000_000_000) }
 
 pub fn start(chosen: Settings) {
@@ -63,6 +69,18 @@ pub fn push_picks() {
   if @planned is some(turn) { play(turn.push, [:shoving, :dropping]) }
 }
 
+pub fn ask_for_hint() {
+  if not @can_pick { return }
+  @hint = computer.best_turn(@trip)
+  @picks = Picks()
+}
+
+pub fn reveal_hint() {
+  if not @can_reveal { return }
+  @picks = Picks(@hint?.push)
+  @saved.change(it => it.note_reveal())
+}
+
 task play_for_computer {
   run while @is_computer_thinking
   restart on @saved.value
@@ -77,7 +95,7 @@ action play(push: Push, beats: List<Beat>) {
 
   before = @latest
   turn = before.preview(push)
-  @picks = Picks()
+  clear_plans()
 
   // Another tab may have played this turn already, and then the push is for a seat that's gone.
   expected = @saved.value
@@ -101,5 +119,10 @@ action play(push: Push, beats: List<Beat>) {
 fn forget_turn() {
   play.stop()
   @playback = none
+  clear_plans()
+}
+
+fn clear_plans() {
   @picks = Picks()
+  @hint = none
 }

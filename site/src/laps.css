@@ -66,6 +66,8 @@
 .minor { background: #fff2; color: var(--cream); font-size: max(12px, 0.2 * var(--u)); font-weight: 600; }
 .minor:enabled:hover { background: #fff4; }
 
+.count { padding-inline: 0.4em; border-radius: 1em; background: var(--mustard); color: var(--ink); }
+
 @container (width < 700px) {
   .controls {
     top: calc((var(--height) - 1.6) * var(--u));

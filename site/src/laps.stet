@@ -35,6 +35,7 @@ pub view Controls() {
       <button class="plain push scoring" on.click={game.start(game.settings)}>"Again"</button>
     } else {
       <TurnButtons/>
+      <HintButton/>
     }
   </div>
 }
@@ -54,5 +55,25 @@ view TurnButtons() {
   <button class="plain minor" disabled={game.picks.places().size < 2} on.click={game.swap_picks()}>
     <Icon name={icons.arrow_left_right}/>
     "Swap"
+  </button>
+}
+
+// The first press says how long the best word is, and the second lines up its tiles.
+view HintButton() {
+  live is_asked = game.hint is not none
+
+  <button
+    class="plain minor"
+    aria-label={if @is_asked { "Show it, {game.reveals_left} left" } else { "Hint" }}
+    disabled={if @is_asked { not game.can_reveal } else { not game.can_pick }}
+    on.click={if @is_asked { game.reveal_hint() } else { game.ask_for_hint() }}
+  >
+    if @is_asked {
+      "Show it"
+      <span class="count">{game.reveals_left}</span>
+    } else {
+      <Icon name={icons.lightbulb}/>
+      "Hint"
+    }
   </button>
 }

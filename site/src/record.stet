@@ -5,7 +5,9 @@ import json { Json }
 import ./computer { Mood }
 import ./deal { Destination }
 import ./seat { Push, Seat, Side, spell }
-import ./trip { Stretch, Trip }
+import ./trip { Stretch, Trip, side_at }
+
+const reveals_each = 3
 
 pub type Opponent = friend | computer(mood: Mood)
 
@@ -23,6 +25,8 @@ pub data Record {
   right: Text,
   road: List<Stretch>,
   pushes: List<Push> = [],
+  // The turns on which a player was shown the best word.
+  revealed: List<Int> = [],
 }
 
 Record is Json
@@ -50,6 +54,19 @@ pub fn Record.replay(self) -> Trip? {
   }
 
   trip
+}
+
+pub fn Record.reveals_left(self, side: Side) -> Int {
+  reveals_each - @revealed.count(turn => side_at(turn) == side)
+}
+
+// Seeing the same turn's word a second time costs nothing.
+pub fn Record.may_reveal(self) -> Bool {
+  @revealed.has(@pushes.size) or @reveals_left(side_at(@pushes.size)) > 0
+}
+
+pub fn Record.note_reveal(edit self) {
+  if not @revealed.has(@pushes.size) { @revealed.push(@pushes.size) }
 }
 
 pub fn read_record(text: Str) -> Record? {

@@ -1,0 +1,51 @@
+import test_tabs { css }
+import ./driver { open_game, pick, play, push, scores, status }
+import ./trip { Stretch }
+
+with test_tabs
+
+test "a hint gives the length of the best word, and then lines up its tiles" {
+  tab = open_game("TQS ARTJKLMNO XY")
+  pick(tab, "Q")
+  tab.click("Hint")
+  expect status(tab) == "Psst, Tess: you can make a word of 5 letters."
+  tab.click("Show it, 3 left")
+  expect status(tab) == "Push to score 5 for START!"
+  push(tab)
+  expect scores(tab) == ["5", "0"]
+  expect tab.is_visible("Hint")
+}
+
+test "a hint says so when there's no word, and has nothing to show" {
+  tab = open_game("ABC JKLMNOPQR XY")
+  tab.click("Hint")
+  expect status(tab) == "Psst, Tess: there's no word this turn, so push anything."
+  expect tab.is_disabled("Show it, 3 left")
+}
+
+test "showing the same turn again is free, even after a reload" {
+  tab = open_game("TQS ARTJKLMNO XY")
+  tab.click("Hint")
+  tab.click("Show it, 3 left")
+  tab.reload()
+  tab.click("Hint")
+  tab.click("Show it, 2 left")
+  expect tab.is_visible("Show it, 2 left") and tab.count(css(".held")) == 2
+}
+
+test "each sibling can be shown three words a trip" {
+  tab = open_game("TQS ARTJKLMNO XYZVW", road: List.filled(8, Stretch.straight))
+  for shown, reply in ["X", "Y", "Z"] {
+    tab.click("Hint")
+    tab.click("Show it, {3 - shown} left")
+    pick(tab, "STQ")
+    push(tab)
+    play(tab, reply)
+  }
+
+  tab.click("Hint")
+  expect tab.is_disabled("Show it, 0 left")
+  play(tab, "Q")
+  tab.click("Hint")
+  expect tab.is_visible("Show it, 3 left")
+}
