@@ -2,22 +2,28 @@ import icons { Icon }
 import widgets/tooltips
 import ./arrival { Arrival }
 import ./game
+import ./help { HelpDialog }
+import ./keyboard
 import ./car { Car }
 import ./new_trip { NewTripDialog }
 import ./route { Route }
 import ./scores { WordLists }
 
-type Popup = new_trip
+type Popup = help | new_trip
 
 var popup: Popup? = none
 
 view Page() {
-  <main>
+  <main on.keydown={keyboard.press(event)}>
     <header>
       <hgroup>
         <h1>"The Middle of the Seat"</h1>
         <p>"Shove letters in from your side. Land a word on the middle."</p>
       </hgroup>
+      <button class="ghost" aria-label="How to play" on.click={@popup = :help}>
+        <Icon name={icons.circle_question_mark}/>
+        <span class="wide-only">"How to play"</span>
+      </button>
       <button aria-label="New trip" on.click={@popup = :new_trip}>
         <Icon name={icons.car}/>
         <span class="wide-only">"New trip"</span>
@@ -27,6 +33,7 @@ view Page() {
     <Car/>
     <WordLists/>
     if game.trip.is_over() { <Arrival/> }
+    if @popup == :help { <HelpDialog on.close={@popup = none}/> }
     if @popup == :new_trip { <NewTripDialog on.close={@popup = none}/> }
     <tooltips.Tooltips/>
   </main>

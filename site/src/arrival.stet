@@ -1,11 +1,10 @@
 // The end of a trip: who won, with which words, and which ones got away.
 
 import widgets/dialog
-import ./commentary
+import ./commentary { name }
 import ./game
 import ./recap { Miss }
 import ./seat { Side }
-import ./sibling { name }
 
 // The pause lets the last word be seen before the result covers it.
 const pause = 1200ms

@@ -6,6 +6,7 @@
   --sibling-top: 1.45;
   --sibling-width: 2.7;
   --backrest-top: 2.85;
+  --planner-height: 1.5;
   --row-left: 3;
   --row-top: 4.95;
   --floor-top: 6.75;
@@ -57,10 +58,10 @@
 .floor { inset: calc(var(--floor-top) * var(--u)) 0 0; background: #2b2524; }
 
 .middle-seat {
-  top: calc((var(--row-top) - 1.5) * var(--u));
+  top: calc((var(--row-top) - var(--planner-height)) * var(--u));
   left: calc((var(--row-left) + 3.97) * var(--u));
   width: calc(1.06 * var(--u));
-  height: calc(2.6 * var(--u));
+  height: calc((var(--planner-height) + 1.1) * var(--u));
   border-radius: calc(0.2 * var(--u));
   outline: 2px dashed var(--mustard);
   outline-offset: -2px;
@@ -87,6 +88,7 @@
     --sibling-top: 1.5;
     --sibling-width: 2.5;
     --backrest-top: 4.1;
+    --planner-height: 1.7;
     --row-left: 0.15;
     --row-top: 6.35;
     --floor-top: 8.85;

@@ -1,9 +1,14 @@
 // The sentences that say what has happened and what to do next.
 
 import ./scoring { longest_new_word, points }
-import ./sibling { name }
+import ./seat { Side }
 import ./spots { Beat }
 import ./trip { Trip, Turn }
+
+pub table name(side: Side) -> Str {
+  :left  => "Tess"
+  :right => "Ned"
+}
 
 pub fn last_turn(trip: Trip) -> Text {
   turn = trip.turns.last() else return "The trip begins."

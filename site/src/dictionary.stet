@@ -5,6 +5,8 @@ pub const alphabet = "ABCDEGHILMNOPRST"
 const word_list: Str = embed "words.txt"
 const words = Set.of(word_list.words().list().map(word => Text(word)))
 
+pub const size = words.size
+
 pub fn is_word(text: Str) -> Bool { words.has(text) }
 
 test "every word has three to nine letters that a tile can have" {

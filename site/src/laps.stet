@@ -1,9 +1,10 @@
 // The trays on the siblings' laps, and the buttons between them.
 
 import icons { Icon }
+import ./commentary { name }
 import ./game
+import ./keyboard
 import ./seat { Side, spell }
-import ./sibling
 
 // The tiles are drawn over this by `Tiles`, so that they can move freely. Each has a button
 // underneath, which stays in the lap while the tile is picked.
@@ -14,19 +15,27 @@ pub view Lap(side: Side) {
     class="lap {side.name}"
     class.active={@is_active}
     role="group"
-    aria-label="{sibling.name(side)}'s lap"
+    aria-label="{name(side)}'s lap"
   >
     for place, tile in game.trip.seat.lap(side) key place {
       <button
         class="plain socket"
         disabled={not @is_active}
         aria-pressed={@is_active and game.picks.places().has(place)}
-        on.click={game.toggle_pick(place)}
+        on.click={
+          game.toggle_pick(place)
+          ready_to_push(event)
+        }
       >
         {spell([tile])}
       </button>
     }
   </div>
+}
+
+// After a click with the pointer, Enter should push. Someone who tabbed here keeps their place.
+fn ready_to_push(event: PointerEvent) {
+  if event.click_count > 0 { keyboard.focus_push() }
 }
 
 pub view Controls() {
@@ -42,6 +51,7 @@ pub view Controls() {
 
 view TurnButtons() {
   <button
+    id="push"
     class="plain push"
     class.scoring={game.planned?.word is not none}
     disabled={game.planned is none}
@@ -52,7 +62,14 @@ view TurnButtons() {
       name={if game.trip.side() == :left { icons.arrow_big_right } else { icons.arrow_big_left }}
     />
   </button>
-  <button class="plain minor" disabled={game.picks.places().size < 2} on.click={game.swap_picks()}>
+  <button
+    class="plain minor"
+    disabled={game.picks.places().size < 2}
+    on.click={
+      game.swap_picks()
+      ready_to_push(event)
+    }
+  >
     <Icon name={icons.arrow_left_right}/>
     "Swap"
   </button>
@@ -66,7 +83,10 @@ view HintButton() {
     class="plain minor"
     aria-label={if @is_asked { "Show it, {game.reveals_left} left" } else { "Hint" }}
     disabled={if @is_asked { not game.can_reveal } else { not game.can_pick }}
-    on.click={if @is_asked { game.reveal_hint() } else { game.ask_for_hint() }}
+    on.click={
+      if @is_asked { game.reveal_hint() } else { game.ask_for_hint() }
+      ready_to_push(event)
+    }
   >
     if @is_asked {
       "Show it"

@@ -1,7 +1,7 @@
 fieldset { margin: 0; padding: 0; border: 0; }
 .choices { display: grid; gap: 8px; }
-.two { grid-template-columns: repeat(auto-fit, minmax(12rem, 1fr)); }
-.three { grid-template-columns: repeat(auto-fit, minmax(8.5rem, 1fr)); }
+.two { grid-template-columns: 1fr 1fr; }
+.three { grid-template-columns: repeat(auto-fit, minmax(7.5rem, 1fr)); }
 
 .choice {
   display: flex;

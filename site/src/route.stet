@@ -1,9 +1,9 @@
 // The road ahead: a strip that shows every bend of the trip, and a sign for this turn's.
 
 import icons { Icon }
+import ./commentary { name }
 import ./game
 import ./seat { Side }
-import ./sibling { name }
 import ./trip { Stretch, side_at }
 
 pub view Route() {

@@ -1,9 +1,9 @@
 // Each sibling's score, and the words that it came from.
 
+import ./commentary { name }
 import ./game
 import ./scoring { points }
 import ./seat { Side }
-import ./sibling { name }
 
 pub view ScoreTag(side: Side) {
   live is_playing = not game.trip.is_over() and game.trip.side() == side

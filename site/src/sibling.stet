@@ -1,14 +1,39 @@
 // The two siblings. Both are drawn facing right, and the styles turn Ned around.
 
+import ./banter { Expression }
+import ./game
 import ./seat { Side }
 
-pub table name(side: Side) -> Str {
-  :left  => "Tess"
-  :right => "Ned"
+table mouth(expression: Expression) -> Str {
+  :calm      => "M108 157q16 11 32 0q-16 11-32 0Z"
+  :thinking  => "M114 162q12-4 24-3q-12-1-24 3Z"
+  :straining => "M108 154h32q5 7 0 14h-32q-5-7 0-14Z"
+  :delighted => "M102 150q22 4 44 0q-22 44-44 0Z"
+  :sulking   => "M110 166q14-12 28 0q-14-12-28 0Z"
+  :startled  => "M114 162q10-22 20 0q-10 22-20 0Z"
+}
+
+table brows(expression: Expression) -> Str {
+  :calm or :delighted    => "M88 104l18-2M140 102l18 2"
+  :thinking              => "M88 106l18 1M140 101l18-2"
+  :straining or :sulking => "M86 103l22 9M138 112l22-9"
+  :startled              => "M88 103l18-6M140 97l18 6"
+}
+
+fn expression_of(side: Side) -> Expression {
+  now = game.playback else return banter.expression(game.trip, side)
+  if now.beat == :bending { :startled } else if now.turn.side == side { :straining } else { :calm }
 }
 
 pub view Sibling(side: Side) {
-  <svg class="sibling {side.name}" viewBox="0 0 240 400" aria-hidden="true">
+  live expression = expression_of(side)
+
+  <svg
+    class="sibling {side.name}"
+    data-expression={@expression.name}
+    viewBox="0 0 240 400"
+    aria-hidden="true"
+  >
     <Body/>
     <g class="head">
       if side == :left { <Bunches/> }
@@ -16,16 +41,30 @@ pub view Sibling(side: Side) {
       <circle class="skin" cx="192" cy="122" r="14"/>
       <rect class="skin" x="50" y="44" width="140" height="142" rx="66"/>
       if side == :left { <Fringe/> } else { <Cap/> }
-      <Face/>
+      <Face expression={@expression}/>
     </g>
+    <Arms/>
   </svg>
+  if game.playback is none and banter.remark(game.trip, side) is some(remark) {
+    <p class="bubble {side.name}" aria-hidden="true">{remark}</p>
+  }
 }
 
 view Body() {
   <rect class="neck" x="102" y="170" width="36" height="40" rx="12"/>
-  <path class="shirt" d="M32 400V276q0-76 70-80q18 20 36 0q70 4 70 80V400Z"/>
-  <path class="stripes" d="M42 250H198M34 290H206M33 330H207M33 370H207"/>
-  <path class="belt" d="M58 206L200 400"/>
+  <path class="shirt" d="M52 400V244q0-44 50-48q18 20 36 0q50 4 50 48V400Z"/>
+  <path class="stripes" d="M52 250H188M52 290H188M52 330H188M52 370H188"/>
+  <path class="belt" d="M76 203L180 380"/>
+}
+
+view Arms() {
+  for shoulder in [58, 182] {
+    <g class="arm" class.inner={shoulder > 120} style.transform-origin="{shoulder}px 228px">
+      <rect class="skin" x={shoulder - 13} y="228" width="26" height="116" rx="13"/>
+      <circle class="skin" cx={shoulder} cy="340" r="18"/>
+      <rect class="sleeve" x={shoulder - 19} y="210" width="38" height="72" rx="17"/>
+    </g>
+  }
 }
 
 view Bunches() {
@@ -45,7 +84,7 @@ view Cap() {
   <circle class="peak" cx="120" cy="22" r="7"/>
 }
 
-view Face() {
+view Face(expression: Expression) {
   <circle class="cheek" cx="80" cy="146" r="12"/>
   <circle class="cheek" cx="166" cy="146" r="12"/>
   <g class="eyes">
@@ -54,5 +93,6 @@ view Face() {
     <circle class="pupil" cx="102" cy="124" r="7"/>
     <circle class="pupil" cx="152" cy="124" r="7"/>
   </g>
-  <path class="line" d="M108 157q16 11 32 0"/>
+  <path class="line" d={brows(expression)}/>
+  <path class="line mouth" d={mouth(expression)}/>
 }

@@ -1,0 +1,67 @@
+// The rules, for a player.
+
+import widgets/dialog
+import widgets/shortcuts { KeyCaps }
+import ./dictionary
+import ./seat { middle, row_size }
+
+pub view HelpDialog(on.close) {
+  <dialog.Dialog aria-label="How to play" on.close={on.close()}>
+    <h2>"How to play"</h2>
+    <Example/>
+    <ol>
+      <li>
+        <b>"Push one or two tiles in from your side. "</b>
+        "The row slides along, and whatever falls off the far end lands in your sibling's lap."
+      </li>
+      <li>
+        <b>"Land a word on the middle. "</b>
+        "It needs three letters or more, reads left to right, and scores a point a letter. "
+        "Only the longest new word counts, and each word scores once a trip."
+      </li>
+      <li>
+        <b>"Watch for bends. "</b>
+        "A bend slides everything one more place after your push, before the row is read. "
+        "The tile with the dotted ring slips out of a lap to fill the gap."
+      </li>
+      <li><b>"Be ahead when you arrive."</b></li>
+    </ol>
+    <p class="muted">
+      "The tiles use only the letters {dictionary.alphabet}, and the game knows "
+      "{dictionary.size.with_commas()} words. You see whether a word counts before you push."
+    </p>
+    <p class="muted wide-only">
+      "You can type the letters. " <KeyCaps keys="enter"/> " pushes, " <KeyCaps keys="backspace"/>
+      " puts one back, and " <KeyCaps keys="left"/> " swaps two."
+    </p>
+    <footer><button class="primary" autofocus on.click={on.close()}>"Got it"</button></footer>
+  </dialog.Dialog>
+}
+
+view Example() {
+  <div
+    class="example"
+    role="img"
+    aria-label="Pushing S and T into a row that starts A, R, E makes STARE, and drops two tiles."
+  >
+    <Strip letters="STAREBOLING" row_start={2} word_size={0}/>
+    <p>"Tess pushes S and T, scores 5, and drops N and G into Ned's lap."</p>
+    <Strip letters="STAREBOLING" row_start={0} word_size={5}/>
+  </div>
+}
+
+view Strip(letters: Str, row_start: Int, word_size: Int) {
+  <div class="strip">
+    for index, letter in letters.bytes key index {
+      place = index - row_start
+      <span
+        class.off={place < 0 or place >= row_size}
+        class.middle={place == middle}
+        class.word={index < word_size}
+        style.grid-column={place + 3}
+      >
+        "{Char(letter)}"
+      </span>
+    }
+  </div>
+}

@@ -1,0 +1,43 @@
+// Playing by typing. Each key leaves the focus on Push, so that Enter needs no shortcut.
+
+import widgets/shortcuts { Command, Listener }
+import ./game
+import ./seat { Letter, spell }
+
+type Key = letter(Letter) | take_back | swap
+
+var listener = Listener()
+
+live letter_commands = game.trip.lap().map(tile => Command {
+  id: Key.letter(tile.letter),
+  label: "Pick {spell([tile])}",
+  keys: spell([tile]).lower_ascii(),
+})
+
+live commands = @letter_commands + [
+  Command { id: Key.take_back, label: "Put a tile back", keys: "backspace" },
+  Command { id: Key.swap, label: "Swap the two tiles", keys: "left" },
+  Command { id: Key.swap, label: "Swap the two tiles", keys: "right" },
+]
+
+pub fn press(event: KeyEvent) {
+  if not game.can_pick or event.repeat { return }
+  key = @listener.press(event, @commands) else return
+  match key {
+    :letter(letter) => pick_letter(letter)
+    :take_back => if game.picks.places().last() is some(place) { game.toggle_pick(place) }
+    :swap => game.swap_picks()
+  }
+
+  focus_push()
+}
+
+// Picks another tile with this letter, or puts one back if they're all picked.
+fn pick_letter(letter: Letter) {
+  lap = game.trip.lap()
+  places = List.filled_by(lap.size, place => place).filter(place => lap[place].letter == letter)
+  free = places.first_where(place => not game.picks.places().has(place))
+  game.toggle_pick(free else places.last() else return)
+}
+
+pub fn focus_push() { Window.focus("push") }

@@ -1,0 +1,55 @@
+import test_tabs { BrowserTab, css, wait }
+import ./driver { drawn, open_game, pick, socket }
+
+with test_tabs
+
+fn press_all(tab: BrowserTab, keys: Str) {
+  for key in keys.words() { tab.press(key) }
+}
+
+// Between turns the focus is on a disabled button, which mustn't swallow the next key.
+test "turn after turn can be typed" {
+  tab = open_game("ABC JKLMNOPQR XY")
+  press_all(tab, "c a enter")
+  wait(1s)
+  press_all(tab, "y enter")
+  wait(1s)
+  expect drawn(tab) == "BC AJKLMNOPY XQR"
+}
+
+test "keys swap and take back, and letters that aren't in the lap do nothing" {
+  tab = open_game("ABC JKLMNOPQR XY")
+  press_all(tab, "backspace x a b backspace c left enter")
+  wait(1s)
+  expect drawn(tab) == "B CAJKLMNOP XYQR"
+}
+
+test "typing a letter twice picks two of it, or puts back the only one" {
+  tab = open_game("ABA JKLMNOPQR XY")
+  press_all(tab, "b b")
+  expect tab.count(css(".held")) == 0
+  press_all(tab, "a a")
+  expect tab.texts(css(".held")) == ["A", "A"]
+}
+
+test "Enter pushes after a click, but picks on a tile that was reached by the keyboard" {
+  tab = open_game("ABC JKLMNOPQR XY")
+  tab.press_in(socket("left", "C"), "enter")
+  expect tab.is_focused(socket("left", "C"))
+  pick(tab, "A")
+  tab.press("enter")
+  wait(1s)
+  expect drawn(tab) == "B CAJKLMNOP XYQR"
+}
+
+test "typing doesn't reach the game through a dialog, or on the computer's turn" {
+  tab = open_game("ABC JKLMNOPQR XY", opponent: :computer(:bored))
+  tab.click("How to play")
+  tab.press("a")
+  expect tab.count(css(".held")) == 0
+  tab.click("Got it")
+  press_all(tab, "a enter")
+  wait(1s)
+  tab.press("x")
+  expect tab.count(css(".held")) == 0
+}
