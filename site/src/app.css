@@ -2,3 +2,10 @@ header { display: flex; align-items: center; gap: 8px; width: min(100%, 1080px);
 hgroup { flex: 1; }
 h1 { font-size: clamp(1.05rem, 4.4cqw, 1.6rem); font-weight: 800; line-height: 1.15; }
 hgroup p { margin: 0; font-size: clamp(0.75rem, 3cqw, 0.95rem); line-height: 1.25; }
+
+header button[aria-pressed] { background: none; color: inherit; }
+
+@container (width < 700px) {
+  header { gap: 0; }
+  hgroup p { display: none; }
+}

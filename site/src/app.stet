@@ -2,6 +2,7 @@ import icons { Icon }
 import widgets/tooltips
 import ./arrival { Arrival }
 import ./game
+import ./sound
 import ./help { HelpDialog }
 import ./keyboard
 import ./car { Car }
@@ -20,6 +21,14 @@ view Page() {
         <h1>"The Middle of the Seat"</h1>
         <p>"Shove letters in from your side. Land a word on the middle."</p>
       </hgroup>
+      <button
+        class="ghost icon"
+        aria-label="Sound"
+        aria-pressed={not sound.is_muted}
+        on.click={sound.toggle_mute()}
+      >
+        <Icon name={if sound.is_muted { icons.volume_x } else { icons.volume_2 }}/>
+      </button>
       <button class="ghost" aria-label="How to play" on.click={@popup = :help}>
         <Icon name={icons.circle_question_mark}/>
         <span class="wide-only">"How to play"</span>

@@ -87,3 +87,19 @@ test "a push in one tab clears the picks in another" {
   expect drawn(other) == "B CAJKLMNOP XYQR"
   expect other.is_disabled("Push")
 }
+
+test "the sound stays off once it's turned off" {
+  tab = open_tab("/")
+  expect tab.attribute("Sound", "aria-pressed") == "true"
+  tab.click("Sound")
+  tab.reload()
+  expect tab.attribute("Sound", "aria-pressed") == "false"
+}
+
+test "a turn with every sound in it plays to its end" {
+  tab = open_game("ABCD JDOGMNPQR XY", road: [:bend(:right), :straight])
+  tab.click("Sound")
+  play(tab, "C")
+  expect scores(tab) == ["3", "0"]
+  expect tab.browser_messages().is_empty()
+}

@@ -13,8 +13,14 @@ pub fn open_game(
 ) -> BrowserTab {
   [left, row, right] = picture.split(' ').list() else panic("a seat has three parts")
   record = Record { settings: Settings { opponent }, left, row, right, road }
+  open_quietly(json.encode(record))
+}
+
+// The sound is off, since only Chromium can play it and the simulated browser is much faster.
+pub fn open_quietly(saved_game: Text?) -> BrowserTab {
   tab = open_blank_tab()
-  tab.store(:local, "game", json.encode(record))
+  tab.store(:local, "muted", "true")
+  tab.store(:local, "game", saved_game)
   tab.visit("/")
   tab
 }

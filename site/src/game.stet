@@ -6,6 +6,7 @@ import ./picks { Picks }
 import ./record { Record, Settings, read_record }
 import ./seat { Push, Side }
 import ./scoring { Word }
+import ./sound
 import ./spots { Beat }
 import ./trip { Trip, Turn }
 
@@ -60,7 +61,9 @@ pub fn start(chosen: Settings) {
 }
 
 pub fn toggle_pick(place: Int) {
-  if @can_pick { @picks.toggle(place) }
+  if not @can_pick { return }
+  @picks.toggle(place)
+  sound.pick()
 }
 
 pub fn swap_picks() { @picks.swap() }
@@ -110,10 +113,12 @@ action play(push: Push, beats: List<Beat>) {
   bend: List<Beat> = if before.bend() is none { [] } else { [:bending] }
   for beat in beats + bend {
     @playback = Playback { before, turn, beat }
+    sound.beat(beat)
     await sleep(beat.length)
   }
 
   @playback = none
+  if turn.word is some(word) { sound.word(word.text.size) }
 }
 
 fn forget_turn() {
