@@ -103,3 +103,20 @@ test "a turn with every sound in it plays to its end" {
   expect scores(tab) == ["3", "0"]
   expect tab.browser_messages().is_empty()
 }
+
+test "a push for a turn that another tab has just played is dropped" {
+  tab = open_game("ABC JKLMNOPQR XY")
+  before = tab.stored(:local, "game") else ""
+  play(tab, "A")
+  after = tab.stored(:local, "game")
+  tab.store(:local, "game", before)
+  pick(tab, "CB")
+  tab.store(:local, "game", after, is_heard: false)
+  push(tab)
+  expect drawn(tab) == "BC AJKLMNOPQ XYR"
+}
+
+test "clicking at random never breaks the page" {
+  set_time_limit(120s)
+  open_game("STAE RATEMOCEN PETR", opponent: :computer(:sweet)).run_random_steps(80)
+}

@@ -1,0 +1,42 @@
+// These measure the real layout, since the styles and not the code decide where a tile is drawn.
+
+import test_tabs { BoundingBox, css, wait }
+import ./driver { open_game, pick }
+
+with test_tabs
+
+fn center(box: BoundingBox) -> (F64, F64) { (box.x + box.width / 2.0, box.y + box.height / 2.0) }
+
+fn is_over(tile: BoundingBox, area: BoundingBox) -> Bool {
+  (x, y) = center(tile)
+  area.x < x < area.x + area.width and area.y < y < area.y + area.height
+}
+
+test "each tile lies on its own button, and the fifth of the row on the middle seat" {
+  set_time_limit(120s)
+  (left, right) = each(("ABCDEFG", "HISTUVW"), ("A", "BCDEFGHISTUVW"))
+  tab = open_game("{left} JKLMNOPQR {right}")
+  for width in [1280, 760, 390, 320] {
+    tab.resize(width, 800)
+    wait(1s)
+    expect not tab.overflows_horizontally(css("html"))
+    for letter in "{left}{right}".chars {
+      tile = tab.bounding_box(css(".tile", text: "{letter}"))
+      expect is_over(tile, tab.bounding_box(css(".socket", text: "{letter}")))
+      expect not tile.overlaps(tab.bounding_box(css(".controls")))
+    }
+
+    middle_seat = tab.bounding_box(css(".middle-seat"))
+    expect is_over(tab.bounding_box(css(".tile", text: "N")), middle_seat)
+    expect is_over(tab.bounding_box(css(".line:last-child span:nth-child(5)")), middle_seat)
+  }
+}
+
+test "picked tiles line up beside the row, in the order that they'll read" {
+  tab = open_game("ABC JKLMNOPQR XY")
+  tab.resize(1280, 800)
+  pick(tab, "CA")
+  wait(1s)
+  lefts = ["C", "A", "J"].map(letter => tab.bounding_box(css(".tile", text: letter)).x)
+  expect lefts[0] < lefts[1] < lefts[2]
+}

@@ -1,0 +1,129 @@
+// Whole games, checked against a plain model that keeps each lap and the row as a piece of text.
+
+import random
+import test_tabs { css, wait }
+import ./computer { Mood }
+import ./dictionary { is_word }
+import ./driver { drawn, open_quietly, push, scores }
+import ./record { Record, Settings, read_record }
+import ./seat { picture }
+import ./trip { Stretch }
+
+// Index 0 is the left sibling, and 1 is the right.
+data Model { laps: List<Text>, row: Text, used: List<Text> = [], scores: List<Int> = [0, 0] }
+
+fn model_of(record: Record) -> Model {
+  Model { laps: [record.left, record.right], row: record.row }
+}
+
+fn Model.picture(self) -> Text { "{@laps[0]} {@row} {@laps[1]}" }
+
+fn Model.take_turn(edit self, who: Int, places: [Int], stretch: Stretch) {
+  var letters = "", kept = ""
+  for place in places { letters += @laps[who][place..place + 1] }
+
+  for place, letter in @laps[who].bytes {
+    if not places.has(place) { kept.push(letter) }
+  }
+
+  @laps[who] = kept
+  @enter(who, letters)
+  if stretch is :bend(toward) {
+    uphill = if toward == :right { 0 } else { 1 }
+    giver = if @laps[uphill].size > 1 { uphill } else { 1 - uphill }
+    loose = Text(@laps[giver][..1])
+    @laps[giver] = Text(@laps[giver][1..])
+    @enter(uphill, loose)
+  }
+
+  @score(who)
+}
+
+fn Model.enter(edit self, end: Int, letters: Str) {
+  long = if end == 0 { letters + @row } else { @row + letters }
+  @row = if end == 0 { long[..9] } else { long[letters.size..] }
+  @laps[1 - end] += if end == 0 { long[9..] } else { long[..letters.size] }
+}
+
+fn Model.score(edit self, who: Int) {
+  for size in reverse 3..=9 {
+    for start in 0..=9 - size {
+      word = Text(@row[start..start + size])
+      if start <= 4 < start + size and is_word(word) and not @used.has(word) {
+        @scores[who] += size
+        @used.push(word)
+        return
+      }
+    }
+  }
+}
+
+// The highest score that any push would leave this sibling with.
+fn Model.best_score(self, who: Int, stretch: Stretch) -> Int {
+  var best = 0
+  for first in 0..@laps[who].size {
+    for second in 0..@laps[who].size {
+      var trial = copy self
+      places: List<Int> = if first == second { [first] } else { [first, second] }
+      trial.take_turn(who, places, stretch)
+      best = max(best, trial.scores[who])
+    }
+  }
+
+  best
+}
+
+test "random pushes against the computer match the model, and it misses nothing" {
+  set_time_limit(120s)
+  seed = each(0..6)
+  mood = Mood.all[seed % 3]
+  record = Record(Settings { destination: :seaside }, seed)
+  var trip = record.replay() else panic("a new game is playable")
+  var model = model_of(record), rng = random.new(seed)
+  for turn, stretch in record.road {
+    who = turn % 2
+    best = model.best_score(who, stretch)
+    pushes = computer.all_pushes(trip.lap().size)
+    chosen = if who == 0 {
+      pushes[rng.below(pushes.size)]
+    } else {
+      computer.choose(trip, mood, turn)
+    }
+
+    trip.play(chosen)
+    model.take_turn(who, chosen.places(), stretch)
+    expect picture(trip.seat) == model.picture() and trip.used == model.used
+    expect [trip.score(:left), trip.score(:right)] == model.scores
+    expect who == 0 or model.scores[1] == best
+  }
+}
+
+test "a first visit can be played to the end, and the page agrees with the model" with test_tabs {
+  set_time_limit(120s)
+  tab = open_quietly(none)
+  for round in 0..9 {
+    tab.click("Hint")
+    if round < 3 and tab.is_enabled(css(".minor[aria-label^=Show]")) {
+      tab.click(css(".minor[aria-label^=Show]"))
+    } else {
+      tab.click(css(".lap.active button:first-child"))
+    }
+
+    push(tab)
+    wait(5s)
+    record = read_record(tab.stored(:local, "game") else "") else panic("the game is saved")
+    expect record.pushes.size == 2 * round + 2
+
+    var model = model_of(record)
+    for turn, made in record.pushes {
+      best = model.best_score(turn % 2, record.road[turn])
+      model.take_turn(turn % 2, made.places(), record.road[turn])
+      expect turn % 2 == 0 or model.scores[1] == best
+    }
+
+    expect drawn(tab) == model.picture()
+    expect scores(tab) == model.scores.map(score => "{score}")
+  }
+
+  expect tab.is_visible("Drive again")
+}
