@@ -12,7 +12,11 @@ pub fn Word.end(self) -> Int { @start + @text.size }
 pub fn Word.covers(self, place: Int) -> Bool { @start <= place < @end() }
 
 // A word scores a point for each letter.
-pub fn points(word: Word?) -> Int { word?.text.size else 0 }
+pub fn points(word: Word?) -> Int {
+  claim if word is some(found) { result == found.text.size } else { result == 0 }
+
+  word?.text.size else 0
+}
 
 // Whether the letters from `start` up to `end` are a word that may score.
 pub spec fn may_score(row: [Tile], used: [Text], start: Int, end: Int) -> Bool {

@@ -107,6 +107,10 @@ pub fn Seat.slid(self, toward: Side) -> Seat {
     result.row[..row_size - 1] == @row[1..]
   }
 
+  claim if @left.size + @right.size >= 2 {
+    result.lap(toward).last() == if toward == :left { @row.first() } else { @row.last() }
+  }
+
   claim every side: Side {
     if @lap(side).size > 0 { result.lap(side).size > 0 }
   }

@@ -79,6 +79,8 @@ pub fn Trip.play(edit self, push: Push) {
   require @allows(push)
   spec turn = old @preview(push)
   claim @turns == old @turns + [turn] and @seat == turn.seat
+  claim @score(turn.side) == old @score(turn.side) + points(turn.word)
+  claim @score(turn.side.other) == old @score(turn.side.other)
   claim @start == old @start and @road == old @road
 
   played = @preview(push)
