@@ -25,6 +25,8 @@ main {
   padding: 12px clamp(6px, 2vw, 24px) 40px;
 }
 
+dialog { width: min(34rem, 100vw - 24px); max-width: none; }
+
 /* Whatever belongs to a sibling has the class of their side, and so their color. */
 .left { --side: #d24a35; }
 .right { --side: #4468c9; }

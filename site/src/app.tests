@@ -18,7 +18,7 @@ test "a saved game that can't be played gives way to a new one" {
 
 test "two friends take turns, and tiles drop into each other's laps" {
   tab = open_game("ABC JKLMNOPQR XY")
-  expect status(tab) == "The trip begins. Tess, pick one or two tiles."
+  expect status(tab) == "Land a word on the middle! Tess, pick one or two tiles."
   expect tab.is_disabled("Push") and tab.is_disabled(socket("right", "X"))
   play(tab, "CA")
   expect drawn(tab) == "B CAJKLMNOP XYQR"

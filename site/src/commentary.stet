@@ -11,7 +11,7 @@ pub table name(side: Side) -> Str {
 }
 
 pub fn last_turn(trip: Trip) -> Text {
-  turn = trip.turns.last() else return "The trip begins."
+  turn = trip.turns.last() else return "Land a word on the middle!"
   match turn.word {
     some(word) => "{name(turn.side)} scored {points(word)} for {word.text}."
     none => "{name(turn.side)} made no new word."

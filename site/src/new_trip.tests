@@ -65,5 +65,5 @@ test "setting off at any moment of a round leaves nothing of the old trip" {
   dealt = drawn(tab)
   wait(10s)
   expect drawn(tab) == dealt and tab.count(css(".tile")) == 23
-  expect status(tab) == "The trip begins. Tess, pick one or two tiles."
+  expect status(tab) == "Land a word on the middle! Tess, pick one or two tiles."
 }

@@ -8,7 +8,7 @@ pub view Planner() {
   <div class="planner {game.trip.side().name}">
     if game.can_pick {
       <p class="caption">
-        "After a push of one tile or two"
+        "How the row will read after one tile or two"
         if game.trip.bend() is not none { ", and the bend" }
       </p>
       for each in outlooks(game.trip, game.picks) { <Line outlook={each}/> }

@@ -73,10 +73,16 @@
 @keyframes loom { from { scale: 0.2; opacity: 0; } }
 
 @container (width < 700px) {
-  .route { gap: 0; padding-inline: 4px; }
-  .route > p { width: 5.4rem; font-size: 0.75rem; }
+  .route { display: block; margin: -14px auto 0; padding-inline: 2px; }
+  .route > p { width: auto; font-size: 0.8rem; }
+  .route > p > * { display: inline; }
+  .little-car { top: 1px; width: 28px; }
   .dot { width: 5px; height: 5px; }
-  .bend { width: 14px; height: 14px; border-width: 1px; font-size: 10px; }
+
+  /* Upright, the signs are narrow enough to stand side by side on the longest trip. */
+  .strip li:has(.bend) { grid-template-columns: minmax(0, 18px); }
+  .bend { width: auto; border-width: 0 0 3px; font-size: 10px; rotate: none; }
+  .bend :global(svg) { rotate: none; }
 
   .sign { top: calc(2.1 * var(--u)); flex-direction: column; padding: 0 8px 6px; gap: 0; text-align: center; }
   .diamond { width: 36px; height: 36px; margin-block: -20px 6px; font-size: 18px; }

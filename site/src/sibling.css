@@ -116,9 +116,9 @@
   98% { scale: 1 0.1; }
 }
 
-/* On a phone the bubble goes between the scores, where it leaves the bend's sign clear. */
+/* On a phone the bubble goes between the heads, above the words on the bend's sign. */
 @container (width < 700px) {
-  .bubble { top: calc(0.4 * var(--u)); max-width: calc(3.2 * var(--u)); padding-inline: 6px; }
+  .bubble { top: calc(1.4 * var(--u)); max-width: calc(3.2 * var(--u)); padding-inline: 6px; }
   .bubble.left { left: calc(3.05 * var(--u)); }
   .bubble.right { right: calc(3.05 * var(--u)); }
 }

@@ -6,7 +6,7 @@ import ./seat { Side }
 
 table mouth(expression: Expression) -> Str {
   :calm      => "M108 157q16 11 32 0q-16 11-32 0Z"
-  :thinking  => "M114 162q12-4 24-3q-12-1-24 3Z"
+  :thinking  => "M114 161q14 4 24-5q-10 9-24 5Z"
   :straining => "M108 154h32q5 7 0 14h-32q-5-7 0-14Z"
   :delighted => "M102 150q22 4 44 0q-22 44-44 0Z"
   :sulking   => "M110 166q14-12 28 0q-14-12-28 0Z"
