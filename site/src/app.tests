@@ -28,6 +28,15 @@ test "two friends take turns, and tiles drop into each other's laps" {
   expect status(tab) == "Ned made no new word. Tess, pick one or two tiles."
 }
 
+test "the name tag of the sibling to move is lit, and neither is once the trip is over" {
+  tab = open_game("ABC JKLMNOPQR XY", road: [:straight, :straight])
+  expect tab.texts(css(".playing span")) == ["Tess"]
+  play(tab, "A")
+  expect tab.texts(css(".playing span")) == ["Ned"]
+  play(tab, "X")
+  expect tab.count(css(".playing")) == 0
+}
+
 test "scores and word lists add up, and the trip ends with a winner" {
   tab = open_game("TSQ ARTZZZZZZ JK")
   pick(tab, "ST")

@@ -63,7 +63,7 @@ test "setting off at any moment of a round leaves nothing of the old trip" {
   tab.click("New trip")
   tab.click("Set off")
   dealt = drawn(tab)
-  wait(10s)
-  expect drawn(tab) == dealt and tab.count(css(".tile")) == 23
+  always(() => tab.count(css(".tile")) == 23, () => wait(10s))
+  expect drawn(tab) == dealt
   expect status(tab) == "Land a word on the middle! Tess, pick one or two tiles."
 }

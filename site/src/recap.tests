@@ -14,3 +14,11 @@ test "a word that was found later didn't get away" {
 
   expect trip.used == ["START"] and misses(trip).is_empty()
 }
+
+test "a longer word got away even though a shorter one scored" {
+  var trip = straight_trip("ST ARTXXXXXX XX", 1)
+  trip.play(:two(1, 0))
+
+  expect trip.used == ["ART"]
+  expect misses(trip) == [Miss { turn_number: 1, side: :left, word: "START" }]
+}

@@ -1,5 +1,5 @@
 import test_tabs { BrowserTab, css, open_tab, wait }
-import ./driver { drawn, open_game, pick, play, scores }
+import ./driver { drawn, open_game, pick, play, push, scores }
 
 with test_tabs
 
@@ -19,6 +19,14 @@ test "a turn plays out as a shove, a drop and a bend" {
   expect tab.count(css(".lap button:enabled")) == 0
   wait(1s)
   expect tab.count(css(".lap.right button:enabled")) == 5
+}
+
+test "a shove from the right carries tiles off the left end" {
+  tab = open_game("ABC JKLMNOPQR XY")
+  play(tab, "A")
+  pick(tab, "YX")
+  tab.click("Push")
+  expect [-2, -1, 7, 8].map(place => at_row_place(tab, place).join("")) == ["A", "J", "Y", "X"]
 }
 
 test "the word that scored lights up once the tiles settle" {
@@ -46,6 +54,14 @@ test "the tile that's marked as loose is the one that the bend takes" {
   expect tab.texts(css(".loose")) == ["A"]
   pick(tab, "A")
   expect tab.texts(css(".loose")) == ["B"]
+}
+
+test "a last tile isn't marked as loose, since the bend takes one from the other lap" {
+  tab = open_game("AB JKLMNOPQR XY", road: [:bend(:right)])
+  pick(tab, "A")
+  expect tab.texts(css(".loose")) == ["X"]
+  push(tab)
+  expect drawn(tab) == "B XAJKLMNOP YRQ"
 }
 
 test "a tile that's lined up goes back when it's clicked" {
