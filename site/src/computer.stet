@@ -17,10 +17,6 @@ pub fn all_pushes(lap_size: Size) -> List<Push> {
 
   var pushes = List<Push>()
   for first in 0..lap_size {
-    invariant every push: Push {
-      pushes.has(push) == (push.fits(lap_size) and comes_before(push, first, 0))
-    }
-
     for second in 0..lap_size {
       invariant every push: Push {
         pushes.has(push) == (push.fits(lap_size) and comes_before(push, first, second))
