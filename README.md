@@ -45,7 +45,8 @@ Where the brief is silent, the page decides:
 ## What's proved
 
 The rules are in `seat.stet`, `scoring.stet`, `trip.stet` and `computer.stet`, in site/src. They
-have no vars or views, and these claims about them hold for every seat and every road:
+have no vars or views, and these claims about them hold for every seat and every road. The proofs
+take for granted that each call returns.
 
 - The row always has nine tiles, and a trip always has just the tiles that it started with.
 - A push puts the chosen tiles in at the pusher's end, in order, and moves the rest along. The tiles
@@ -66,8 +67,8 @@ have no vars or views, and these claims about them hold for every seat and every
 - What the claims take as given: looking a word up in the list, which pushes are allowed, and that
   the siblings take turns. The list itself is checked for length and letters, but not against a
   dictionary.
-- Which tile fills a bend's gap, the deal, the road, the computer's moods, hints, and the closing
-  list of words that got away.
+- Which tile fills a bend's gap, and which of two equally long words scores.
+- The deal, the road, the computer's moods, hints, and the closing list of words that got away.
 - That the page plays by the rules and draws what they say. Page tests read back the tiles, the
   scores and the route, and whole games are compared with a separate model of the rules.
 - Saving, reloading, full storage, and two tabs that play at once.
