@@ -8,6 +8,8 @@ pub table Side | other: Side {
   right        | :left
 }
 
+claim every side: Side { side.other != side }
+
 pub type Letter = u8 where 'A' <= it <= 'Z'
 
 // The id tells apart two tiles with the same letter, so that each can be followed as it moves.
@@ -22,7 +24,7 @@ pub type Seat {
   pub readonly row: List<Tile>,
   pub readonly right: List<Tile>,
 }
-  claim @row.size == row_size
+  claim @row.size == 9
 
 pub fn Seat.new(take left: List<Tile>, take row: List<Tile>, take right: List<Tile>) -> Seat {
   require row.size == row_size
@@ -31,6 +33,8 @@ pub fn Seat.new(take left: List<Tile>, take row: List<Tile>, take right: List<Ti
 }
 
 pub fn Seat.lap(self, side: Side) -> [Tile] {
+  claim result == if side == :left { @left } else { @right }
+
   match side {
     :left => @left
     :right => @right
@@ -40,6 +44,9 @@ pub fn Seat.lap(self, side: Side) -> [Tile] {
 pub fn Seat.tiles(self) -> List<Tile> { @left + @row + @right }
 
 pub fn Push.places(self) -> List<Int> {
+  claim if self is :one(place) { result == [place] }
+  claim if self is :two(first, second) { result == [first, second] }
+
   match self {
     :one(place) => [place]
     :two(first, second) => [first, second]
@@ -47,6 +54,12 @@ pub fn Push.places(self) -> List<Int> {
 }
 
 pub fn Push.fits(self, lap_size: Int) -> Bool {
+  // Any tile of the lap may be pushed, and so may any two different ones, in either order.
+  spec places = @places()
+  claim result
+    == (places.all(place => 0 <= place < lap_size)
+      and places.count(place => place == places[0]) == 1)
+
   match self {
     :one(place) => 0 <= place < lap_size
     :two(first, second) => 0 <= first < lap_size and 0 <= second < lap_size and first != second
@@ -60,6 +73,14 @@ pub fn Seat.pushed(self, side: Side, push: Push) -> Seat {
   spec staying = row_size - entering.size
   claim is_permutation(result.tiles(), @tiles())
   claim result.lap(side).size == @lap(side).size - entering.size
+
+  // The tiles that stay in the lap keep their order, and close up.
+  claim every place, tile in @lap(side) {
+    if not push.places().has(place) {
+      result.lap(side)[place - push.places().count(gone => gone < place)] == tile
+    }
+  }
+
   claim if side == :left {
     result.row == entering + @row[..staying] and result.right == @right + @row[staying..]
   }
@@ -100,7 +121,18 @@ pub fn Seat.gap_filler(self, toward: Side) -> Side {
 // A bend slides the row one place. The end tile drops into the lap on that side, and the oldest
 // tile of a lap slips into the gap at the other end.
 pub fn Seat.slid(self, toward: Side) -> Seat {
+  spec uphill = @lap(toward.other)
+  spec downhill = @lap(toward) + [if toward == :left { @row[0] } else { @row[8] }]
+  spec filler = if toward == :left { result.row[8] } else { result.row[0] }
   claim is_permutation(result.tiles(), @tiles())
+
+  // One lap gives up its first tile, and otherwise both keep their tiles, in order.
+  claim if uphill.size > 1 {
+    [filler] + result.lap(toward.other) == uphill and result.lap(toward) == downhill
+  } else {
+    [filler] + result.lap(toward) == downhill and result.lap(toward.other) == uphill
+  }
+
   claim if toward == :right {
     result.row[1..] == @row[..row_size - 1]
   } else {
@@ -145,6 +177,16 @@ pub fn spell(tiles: [Tile]) -> Text {
 
 // Makes a tile of each letter, numbered from the left lap through the row to the right lap.
 pub fn Seat.of(left: Str, row: Str, right: Str) -> Seat? {
+  spec letters = left.bytes + row.bytes + right.bytes
+  claim (result is not none) == (row.size == 9 and letters.all(byte => 'A' <= byte <= 'Z'))
+  claim if result is some(seat) {
+    spell(seat.left) == left and spell(seat.row) == row and spell(seat.right) == right
+  }
+
+  claim if result is some(seat) {
+    every place, tile in seat.tiles() { tile.id == place }
+  }
+
   var tiles = List<Tile>()
   for id, byte in "{left}{row}{right}".bytes {
     tiles.push(Tile { id, letter: try Letter.of(byte) })
