@@ -39,6 +39,10 @@ pub fn longest_new_word(row: [Tile], used: [Text]) -> Word? {
     }
   }
 
+  claim if result is some(word) {
+    every start in 0..word.start { not may_score(row, used, start, start + word.text.size) }
+  }
+
   var best: Word? = none
   for start in 0..=middle {
     for end in max(middle + 1, start + shortest_word)..=row_size {

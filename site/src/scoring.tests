@@ -22,6 +22,11 @@ test "a word that has been used gives way to the longest one that hasn't" {
   expect word_in("XXXCATXXX", ["CAT"]) is none
 }
 
+test "of two words that are equally long, the one further left scores" {
+  expect word_in("XXCATAPXX", []) == Word { text: "CAT", start: 2 }
+  expect word_in("XXCATAPXX", ["CAT"]) == Word { text: "TAP", start: 4 }
+}
+
 test "a word is worth a point a letter" {
   expect points(Word { text: "START", start: 2 }) == 5
   expect points(none) == 0

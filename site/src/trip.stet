@@ -26,6 +26,32 @@ pub type Trip {
   // The sibling whose turn it is always has a tile to push.
   claim @seat.lap(side_at(@turns.size)).size > 0
   claim @turns.size <= @road.size
+  // The siblings take turns, and the seat changes only by their pushes and the road's bends.
+  claim @seat == seat_before(@start, @turns, @turns.size)
+  claim every number, turn in @turns {
+    follows(seat_before(@start, @turns, number), number, @road[number], turn)
+  }
+  // Each turn's word was read from the row that it left, and from the words scored before it.
+  claim every number, turn in @turns {
+    turn.word
+      == longest_new_word(turn.seat.row, @turns[..number].filter_map(each => each.word?.text))
+  }
+
+pub spec fn seat_before(start: Seat, turns: [Turn], number: Int) -> Seat {
+  require 0 <= number <= turns.size
+
+  if number == 0 { start } else { turns[number - 1].seat }
+}
+
+// Whether this turn, counting from 0, is one that could be played on this seat.
+pub spec fn follows(seat: Seat, number: Int, stretch: Stretch, turn: Turn) -> Bool {
+  turn.side == (if number % 2 == 0 { :left } else { :right })
+    and turn.push.fits(seat.lap(turn.side).size)
+    and turn.seat == match stretch {
+      :straight => seat.pushed(turn.side, turn.push)
+      :bend(toward) => seat.pushed(turn.side, turn.push).slid(toward)
+    }
+}
 
 // The left sibling goes first.
 pub fn side_at(turn: Int) -> Side {
@@ -34,6 +60,9 @@ pub fn side_at(turn: Int) -> Side {
 
 pub fn Trip.new(take start: Seat, take road: List<Stretch>) -> Trip {
   require start.left.size > 0
+  claim result.start == start and result.seat == start and result.road == road
+  claim result.turns.is_empty() and result.used.is_empty()
+  claim every side: Side { result.score(side) == 0 }
 
   Trip { start, road, seat: start, turns: [], used: [] }
 }
@@ -41,10 +70,20 @@ pub fn Trip.new(take start: Seat, take road: List<Stretch>) -> Trip {
 pub fn Trip.side(self) -> Side { side_at(@turns.size) }
 pub fn Trip.lap(self) -> [Tile] { @seat.lap(@side()) }
 pub fn Trip.is_over(self) -> Bool { @turns.size == @road.size }
-pub fn Trip.allows(self, push: Push) -> Bool { not @is_over() and push.fits(@lap().size) }
+
+pub fn Trip.allows(self, push: Push) -> Bool {
+  spec lap = if @turns.size % 2 == 0 { @seat.left } else { @seat.right }
+  claim result == (@turns.size < @road.size and push.fits(lap.size))
+
+  not @is_over() and push.fits(@lap().size)
+}
 
 // The side that the row will slide toward after this turn's push, if there's a bend.
 pub fn Trip.bend(self) -> Side? {
+  claim every toward: Side {
+    (result == toward) == (@road.get(@turns.size) == Stretch.bend(toward))
+  }
+
   some(:bend(toward)) = @road.get(@turns.size) else return none
   toward
 }
@@ -70,6 +109,10 @@ pub fn Trip.preview(self, push: Push) -> Turn {
     }
   }
 
+  claim if result.word is some(word) {
+    every start in 0..word.start { not may_score(row, @used, start, start + word.text.size) }
+  }
+
   var seat = @seat.pushed(@side(), push)
   if @bend() is some(toward) { seat = seat.slid(toward) }
   Turn { side: @side(), push, seat, word: longest_new_word(seat.row, @used) }
@@ -90,6 +133,11 @@ pub fn Trip.play(edit self, push: Push) {
 }
 
 pub fn Trip.words(self, side: Side) -> List<Word> {
+  claim result.sum(word => word.text.size) == @score(side)
+  claim every word in result {
+    any turn in @turns { turn.side == side and turn.word == word }
+  }
+
   @turns.filter(turn => turn.side == side).filter_map(turn => turn.word)
 }
 
