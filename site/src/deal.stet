@@ -20,10 +20,43 @@ pub table Destination | label: Str    | legs: Int {
   seaside             | "the seaside" | 5
 }
 
-pub fn Destination.turns(self) -> Int { @legs * turns_per_leg }
+pub fn Destination.turns(self) -> Int {
+  claim result == match self {
+    :pool => 12
+    :grandma => 18
+    :seaside => 30
+  }
+
+  @legs * turns_per_leg
+}
+
+// Of the six turns from `first` on, each sibling has three, and just one of those has a bend.
+spec fn is_fair_leg(road: [Stretch], first: Int) -> Bool {
+  0 <= first <= road.size - 6
+    and [0, 2, 4].count(later => road[first + later] != :straight) == 1
+    and [1, 3, 5].count(later => road[first + later] != :straight) == 1
+}
+
+pub spec fn is_fair_road(road: [Stretch], destination: Destination) -> Bool {
+  road.size == destination.turns()
+    and road[0] == :straight
+    and road[1] == :straight
+    and every leg in 0..road.size / 6 { is_fair_leg(road, 6 * leg) }
+}
+
+// No word is lying on the middle, and nobody has pushed yet.
+spec fn is_fresh_deal(trip: Trip) -> Bool {
+  trip.turns.is_empty()
+    and trip.seat.left.size == 7
+    and trip.seat.right.size == 7
+    and longest_new_word(trip.seat.row, []) is none
+}
 
 // Some deals hardly allow a word, so this tries several and keeps the liveliest.
 pub fn new_trip(destination: Destination, seed: Int) -> Trip {
+  claim is_fair_road(result.road, destination)
+  claim is_fresh_deal(result)
+
   var rng = random.new(seed)
   road = lay_road(destination, edit rng)
   trips = List.filled_by(deals_to_try, _ => deal_with_opening(road, edit rng))
@@ -33,6 +66,8 @@ pub fn new_trip(destination: Destination, seed: Int) -> Trip {
 // Each leg has one bend for each sibling, so that neither is favored. Most bends go the same way
 // as the push, which carries fresh letters to the middle.
 fn lay_road(destination: Destination, edit rng: Rng) -> List<Stretch> {
+  claim is_fair_road(result, destination)
+
   var road = List.filled(destination.turns(), Stretch.straight)
   for leg in 0..destination.legs {
     is_with_push = leg == 0 or rng.chance(0.75)
@@ -51,6 +86,8 @@ fn lay_road(destination: Destination, edit rng: Rng) -> List<Stretch> {
 
 // Deals until no word is lying on the middle, but the first push can put one there.
 fn deal_with_opening(road: [Stretch], edit rng: Rng) -> Trip {
+  claim result.road == road and is_fresh_deal(result)
+
   loop {
     trip = Trip(deal(edit rng), road)
     if longest_new_word(trip.seat.row, []) is not none { continue }
@@ -60,6 +97,8 @@ fn deal_with_opening(road: [Stretch], edit rng: Rng) -> Trip {
 
 // Consonants and vowels take turns along the row, which makes words far likelier.
 fn deal(edit rng: Rng) -> Seat {
+  claim result.left.size == 7 and result.right.size == 7
+
   var vowels = shuffled(vowel_bag, edit rng), consonants = shuffled(consonant_bag, edit rng)
   row = List.filled_by(seat.row_size, place => {
     if place % 2 == 0 { consonants.remove(0) } else { vowels.remove(0) }

@@ -33,3 +33,45 @@ test "the road treats both siblings alike" (destination: Destination, seed: Int)
   expect bends(road, :left, :right) == bends(road, :right, :left)
   expect bends(road, :left, :left) == bends(road, :right, :right)
 }
+
+test "each sibling has one bend in every six turns, and none in the first two" (
+  destination: Destination,
+  seed: Int,
+) {
+  var rng = random.new(seed)
+  road = lay_road(destination, edit rng)
+  expect road[0] == :straight and road[1] == :straight
+  for leg in road.chunks(6) {
+    for pusher in Side.all {
+      expect bends(leg, pusher, :left) + bends(leg, pusher, :right) == 1
+    }
+  }
+}
+
+test "a bend can come on any later turn, and after the first six it can go either way" {
+  roads = List.filled_by(200, seed => {
+    var rng = random.new(seed)
+    lay_road(:seaside, edit rng)
+  })
+
+  for turn in 2..30 {
+    pusher = side_at(turn)
+    with_push = roads.count(road => road[turn] == :bend(pusher.other))
+    against_push = roads.count(road => road[turn] == :bend(pusher))
+    expect with_push > against_push and (against_push > 0) == (turn >= 6)
+  }
+}
+
+test "a deal takes its letters from the bags, with two vowels for each lap" (seed: Int) {
+  var rng = random.new(seed)
+  dealt = deal(edit rng)
+  letters = seat.spell(dealt.tiles()).bytes
+  bags = "{vowel_bag}{consonant_bag}".bytes
+  for letter in letters {
+    expect letters.count(each => each == letter) <= bags.count(each => each == letter)
+  }
+
+  for side in Side.all {
+    expect dealt.lap(side).count(tile => "AEIO".has(tile.letter)) == 2
+  }
+}
