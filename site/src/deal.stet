@@ -3,7 +3,7 @@
 import random { Rng }
 import ./computer
 import ./scoring { longest_new_word }
-import ./seat { Seat }
+import ./seat { Seat, spell }
 import ./trip { Stretch, Trip, side_at }
 
 const lap_size = 7
@@ -47,6 +47,7 @@ pub spec fn is_fair_road(road: [Stretch], destination: Destination) -> Bool {
 // No word is lying on the middle, and nobody has pushed yet.
 spec fn is_fresh_deal(trip: Trip) -> Bool {
   trip.turns.is_empty()
+    and Seat.of(spell(trip.seat.left), spell(trip.seat.row), spell(trip.seat.right)) == trip.seat
     and trip.seat.left.size == 7
     and trip.seat.right.size == 7
     and longest_new_word(trip.seat.row, []) is none

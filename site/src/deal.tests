@@ -65,7 +65,7 @@ test "a bend can come on any later turn, and after the first six it can go eithe
 test "a deal takes its letters from the bags, with two vowels for each lap" (seed: Int) {
   var rng = random.new(seed)
   dealt = deal(edit rng)
-  letters = seat.spell(dealt.tiles()).bytes
+  letters = spell(dealt.tiles()).bytes
   bags = "{vowel_bag}{consonant_bag}".bytes
   for letter in letters {
     expect letters.count(each => each == letter) <= bags.count(each => each == letter)

@@ -4,8 +4,9 @@
 import json { Json }
 import ./computer { Mood }
 import ./deal { Destination }
+import ./scoring { longest_new_word }
 import ./seat { Push, Seat, Side, spell }
-import ./trip { Stretch, Trip, side_at }
+import ./trip { Stretch, Trip, same_pushes_same_turns, side_at }
 
 const reveals_each = 3
 
@@ -31,26 +32,68 @@ pub data Record {
 
 Record is Json
 
+// Whether this is a trip of just the record's seat, road and pushes.
+pub spec fn Record.describes(self, trip: Trip) -> Bool {
+  Seat.of(@left, @row, @right) == trip.start
+    and trip.road == @road
+    and trip.turns.size == @pushes.size
+    and every number, turn in trip.turns { turn.push == @pushes[number] }
+}
+
 pub fn Record.new(settings: Settings, seed: Int) -> Record {
+  claim result.settings == settings and result.pushes.is_empty() and result.revealed.is_empty()
+  claim result.left.size == 7 and result.right.size == 7
+  claim deal.is_fair_road(result.road, settings.destination)
+  claim result.replay() is some(trip) and longest_new_word(trip.seat.row, []) is none
+
   dealt = deal.new_trip(settings.destination, seed)
-  Record {
+  spec as_dealt = dealt
+  record = Record {
     settings,
     left: spell(dealt.seat.left),
     row: spell(dealt.seat.row),
     right: spell(dealt.seat.right),
     road: dealt.road,
   }
+
+  prove record.describes(as_dealt)
+  record
 }
 
 // This is none if the record breaks the rules, as one that was edited by hand might.
 pub fn Record.replay(self) -> Trip? {
+  claim if result is some(trip) { @describes(trip) }
+
+  // No trip that was really played is refused, or comes back changed.
+  claim every played: Trip {
+    if @describes(played) and played.start.left.size > 0 and played.road.size > 0 {
+      result == played
+    }
+  }
+
   start = try Seat.of(@left, @row, @right)
   if start.left.is_empty() or @road.is_empty() { return none }
 
   var trip = Trip(start, @road)
-  for push in @pushes {
+  for number, push in @pushes {
+    invariant Seat.of(@left, @row, @right) == trip.start and trip.road == @road
+    invariant trip.turns.size == number
+    invariant every earlier, turn in trip.turns { turn.push == @pushes[earlier] }
+
+    prove every played: Trip {
+      if @describes(played) { trip.allows(push) }
+    } by {
+      same_pushes_same_turns(trip, played, number)
+    }
+
     if not trip.allows(push) { return none }
     trip.play(push)
+  }
+
+  prove every played: Trip {
+    if @describes(played) { trip.turns == played.turns }
+  } by {
+    same_pushes_same_turns(trip, played, @pushes.size)
   }
 
   trip
@@ -70,6 +113,14 @@ pub fn Record.note_reveal(edit self) {
 }
 
 pub fn read_record(text: Str) -> Record? {
+  claim if result is some(record) {
+    record.replay() is not none and json.try_decode<Record>(text) == record
+  }
+
   record = try json.try_decode<Record>(text)
   if record.replay() is none { none } else { record }
+}
+
+pub proof fn a_playable_game_reads_back(record: Record) {
+  claim if record.replay() is not none { read_record(json.encode(record)) == record }
 }

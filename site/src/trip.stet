@@ -152,3 +152,15 @@ pub fn Trip.leader(self) -> Side? {
   (left, right) = (@score(:left), @score(:right))
   if left > right { :left } else if right > left { :right } else { none }
 }
+
+// Two trips that start alike stay alike, for as long as their pushes are the same.
+pub proof fn same_pushes_same_turns(one: Trip, other: Trip, count: Int) {
+  claim if one.start == other.start
+      and one.road == other.road
+      and 0 <= count <= min(one.turns.size, other.turns.size)
+      and every number in 0..count { one.turns[number].push == other.turns[number].push } {
+    one.turns[..count] == other.turns[..count]
+  }
+
+  if count > 0 { same_pushes_same_turns(one, other, count - 1) }
+}
