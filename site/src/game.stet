@@ -80,8 +80,10 @@ pub fn ask_for_hint() {
 
 pub fn reveal_hint() {
   if not @can_reveal { return }
-  @picks = Picks(@hint?.push)
-  @saved.change(it => it.note_reveal())
+
+  // If another tab has moved on, the hint is for a seat that's gone, and nobody should pay for it.
+  expected = @saved.value
+  if @saved.change(it => it == expected and it.spend_reveal()) { @picks = Picks(@hint?.push) }
 }
 
 task play_for_computer {

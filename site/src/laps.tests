@@ -1,4 +1,4 @@
-import test_tabs { css }
+import test_tabs { css, wait }
 import ./driver { open_game, pick, play, push, scores, status }
 import ./trip { Stretch }
 
@@ -48,4 +48,44 @@ test "each sibling can be shown three words a trip" {
   play(tab, "Q")
   tab.click("Hint")
   expect tab.is_visible("Show it, 3 left")
+}
+
+test "a word isn't shown for a turn that another tab has just played" {
+  tab = open_game("TQS ARTJKLMNO XY")
+  before = tab.stored(:local, "game")
+  play(tab, "Q")
+  after = tab.stored(:local, "game")
+  tab.store(:local, "game", before)
+  tab.click("Hint")
+  tab.store(:local, "game", after, is_heard: false)
+  tab.click("Show it, 3 left")
+  expect tab.count(css(".held")) == 0
+  tab.click("Hint")
+  expect status(tab).starts_with("Psst, Ned") and tab.is_visible("Show it, 3 left")
+}
+
+// Either sibling could score by pushing two tiles, but each only ever pushes one.
+test "the three showings are counted to the end of the longest trip, and the next has three more" {
+  set_time_limit(120s)
+  tab = open_game("XXX CATXXDOGX XXX", road: List.filled(30, Stretch.straight))
+  shown_on = [[0, 14, 26], [11, 13, 23]]
+  for turn in 0..30 {
+    left = 3 - shown_on[turn % 2].count(earlier => earlier < turn)
+    tab.click("Hint")
+    expect tab.is_enabled("Show it, {left} left") == (left > 0)
+    if shown_on[turn % 2].has(turn) {
+      tab.click("Show it, {left} left")
+      expect tab.count(css(".held")) == 2 and tab.is_enabled("Show it, {left - 1} left")
+      tab.press("backspace")
+    } else {
+      tab.press("x")
+    }
+
+    push(tab)
+  }
+
+  wait(2s)
+  tab.click("Drive again")
+  tab.click("Hint")
+  expect tab.is_enabled("Show it, 3 left")
 }

@@ -99,17 +99,42 @@ pub fn Record.replay(self) -> Trip? {
   trip
 }
 
+// The left sibling has the even turns.
+pub spec fn Record.reveals_used(self, side: Side) -> Int {
+  @revealed.count(turn => (turn % 2 == 0) == (side == :left))
+}
+
 pub fn Record.reveals_left(self, side: Side) -> Int {
+  claim result == 3 - @reveals_used(side)
+
   reveals_each - @revealed.count(turn => side_at(turn) == side)
 }
 
 // Seeing the same turn's word a second time costs nothing.
 pub fn Record.may_reveal(self) -> Bool {
+  claim result == (@revealed.has(@pushes.size) or @reveals_used(side_at(@pushes.size)) < 3)
+
   @revealed.has(@pushes.size) or @reveals_left(side_at(@pushes.size)) > 0
 }
 
-pub fn Record.note_reveal(edit self) {
+// Counts this turn's word as shown. It returns false if the sibling has had their share.
+pub fn Record.spend_reveal(edit self) -> Bool {
+  spec turn = (old @pushes).size
+  spec is_charged = result and not (old @revealed).has(turn)
+  claim result == old @may_reveal()
+  claim @revealed == if is_charged { old @revealed + [turn] } else { old @revealed }
+  claim identical(self, Record { ..old self, revealed: @revealed })
+
+  // Nobody is shown a fourth word, or pays for their sibling's.
+  claim every side: Side {
+    if old @reveals_used(side) <= 3 { @reveals_used(side) <= 3 }
+  }
+
+  claim @reveals_used(side_at(turn).other) == (old self).reveals_used(side_at(turn).other)
+
+  if not @may_reveal() { return false }
   if not @revealed.has(@pushes.size) { @revealed.push(@pushes.size) }
+  true
 }
 
 pub fn read_record(text: Str) -> Record? {
