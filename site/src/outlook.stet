@@ -3,21 +3,53 @@
 import ./picks { Picks }
 import ./scoring { Word }
 import ./seat { Push, Tile }
-import ./trip { Trip }
+import ./trip { Trip, Turn }
 
 pub data Outlook { key count: Int, row: List<Tile?>, is_chosen: Bool, word: Word? }
 
 pub fn outlooks(trip: Trip, picks: Picks) -> List<Outlook> {
-  [1, 2].filter_map(count => outlook(trip, picks.places(), count))
+  // A line without blanks promises just what the picked tiles would do.
+  claim every line in result {
+    if line.is_chosen {
+      picks.push is some(push) and trip.allows(push) and shows(line, trip.preview(push))
+    } else {
+      line.word is none
+    }
+  }
+
+  claim if picks.push is some(push) and trip.allows(push) {
+    any line in result { line.is_chosen }
+  }
+
+  [1, 2].filter_map(count => outlook(trip, picks, count))
 }
 
-fn outlook(trip: Trip, picked: [Int], count: Int) -> Outlook? {
+spec fn shows(line: Outlook, turn: Turn) -> Bool {
+  line.word == turn.word and line.row == turn.seat.row.map(tile => some(tile))
+}
+
+fn outlook(trip: Trip, picks: Picks, count: Int) -> Outlook? {
+  proved require 1 <= count <= 2
+  claim if picks.push is some(push) and push.places().size == count {
+    if trip.allows(push) {
+      result is some(line) and line.is_chosen and shows(line, trip.preview(push))
+    } else {
+      result is none
+    }
+  } else {
+    if result is some(line) { not line.is_chosen and line.word is none }
+  }
+
+  picked = picks.places()
   known = if picked.size <= count { picked } else { picked[..0] }
 
   // Any tiles can stand in for the blanks. The newest are used, since a bend takes the oldest.
   var places = List<Int>(), stand_ins = List<Tile>()
   places.extend(known)
   for place, tile in reverse trip.lap() {
+    invariant places.size == known.size + stand_ins.size and places.size <= count
+    invariant if known.size == count { places == known }
+
     if places.size == count or places.has(place) { continue }
     places.push(place)
     stand_ins.push(tile)
@@ -34,4 +66,14 @@ fn outlook(trip: Trip, picked: [Int], count: Int) -> Outlook? {
     is_chosen: stand_ins.is_empty(),
     word: if stand_ins.is_empty() { turn.word } else { none },
   }
+}
+
+// The tile that the coming bend would shake into the row. A push always comes first, so until one
+// is picked, the newest tile stands in for it.
+pub fn loose_tile(trip: Trip, picks: Picks) -> Tile? {
+  toward = try trip.bend()
+  push = picks.push else Push.one(trip.lap().size - 1)
+  if not trip.allows(push) { return none }
+  row = trip.preview(push).seat.row
+  if toward == :right { row.first() } else { row.last() }
 }

@@ -114,7 +114,7 @@ fn take_out(lap: [Tile], push: Push) -> (List<Tile>, List<Tile>) {
 
 // Whose lap fills the gap that a bend leaves. It's the sibling beside the gap, unless that would
 // leave them nothing to push.
-pub fn Seat.gap_filler(self, toward: Side) -> Side {
+fn Seat.gap_filler(self, toward: Side) -> Side {
   if @lap(toward.other).size > 1 { toward.other } else { toward }
 }
 

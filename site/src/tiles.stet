@@ -1,6 +1,7 @@
 // The tiles themselves. The styles work out each one's position from its place.
 
 import ./game
+import ./outlook { loose_tile }
 import ./seat { spell }
 import ./spots { Placed }
 
@@ -12,13 +13,7 @@ live placed = if game.playback is some(now) {
   spots.at_rest(game.trip.seat)
 }
 
-// The tile that the coming bend would shake out of a lap and into the row.
-live loose_id: Int? = if game.can_pick and game.trip.bend() is some(toward) {
-  pushed = game.planned.map(turn => game.trip.seat.pushed(turn.side, turn.push)) else game.trip.seat
-  pushed.lap(pushed.gap_filler(toward)).first()?.id
-} else {
-  none
-}
+live loose_id: Int? = if game.can_pick { loose_tile(game.trip, game.picks)?.id } else { none }
 
 // The last word stops glowing once someone is planning the next.
 live lit_word = if game.planned is none { game.fresh_word } else { none }

@@ -87,3 +87,12 @@ test "a tab that's still playing out a turn catches up with the next one" {
   play(other, "X")
   expect drawn(tab) == "BCA JKLMNOPQX YR"
 }
+
+test "before any pick, the loose tile allows for the push that has to come first" {
+  // Tess will have one tile at most, which a bend doesn't take.
+  expect open_game("AB JKLMNOPQR XY", road: [:bend(:right)]).texts(css(".loose")) == ["X"]
+
+  // Ned will have two at least, so the bend takes his oldest.
+  expect open_game("ABC JKLMNOPQR X", road: [:bend(:left)]).texts(css(".loose")) == ["X"]
+  expect open_game("ABC JKLMNOPQR X").count(css(".loose")) == 0
+}
