@@ -1,5 +1,6 @@
 import test_tabs { BrowserTab, css, wait }
-import ./driver { open_game, play }
+import ./driver { open_game, play, saved_game }
+import ./record { Settings }
 
 with test_tabs
 
@@ -37,4 +38,19 @@ test "another trip can start from the result, or from the seat behind it" {
   }
 
   expect tab.is_visible("Turn 1 of 18") and tab.count(css("dialog")) == 0
+}
+
+test "another trip has the same opponent" {
+  tab = open_game("ABC JKLMNOPQR XY", road: [:straight], opponent: :computer(:sly))
+  play(tab, "A")
+  wait(2s)
+  if each(false, true) {
+    tab.click("See the seat")
+    tab.click("Again")
+  } else {
+    tab.click("Drive again")
+  }
+
+  expect saved_game(tab).pushes.is_empty()
+  expect saved_game(tab).settings == Settings { opponent: :computer(:sly) }
 }

@@ -53,6 +53,12 @@ pub fn best_pushes(trip: Trip) -> List<Push> {
     }
   }
 
+  claim every push: Push {
+    if trip.allows(push) and points_for(trip, push) == points_for(trip, result[0]) {
+      result.has(push)
+    }
+  }
+
   pushes = all_pushes(trip.lap().size)
   most = pushes.map(push => points_for(trip, push)).max() else panic("a lap is never empty")
   pushes.filter(push => points_for(trip, push) == most)
@@ -60,6 +66,13 @@ pub fn best_pushes(trip: Trip) -> List<Push> {
 
 // A turn that scores as much as any can, or none if the trip is over.
 pub fn best_turn(trip: Trip) -> Turn? {
+  claim (result is none) == trip.is_over()
+  claim if result is some(best) {
+    trip.allows(best.push) and best == trip.preview(best.push) and every push: Push {
+      if trip.allows(push) { points(trip.preview(push).word) <= points(best.word) }
+    }
+  }
+
   if trip.is_over() { return none }
   trip.preview(best_pushes(trip)[0])
 }
@@ -76,9 +89,24 @@ pub fn choose(trip: Trip, mood: Mood, seed: Int) -> Push {
     }
   }
 
+  // No push that scores as much would suit its mood better.
+  claim every rival: Push {
+    if trip.allows(rival) and points_for(trip, rival) == points_for(trip, result) {
+      appeal(trip, rival, mood) <= appeal(trip, result, mood)
+    }
+  }
+
   var candidates = best_pushes(trip), rng = random.new(seed)
   rng.shuffle(edit candidates)
-  candidates.max_by(push => appeal(trip, push, mood)) else panic("there's always a push")
+  chosen = candidates.max_by(push => appeal(trip, push, mood)) else panic("there's always a push")
+  prove every rival: Push {
+    if trip.allows(rival) and points_for(trip, rival) == points_for(trip, chosen) {
+      candidates.has(rival)
+    }
+  }
+
+  prove every rival in candidates { appeal(trip, rival, mood) <= appeal(trip, chosen, mood) }
+  chosen
 }
 
 fn appeal(trip: Trip, push: Push, mood: Mood) -> Int {

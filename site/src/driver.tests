@@ -2,7 +2,7 @@
 
 import json
 import test_tabs { BrowserTab, css, open_blank_tab, wait }
-import ./record { Opponent, Record, Settings }
+import ./record { Opponent, Record, Settings, read_record }
 import ./trip { Stretch }
 
 // Opens the page on a seat that's written as "LAP ROW LAP".
@@ -17,12 +17,16 @@ pub fn open_game(
 }
 
 // The sound is off, since only Chromium can play it and the simulated browser is much faster.
-pub fn open_quietly(saved_game: Text?) -> BrowserTab {
+pub fn open_quietly(saved: Text?) -> BrowserTab {
   tab = open_blank_tab()
   tab.store(:local, "muted", "true")
-  tab.store(:local, "game", saved_game)
+  tab.store(:local, "game", saved)
   tab.visit("/")
   tab
+}
+
+pub fn saved_game(tab: BrowserTab) -> Record {
+  read_record(tab.stored(:local, "game") else "") else panic("the game is saved")
 }
 
 // The letters in one area, in the order of the places at which they're drawn.

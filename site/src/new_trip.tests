@@ -1,5 +1,7 @@
+import json
 import test_tabs { BrowserTab, css, open_tab, wait }
-import ./driver { drawn, open_game, pick, play, scores, status }
+import ./driver { drawn, open_game, pick, play, saved_game, scores, status }
+import ./record { Record, Settings }
 
 with test_tabs
 
@@ -66,4 +68,56 @@ test "setting off at any moment of a round leaves nothing of the old trip" {
   always(() => tab.count(css(".tile")) == 23, () => wait(10s))
   expect drawn(tab) == dealt
   expect status(tab) == "Land a word on the middle! Tess, pick one or two tiles."
+}
+
+// If Ned pushes one tile, Tess can make CAT. If he pushes two, she can't.
+test "the computer plays in the mood that was chosen" {
+  set_time_limit(120s)
+  (choice, tiles_pushed) =
+    each(("Sweet computer", "1"), ("Sly computer", "2"), ("Bored computer", "1 2"))
+  tab = open_game("ABC JKLMNOPQR XY")
+  tab.click("New trip")
+  choose(tab, choice)
+  tab.click("Set off")
+  neds_turn = Record {
+    ..saved_game(tab),
+    left: "XX",
+    row: "CATXXXXXX",
+    right: "X",
+    pushes: [:one(0)],
+  }
+
+  var seen = Set<Int>()
+  for _ in 0..16 {
+    tab.store(:local, "game", json.encode(neds_turn))
+    wait(4s)
+    seen.add(saved_game(tab).pushes[1].places().size)
+  }
+
+  expect [1, 2].filter(count => seen.has(count)).map(count => "{count}").join(" ") == tiles_pushed
+}
+
+test "each destination has its own length" {
+  (place, turns) = each(("the pool", 12), ("Grandma's", 18), ("the seaside", 30))
+  tab = open_game("ABC JKLMNOPQR XY")
+  tab.click("New trip")
+  expect tab.is_visible(css("label", text: "To {place} {turns} turns"))
+  choose(tab, "To {place}")
+  tab.click("Set off")
+  expect tab.texts(css(".route p")) == ["Turn 1 of {turns} to {place}"]
+  expect tab.count(css(".route .bend")) == turns / 3
+}
+
+test "the dialog opens on the last choices, and setting off again deals other tiles" {
+  tab = open_game("ABC JKLMNOPQR XY")
+  tab.click("New trip")
+  choose(tab, "Sly computer")
+  choose(tab, "To the pool")
+  tab.click("Set off")
+  first_deal = drawn(tab)
+  tab.click("New trip")
+  expect tab.texts(css("input:checked + span b")) == ["Sly computer", "To the pool"]
+  tab.click("Set off")
+  expect saved_game(tab).settings == Settings { opponent: :computer(:sly), destination: :pool }
+  expect drawn(tab) != first_deal
 }

@@ -4,8 +4,8 @@ import random
 import test_tabs { css, wait }
 import ./computer { Mood }
 import ./dictionary { is_word }
-import ./driver { drawn, open_quietly, push, scores }
-import ./record { Record, Settings, read_record }
+import ./driver { drawn, open_quietly, push, saved_game, scores }
+import ./record { Record, Settings }
 import ./seat { picture }
 import ./trip { Stretch }
 
@@ -58,19 +58,24 @@ fn Model.score(edit self, who: Int) {
   }
 }
 
-// The highest score that any push would leave this sibling with.
-fn Model.best_score(self, who: Int, stretch: Stretch) -> Int {
-  var best = 0
+// The model after each push that this sibling could make.
+fn Model.futures(self, who: Int, stretch: Stretch) -> List<Model> {
+  var futures = List<Model>()
   for first in 0..@laps[who].size {
     for second in 0..@laps[who].size {
       var trial = copy self
       places: List<Int> = if first == second { [first] } else { [first, second] }
       trial.take_turn(who, places, stretch)
-      best = max(best, trial.scores[who])
+      futures.push(trial)
     }
   }
 
-  best
+  futures
+}
+
+// The highest score that any push would leave this sibling with.
+fn Model.best_score(self, who: Int, stretch: Stretch) -> Int {
+  @futures(who, stretch).map(future => future.scores[who]).max() else panic("a lap is never empty")
 }
 
 test "random pushes against the computer match the model, and it misses nothing" {
@@ -98,6 +103,37 @@ test "random pushes against the computer match the model, and it misses nothing"
   }
 }
 
+// The points that each of the left sibling's pushes would score.
+fn Model.openings(self, stretch: Stretch) -> List<Int> {
+  @futures(0, stretch).map(future => future.scores[0] - @scores[0])
+}
+
+test "by the model, a sly computer leaves the least and a sweet one the most ways to score" {
+  set_time_limit(120s)
+  (mood, seed) = (each(Mood.sweet, :sly), each(0..2))
+  record = Record(Settings { destination: :pool }, seed)
+  var trip = record.replay() else panic("a new game is playable")
+  var model = model_of(record)
+  for turn in 0..10 {
+    before = copy model
+    chosen = computer.choose(trip, if turn % 2 == 0 { :bored } else { mood }, turn)
+    trip.play(chosen)
+    model.take_turn(turn % 2, chosen.places(), record.road[turn])
+    if turn % 2 == 0 { continue }
+
+    left = model.openings(record.road[turn + 1])
+    for rival in before.futures(1, record.road[turn]) {
+      if rival.scores != model.scores { continue }
+      instead = rival.openings(record.road[turn + 1])
+      if mood == :sly {
+        expect (left.max() else 0) <= (instead.max() else 0)
+      } else {
+        expect left.count(points => points > 0) >= instead.count(points => points > 0)
+      }
+    }
+  }
+}
+
 test "a first visit can be played to the end, and the page agrees with the model" with test_tabs {
   set_time_limit(120s)
   tab = open_quietly(none)
@@ -111,7 +147,7 @@ test "a first visit can be played to the end, and the page agrees with the model
 
     push(tab)
     wait(5s)
-    record = read_record(tab.stored(:local, "game") else "") else panic("the game is saved")
+    record = saved_game(tab)
     expect record.pushes.size == 2 * round + 2
 
     var model = model_of(record)
