@@ -53,6 +53,16 @@ test "scores and word lists add up, and the trip ends with a winner" {
   expect tab.count(css(".lap button:enabled")) == 0
 }
 
+test "the page has the whole list, and a word that fills the row scores nine" {
+  tab = open_game("ERQ STORINGXY JK")
+  tab.click("How to play")
+  expect tab.has_text(css("dialog"), "the game knows 7,978 words")
+  tab.click("Got it")
+  play(tab, "RE")
+  expect scores(tab) == ["9", "0"] and tab.texts(css(".words.left li")) == ["RESTORING 9"]
+  expect tab.texts(css(".bubble")) == ["RESTORING! Beat that."]
+}
+
 test "a word that has scored is called out before it's pushed again" {
   tab = open_game("ABC ZZZDOGZZZ XY")
   play(tab, "A")
