@@ -5,8 +5,9 @@ import test_tabs { css, wait }
 import ./computer { Mood }
 import ./dictionary { is_word }
 import ./driver { drawn, open_quietly, push, saved_game, scores }
+import ./recap
 import ./record { Record, Settings }
-import ./seat { picture }
+import ./seat { Side, picture }
 import ./trip { Stretch }
 
 // Index 0 is the left sibling, and 1 is the right.
@@ -130,6 +131,46 @@ test "by the model, a sly computer leaves the least and a sweet one the most way
       } else {
         expect left.count(points => points > 0) >= instead.count(points => points > 0)
       }
+    }
+  }
+}
+
+test "by the model, the words that got away are all listed, and each really was there" {
+  set_time_limit(120s)
+  seed = each(0..4)
+  record = Record(Settings { destination: :seaside }, seed)
+  var trip = record.replay() else panic("a new game is playable")
+  var model = model_of(record), rng = random.new(seed)
+
+  // For each turn, the longest words on offer, if they beat what was pushed.
+  var better = List<List<Text>>()
+  for turn, stretch in record.road {
+    who = turn % 2
+    (futures, best) = (model.futures(who, stretch), model.best_score(who, stretch))
+    chosen = rng.choice(computer.all_pushes(trip.lap().size)) else panic("a lap is never empty")
+    trip.play(chosen)
+    model.take_turn(who, chosen.places(), stretch)
+    better.push(
+      futures
+        .filter(future => future.scores[who] == best and best > model.scores[who])
+        .filter_map(future => future.used.last())
+    )
+  }
+
+  misses = recap.misses(trip)
+  expect misses.size >= 3
+  for turn, words in better {
+    side = Side.all[turn % 2]
+    scored = trip.words(side).map(word => word.text)
+    earlier =
+      misses.filter(miss => miss.side == side and miss.turn_number <= turn).map(miss => miss.word)
+    match misses.filter(miss => miss.turn_number == turn + 1) {
+      [] => expect words.is_empty() or words.any(word => scored.has(word) or earlier.has(word))
+      [miss] => {
+        expect miss.side == side and words.has(miss.word)
+        expect not scored.has(miss.word) and not earlier.has(miss.word)
+      }
+      else => panic("a turn has one miss at most")
     }
   }
 }
