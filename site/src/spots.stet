@@ -20,11 +20,32 @@ pub table Beat | length: Duration {
 
 // The tiles are in order of id, so that each keeps its element and glides to its next spot.
 pub fn at_rest(seat: Seat) -> List<Placed> {
-  var placed = List<Placed>()
-  for place, tile in seat.row { placed.push(Placed { id: tile.id, tile, spot: :row(place) }) }
+  claim is_permutation(result.map(each => each.tile), seat.tiles())
+  claim every each in result {
+    match each.spot {
+      :row(place) => seat.row.get(place) == each.tile
+      :lap(side, place) => seat.lap(side).get(place) == each.tile
+      :held(_, _, _) => false
+    }
+  }
 
-  for side in Side.all {
+  var placed = List<Placed>()
+  for place, tile in seat.row {
+    invariant placed.map(each => each.tile) == seat.row[..place]
+
+    placed.push(Placed { id: tile.id, tile, spot: :row(place) })
+  }
+
+  for done, side in Side.all {
+    invariant placed.map(each => each.tile)
+      == seat.row
+        + (if done > 0 { seat.left } else { [] })
+        + (if done > 1 { seat.right } else { [] })
+
+    spec earlier = placed.map(each => each.tile)
     for place, tile in seat.lap(side) {
+      invariant placed.map(each => each.tile) == earlier + seat.lap(side)[..place]
+
       placed.push(Placed { id: tile.id, tile, spot: :lap(side, place) })
     }
   }
@@ -34,6 +55,8 @@ pub fn at_rest(seat: Seat) -> List<Placed> {
 
 // The tiles of a push wait just off the end of the row.
 pub fn lined_up(seat: Seat, side: Side, push: Push) -> List<Placed> {
+  claim is_permutation(result.map(each => each.tile), seat.tiles())
+
   places = push.places()
   first_row_place = if side == :left { -places.size } else { row_size }
   var placed = at_rest(seat)
@@ -58,6 +81,11 @@ fn shoved(seat: Seat, side: Side, push: Push) -> List<Placed> {
 }
 
 pub fn during(before: Seat, turn: Turn, beat: Beat) -> List<Placed> {
+  // No tile vanishes or is doubled, even for a moment.
+  claim if is_permutation(turn.seat.tiles(), before.tiles()) {
+    is_permutation(result.map(each => each.tile), before.tiles())
+  }
+
   match beat {
     :lining_up => lined_up(before, turn.side, turn.push)
     :shoving => shoved(before, turn.side, turn.push)
