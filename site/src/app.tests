@@ -1,4 +1,4 @@
-import test_tabs { css, open_tab }
+import test_tabs { css, open_tab, role }
 import ./driver { drawn, letters_in, open_game, pick, play, push, scores, socket, status }
 
 with test_tabs
@@ -70,6 +70,32 @@ test "a word that has scored is called out before it's pushed again" {
   expect status(tab) == "DOG has already scored on this trip."
   push(tab)
   expect scores(tab) == ["3", "0"]
+}
+
+test "each sibling's words are listed on their own side" {
+  tab = open_game("AB XCATXDOGX YZ")
+  play(tab, "A")
+  play(tab, "YZ")
+  expect tab.texts(css(".words.left li")) == ["CAT 3"]
+  expect tab.texts(css(".words.right li")) == ["DOG 3"]
+}
+
+test "Push lights up only for a push that scores" {
+  tab = open_game("TSQ ARTZZZZZZ JK")
+  pick(tab, "S")
+  expect tab.is_enabled("Push") and tab.count(css(".push.scoring")) == 0
+  pick(tab, "T")
+  expect tab.count(css(".push.scoring")) == 1
+}
+
+test "a screen reader is told the row, the picks and where they'd land" {
+  tab = open_game("ABC JKLMNOPQR XY")
+  pick(tab, "B")
+  expect tab.texts(css(".socket[aria-pressed=true]")) == ["B"]
+  expect tab.is_visible(role(:img, "With 1 tile: BJKLMNOPQ"))
+  expect tab.is_visible(role(:img, "With 2 tiles: B blank JKLMNOP"))
+  push(tab)
+  expect tab.count(role(:img, "The row reads BJKLMNOPQ")) == 1
 }
 
 test "picks can be swapped, replaced and put back" {

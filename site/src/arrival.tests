@@ -40,10 +40,16 @@ test "another trip can start from the result, or from the seat behind it" {
   expect tab.is_visible("Turn 1 of 18") and tab.count(css("dialog")) == 0
 }
 
-test "another trip has the same opponent" {
-  tab = open_game("ABC JKLMNOPQR XY", road: [:straight], opponent: :computer(:sly))
+test "another trip has the same opponent and destination" {
+  tab = open_game(
+    "ABC JKLMNOPQR XY",
+    road: [:straight],
+    opponent: :computer(:sly),
+    destination: :pool,
+  )
   play(tab, "A")
   wait(2s)
+  expect tab.is_visible("Are we there yet? Yes! We're at the pool.")
   if each(false, true) {
     tab.click("See the seat")
     tab.click("Again")
@@ -52,5 +58,5 @@ test "another trip has the same opponent" {
   }
 
   expect saved_game(tab).pushes.is_empty()
-  expect saved_game(tab).settings == Settings { opponent: :computer(:sly) }
+  expect saved_game(tab).settings == Settings { opponent: :computer(:sly), destination: :pool }
 }

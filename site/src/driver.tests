@@ -2,6 +2,7 @@
 
 import json
 import test_tabs { BrowserTab, css, open_blank_tab, wait }
+import ./deal { Destination }
 import ./record { Opponent, Record, Settings, read_record }
 import ./trip { Stretch }
 
@@ -10,9 +11,10 @@ pub fn open_game(
   picture: Str,
   road: [Stretch] = [:straight, :straight, :straight, :straight],
   opponent: Opponent = :friend,
+  destination: Destination = :grandma,
 ) -> BrowserTab {
   [left, row, right] = picture.split(' ').list() else panic("a seat has three parts")
-  record = Record { settings: Settings { opponent }, left, row, right, road }
+  record = Record { settings: Settings { opponent, destination }, left, row, right, road }
   open_quietly(json.encode(record))
 }
 

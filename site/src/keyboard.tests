@@ -19,7 +19,8 @@ test "turn after turn can be typed" {
 
 test "keys swap and take back, and letters that aren't in the lap do nothing" {
   tab = open_game("ABC JKLMNOPQR XY")
-  press_all(tab, "backspace x a b backspace c left enter")
+  arrow = each("left", "right")
+  press_all(tab, "backspace x a b backspace c {arrow} enter")
   wait(1s)
   expect drawn(tab) == "B CAJKLMNOP XYQR"
 }
@@ -52,4 +53,12 @@ test "typing doesn't reach the game through a dialog, or on the computer's turn"
   wait(1s)
   tab.press("x")
   expect tab.count(css(".held")) == 0
+}
+
+test "a key that's held down picks just once" {
+  tab = open_game("ABA JKLMNOPQR XY")
+  tab.key_down("a")
+  tab.key_repeat("a")
+  tab.key_up("a")
+  expect tab.texts(css(".held")) == ["A"]
 }

@@ -22,6 +22,7 @@ test "nobody can pick the computer's tiles while it thinks" {
   wait(1s)
   expect status(tab) == "Tess made no new word. Ned is thinking…"
   expect tab.count(css(".lap button:enabled")) == 0
+  expect tab.is_disabled("Hint") and tab.is_disabled("Push")
 }
 
 test "the computer still moves after a reload, and only once with two tabs open" {
@@ -101,6 +102,7 @@ test "each destination has its own length" {
   (place, turns) = each(("the pool", 12), ("Grandma's", 18), ("the seaside", 30))
   tab = open_game("ABC JKLMNOPQR XY")
   tab.click("New trip")
+  expect not tab.is_visible("Setting off ends the trip that you're on.")
   expect tab.is_visible(css("label", text: "To {place} {turns} turns"))
   choose(tab, "To {place}")
   tab.click("Set off")
