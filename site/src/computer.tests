@@ -21,6 +21,11 @@ test "with no word to make, its mood decides what it leaves" (seed: u8) {
   expect choose(trip, :sly, seed) is :two(_, _)
 }
 
+// Pushing one tile leaves a single way to make OCEAN. After two, every reply scores, but only 3.
+test "sly goes by the longest word that it leaves, and not by how many" (seed: u8) {
+  expect choose(straight_trip("XE LITAPOCEN RA", 2), :sly, seed) is :two(_, _)
+}
+
 test "the computer can play its last tile, on the last turn" (mood: Mood) {
   expect choose(straight_trip("X XXXXXXXXX XX", 1), mood, 0) == :one(0)
 }

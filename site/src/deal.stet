@@ -3,7 +3,7 @@
 import random { Rng }
 import ./computer
 import ./scoring { longest_new_word }
-import ./seat { Seat, spell }
+import ./seat { Push, Seat, spell }
 import ./trip { Stretch, Trip, side_at }
 
 const lap_size = 7
@@ -44,13 +44,14 @@ pub spec fn is_fair_road(road: [Stretch], destination: Destination) -> Bool {
     and every leg in 0..road.size / 6 { is_fair_leg(road, 6 * leg) }
 }
 
-// No word is lying on the middle, and nobody has pushed yet.
+// Nobody has pushed yet. No word is lying on the middle, but the first push can put one there.
 spec fn is_fresh_deal(trip: Trip) -> Bool {
   trip.turns.is_empty()
     and Seat.of(spell(trip.seat.left), spell(trip.seat.row), spell(trip.seat.right)) == trip.seat
     and trip.seat.left.size == 7
     and trip.seat.right.size == 7
     and longest_new_word(trip.seat.row, []) is none
+    and any push: Push { trip.allows(push) and trip.preview(push).word is not none }
 }
 
 // Some deals hardly allow a word, so this tries several and keeps the liveliest.
@@ -85,7 +86,7 @@ fn lay_road(destination: Destination, edit rng: Rng) -> List<Stretch> {
   road
 }
 
-// Deals until no word is lying on the middle, but the first push can put one there.
+// Deals until the first push has a word to make, and none is there already.
 fn deal_with_opening(road: [Stretch], edit rng: Rng) -> Trip {
   claim result.road == road and is_fresh_deal(result)
 

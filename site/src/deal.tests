@@ -75,3 +75,16 @@ test "a deal takes its letters from the bags, with two vowels for each lap" (see
     expect dealt.lap(side).count(tile => "AEIO".has(tile.letter)) == 2
   }
 }
+
+test "a new trip is livelier than a deal that's taken as it comes" {
+  set_time_limit(120s)
+  var chosen = 0, as_it_comes = 0
+  for seed in 0..6 {
+    trip = new_trip(:pool, seed)
+    var rng = random.new(seed)
+    chosen += liveliness(trip)
+    as_it_comes += liveliness(deal_with_opening(trip.road, edit rng))
+  }
+
+  expect chosen > as_it_comes
+}
