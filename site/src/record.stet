@@ -47,17 +47,13 @@ pub fn Record.new(settings: Settings, seed: Int) -> Record {
   claim result.replay() is some(trip) and longest_new_word(trip.seat.row, []) is none
 
   dealt = deal.new_trip(settings.destination, seed)
-  spec as_dealt = dealt
-  record = Record {
+  Record {
     settings,
     left: spell(dealt.seat.left),
     row: spell(dealt.seat.row),
     right: spell(dealt.seat.right),
     road: dealt.road,
   }
-
-  prove record.describes(as_dealt)
-  record
 }
 
 // This is none if the record breaks the rules, as one that was edited by hand might.

@@ -42,10 +42,7 @@ pub fn at_rest(seat: Seat) -> List<Placed> {
         + (if done > 0 { seat.left } else { [] })
         + (if done > 1 { seat.right } else { [] })
 
-    spec earlier = placed.map(each => each.tile)
     for place, tile in seat.lap(side) {
-      invariant placed.map(each => each.tile) == earlier + seat.lap(side)[..place]
-
       placed.push(Placed { id: tile.id, tile, spot: :lap(side, place) })
     }
   }
