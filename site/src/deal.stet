@@ -45,7 +45,7 @@ pub spec fn is_fair_road(road: [Stretch], destination: Destination) -> Bool {
 }
 
 // Nobody has pushed yet. No word is lying on the middle, but the first push can put one there.
-spec fn is_fresh_deal(trip: Trip) -> Bool {
+pub spec fn is_fresh_deal(trip: Trip) -> Bool {
   trip.turns.is_empty()
     and Seat.of(spell(trip.seat.left), spell(trip.seat.row), spell(trip.seat.right)) == trip.seat
     and trip.seat.left.size == 7

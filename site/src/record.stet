@@ -4,7 +4,6 @@
 import json { Json }
 import ./computer { Mood }
 import ./deal { Destination }
-import ./scoring { longest_new_word }
 import ./seat { Push, Seat, Side, spell }
 import ./trip { Stretch, Trip, same_pushes_same_turns, side_at }
 
@@ -42,9 +41,8 @@ pub spec fn Record.describes(self, trip: Trip) -> Bool {
 
 pub fn Record.new(settings: Settings, seed: Int) -> Record {
   claim result.settings == settings and result.pushes.is_empty() and result.revealed.is_empty()
-  claim result.left.size == 7 and result.right.size == 7
   claim deal.is_fair_road(result.road, settings.destination)
-  claim result.replay() is some(trip) and longest_new_word(trip.seat.row, []) is none
+  claim result.replay() is some(trip) and deal.is_fresh_deal(trip)
 
   dealt = deal.new_trip(settings.destination, seed)
   Record {
