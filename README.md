@@ -6,8 +6,8 @@ drops into your sibling's lap. Play a friend on the same screen, or the computer
 
 Click or type one or two of your letters, and press **Push** or Enter. The lines under the row show
 where the letters will land. Backspace puts a tile back, and ← or → swaps two. **Hint** gives the
-length of the best word, and **Show it** lines that word up, three times a trip. The game is saved
-in the browser, so it carries on after a reload.
+length of the best word, and **Show it** lines that word up, three times a trip for each
+sibling. The game is saved in the browser, so it carries on after a reload.
 
 The page is HTML and SVG, written in Stet. **Stet's pages are experimental.** The commands need Node
 22.15 or later, and some of the tests need Chromium.
@@ -29,53 +29,102 @@ Where the brief is silent, the page decides:
 
 - Each lap starts with seven tiles, and Tess, on the left, goes first. A trip has 12, 18 or 30
   turns. The higher score wins, and a tie is possible.
+- No word is dealt onto the middle, but the first push can put one there.
 - A word has three letters or more, reads from left to right, and scores a point a letter.
 - A word is new if neither sibling has scored it on this trip. If the longest word has been used,
   the longest unused one scores. Of two that are equally long, the one further left scores.
 - A bend slides the row one place after that turn's push. The row is read once, after both, and the
   word goes to whoever pushed. Every bend is on the route from the start, and each sibling gets one
-  in every six turns.
+  in every six turns: 1 to 6, 7 to 12, and so on. The first two turns have none.
 - In a bend, the end tile drops into the lap on that side. The gap is filled by the oldest tile of
   the lap beside it, or from the other lap if that would take someone's last tile.
 - The computer always takes the most points on offer. Its mood (sweet, bored or sly) only chooses
-  between pushes that score the same.
+  between pushes that score the same. Sweet leaves you the most ways to score, sly leaves you the
+  shortest best word, and bored doesn't look ahead.
+- Showing the same turn's word again costs nothing.
 - The tiles use sixteen letters, and the game knows about 8,000 words. The list was written by hand
   and isn't a whole dictionary, so the page shows whether a word counts before you push.
 
 ## What's proved
 
-The rules are in `seat.stet`, `scoring.stet`, `trip.stet` and `computer.stet`, in site/src. They
-have no vars or views, and these claims about them hold for every seat and every road. The proofs
-take for granted that each call returns.
+The rules are in files of site/src that have no vars or views. These claims about them hold for
+every seat, road and seed.
+
+**Tiles** (`seat.stet`)
 
 - The row always has nine tiles, and a trip always has just the tiles that it started with.
-- A push puts the chosen tiles in at the pusher's end, in order, and moves the rest along. The tiles
-  that fall off go to the other sibling.
-- A bend moves the row one place, and never takes anyone's last tile. Its end tile lands in the lap
-  on that side, given two tiles or more between the laps. (A deal has fourteen.)
+- A push may be any one tile of the lap, or any two in either order. It puts them in at the pusher's
+  end, in order, and moves the rest along. The tiles that fall off go to the other sibling.
+- A bend moves the row one place. Its end tile drops into the lap on that side, and the gap is
+  filled by the oldest tile of the lap that the rules name. It never takes anyone's last tile.
+- A lap keeps its order through every push and bend, and new tiles join its end. So its first tile
+  is its oldest.
+
+**Turns and scores** (`scoring.stet`, `trip.stet`)
+
+- A trip starts from the seat and road that it was given, with no score. Tess goes first, the
+  siblings take turns until the road ends, and the seat changes only by their pushes and its bends.
 - The sibling whose turn it is always has a tile to push.
 - A word that scores is in the list, has three letters or more, covers the middle and is new. No
-  longer word qualifies, and a turn scores nothing only if no word does.
+  longer word qualifies, nor an equally long one further left, and a turn scores nothing only if no
+  word does.
 - No word scores twice in a trip.
 - A word adds a point a letter to the pusher's score, and nothing to the other's. The leader is the
   sibling with more points.
+
+**The computer and hints** (`computer.stet`, `record.stet`)
+
 - In every mood, the computer's push is an allowed one, and no allowed push would score more, with
-  the turn's bend counted.
+  the turn's bend counted. The same goes for the push that a hint is about.
+- Of the pushes that score as much, it takes one that its mood rates highest. The ratings themselves
+  are only tested.
+- On any turn, counting a **Show it** uses up one of that sibling's three, unless the turn is
+  already paid for. It's refused just when they've had three, and never costs the other sibling.
+  That the page counts each one is only tested.
+
+**New and saved games** (`deal.stet`, `record.stet`)
+
+- A new game has the chosen settings, seven tiles in each lap, and 12, 18 or 30 turns to match its
+  destination. Each sibling gets one bend in every six turns, and the first two turns are straight.
+- No word lies on its middle, and the first push can make one. The dealer checks that on every deal,
+  and deals again if it has to. That it ever finds such a deal is only tested.
+- A saved game replays to a trip with just its own letters, road and pushes, or is refused. A game
+  that was played by the rules is never refused, and comes back the same, through its JSON too.
+
+**What the page is given to draw** (`outlook.stet`, `spots.stet`)
+
+- The line under the row for the picked tiles has just the row and the word that their push would
+  give. A line with blanks promises no word.
+- Every tile has one spot at every beat of a turn. At rest, that's its place in its lap or the row.
+
+### Where the proofs stop
+
+- They take for granted that each call returns, so they don't rule out a panic or an endless loop.
+  The claim that a played game is never refused takes the same for granted of a trip's own claims.
+- They take the word list, and looking a word up in it, as given.
+- None covers `game.stet`, which joins the rules to the page and its storage, or any view or style.
+
+## What's checked as it runs
+
+A saved game is replayed when it's read, and one that breaks the rules gives way to a new deal. A
+push or a **Show it** is dropped if another tab has changed the game since this one last heard.
 
 ## What's only tested
 
-- What the claims take as given: looking a word up in the list, which pushes are allowed, and that
-  the siblings take turns. The list itself is checked for length and letters, but not against a
-  dictionary.
-- Which tile fills a bend's gap, and which of two equally long words scores.
-- The deal, the road, the computer's moods, hints, and the closing list of words that got away.
+- The word list: its letters, its count at each length, a checksum, and that each word is found. It
+  hasn't been checked against a dictionary. To change it, update `dictionary.tests` too.
+- What each mood prefers, and that the mood chosen in the dialog is the one that plays.
+- Which letters are dealt, and that the bends vary in place and go the same ways for both siblings.
+- The closing list of words that got away, the lines with blanks, the ring on the loose tile, and
+  where tiles are while they move.
 - That the page plays by the rules and draws what they say. Page tests read back the tiles, the
-  scores and the route, and whole games are compared with a separate model of the rules.
+  scores, the route and the count of **Show it**, and whole games are compared with a separate model
+  of the rules.
 - Saving, reloading, full storage, and two tabs that play at once.
 - The layout, at four widths from 320 to 1280 pixels.
 
 The page has been tried only in Chromium. The sounds run without an error, but nobody has listened
-to them.
+to them, and no test would notice if the Sound button stopped silencing them.
 
 ## Stet's parts
 
