@@ -46,6 +46,8 @@ pub spec fn is_fair_road(road: [Stretch], destination: Destination) -> Bool {
 
 // Nobody has pushed yet. No word is lying on the middle, but the first push can put one there.
 pub spec fn is_fresh_deal(trip: Trip) -> Bool {
+  opaque
+
   trip.turns.is_empty()
     and Seat.of(spell(trip.seat.left), spell(trip.seat.row), spell(trip.seat.right)) == trip.seat
     and trip.seat.left.size == 7
@@ -62,6 +64,9 @@ pub fn new_trip(destination: Destination, seed: Int) -> Trip {
   var rng = random.new(seed)
   road = lay_road(destination, edit rng)
   trips = List.filled_by(deals_to_try, _ => deal_with_opening(road, edit rng))
+
+  // Whichever deal is kept, it's a fresh one on this road.
+  prove every trip in trips { trip.road == road and is_fresh_deal(trip) }
   trips.max_by(trip => liveliness(trip)) else panic("there's always a deal")
 }
 

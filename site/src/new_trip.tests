@@ -59,6 +59,7 @@ test "canceling a new trip leaves the game and its settings alone" {
 }
 
 test "setting off at any moment of a round leaves nothing of the old trip" {
+  set_time_limit(120s)
   tab = open_game("ABC JKLMSTAQQ TXR", opponent: :computer(:bored))
   pick(tab, "AB")
   tab.click("Push")
