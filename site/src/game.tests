@@ -1,13 +1,49 @@
 // What's saved, and what happens when the game is open in more than one tab.
 
-import test_tabs
-import ./driver { drawn, open_quietly }
+import test_tabs { BrowserTab, css, open_tab, wait }
+import ./driver { drawn, open_quietly, push, scores }
 
 with test_tabs
+
+type Deed = pick | push | hint | set_off
+
+fn perform(tab: BrowserTab, deed: Deed) {
+  match deed {
+    :pick => tab.click(css(".lap.active button:first-child"))
+    :push => {
+      if tab.is_disabled("Push") { perform(tab, :pick) }
+      push(tab)
+    }
+    :hint => if tab.is_visible("Hint") { tab.click("Hint") }
+    :set_off => {
+      tab.click("New trip")
+      tab.click("Set off")
+    }
+  }
+
+  wait(5s)
+}
+
+// The game as a player sees it: the tiles, the scores, the turn and the bends.
+fn game_shown(tab: BrowserTab) -> (Text, List<Text>, List<Text>, List<Int>) {
+  bends = List.filled_by(30, turn => tab.count(css(".route li:nth-child({turn + 1}) .bend")))
+  (drawn(tab), scores(tab), tab.texts(css(".route p")), bends)
+}
 
 test "the first deal is still there after a reload" {
   tab = open_quietly(none)
   dealt = drawn(tab)
   tab.reload()
   expect drawn(tab) == dealt
+}
+
+test "whatever is done from a first visit on, another tab and a reload show the same game" {
+  set_time_limit(120s)
+  tab = open_quietly(none)
+  for _ in 0..each(0..3) { perform(tab, Deed.all[each(0..Deed.all.size)]) }
+
+  shown = game_shown(tab)
+  expect game_shown(open_tab("/")) == shown
+  tab.reload()
+  expect game_shown(tab) == shown
 }
