@@ -53,6 +53,14 @@ pub live planned: Turn? = match @picks.push {
 pub live reveals_left = @saved.value.reveals_left(@trip.side())
 pub live can_reveal = @hint?.word is not none and @saved.value.may_reveal()
 
+// A slot doesn't save its default. Text that can't be read may be a newer version's game, so that
+// is left alone until someone plays.
+task save_first_game {
+  run while @saved.found is none and not @saved.is_unreadable
+
+  @saved.change(_ => {})
+}
+
 fn new_seed() -> Int { Random.below(1_000_000_000) }
 
 pub fn start(chosen: Settings) {

@@ -47,3 +47,9 @@ test "whatever is done from a first visit on, another tab and a reload show the 
   tab.reload()
   expect game_shown(tab) == shown
 }
+
+test "just opening the page leaves alone a saved game that it can't read" {
+  tab = open_quietly("from a newer version")
+  wait(5s)
+  expect tab.stored(:local, "game") == "from a newer version"
+}
