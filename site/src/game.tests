@@ -1,7 +1,9 @@
 // What's saved, and what happens when the game is open in more than one tab.
 
+import json
 import test_tabs { BrowserTab, css, open_tab, wait }
-import ./driver { drawn, open_quietly, push, scores }
+import ./driver { drawn, open_game, open_quietly, play, push, scores }
+import ./record { Record, Settings }
 
 with test_tabs
 
@@ -52,4 +54,29 @@ test "just opening the page leaves alone a saved game that it can't read" {
   tab = open_quietly("from a newer version")
   wait(5s)
   expect tab.stored(:local, "game") == "from a newer version"
+}
+
+// Another tab is a turn into a new trip, and this one was asleep and hasn't heard.
+fn miss_a_new_trip(tab: BrowserTab) -> Text {
+  other_trip = json.encode(Record {
+    settings: Settings { opponent: :friend },
+    left: "DEG",
+    row: "RQPONMLKJ",
+    right: "VW",
+    road: [:straight, :straight, :straight],
+    pushes: [:one(0)],
+  })
+
+  tab.store(:local, "game", other_trip, is_heard: false)
+  other_trip
+}
+
+test "driving again from an old result doesn't wipe out the trip in another tab" {
+  tab = open_game("ABC JKLMNOPQR XY", road: [:straight])
+  play(tab, "A")
+  wait(2s)
+  other_trip = miss_a_new_trip(tab)
+  tab.click("Drive again")
+  expect tab.stored(:local, "game") == other_trip
+  expect drawn(tab) == "EG DRQPONMLK VWJ"
 }
