@@ -2,7 +2,7 @@
 
 import json
 import test_tabs { BrowserTab, css, open_tab, wait }
-import ./driver { drawn, open_game, open_quietly, play, push, scores }
+import ./driver { drawn, open_game, open_quietly, pick, play, push, scores }
 import ./record { Record, Settings }
 
 with test_tabs
@@ -79,4 +79,31 @@ test "driving again from an old result doesn't wipe out the trip in another tab"
   tab.click("Drive again")
   expect tab.stored(:local, "game") == other_trip
   expect drawn(tab) == "EG DRQPONMLK VWJ"
+}
+
+test "no button of a tab that's behind changes the saved game, on any screen" {
+  set_time_limit(120s)
+  screen = each("picked", "hinted", "thinking", "new trip", "result", "parked")
+  tab = open_game("TQS ARTJKLMNO XY", road: [:straight, :straight], opponent: :computer(:bored))
+  match screen {
+    "picked" => pick(tab, "ST")
+    "hinted" => tab.click("Hint")
+    "thinking" => play(tab, "Q")
+    "new trip" => tab.click("New trip")
+    else => {
+      play(tab, "Q")
+      wait(5s)
+      if screen == "parked" { tab.click("See the seat") }
+    }
+  }
+
+  scope = if tab.count(css("dialog")) > 0 { "dialog" } else { ".controls" }
+  buttons = tab.texts(css("{scope} button:enabled"))
+  other_trip = miss_a_new_trip(tab)
+  if not buttons.is_empty() {
+    tab.click(css("{scope} button", text: buttons[each(0..buttons.size)]))
+  }
+
+  wait(5s)
+  expect tab.stored(:local, "game") == other_trip
 }
