@@ -31,9 +31,7 @@ pub view Arrival() {
       </div>
       <footer>
         <button on.click={@is_open = false}>"See the seat"</button>
-        <button class="primary" autofocus on.click={game.start(game.settings)}>
-          "Drive again"
-        </button>
+        <button class="primary" autofocus on.click={game.drive_again()}>"Drive again"</button>
       </footer>
     </dialog.Dialog>
   }

@@ -58,15 +58,29 @@ pub live can_reveal = @hint?.word is not none and @saved.value.may_reveal()
 task save_first_game {
   run while @saved.found is none and not @saved.is_unreadable
 
-  @saved.change(_ => {})
+  _ = save(@first_game)
 }
 
 fn new_seed() -> Int { Random.below(1_000_000_000) }
 
-pub fn start(chosen: Settings) {
-  forget_turn()
-  @saved.set(Record(chosen, new_seed()))
+// Every change to the game is saved here. If another tab has moved on without this one hearing,
+// the change was meant for a game that's gone, so this tab catches up instead, and gets false.
+fn save(next: Record) -> Bool {
+  expected = @saved.value
+  @saved.change(it => {
+    if it != expected { return false }
+    it = next
+    true
+  })
 }
+
+// Returns false if this tab was behind, since the player couldn't see which trip they'd end.
+pub fn start(chosen: Settings) -> Bool {
+  forget_turn()
+  save(Record(chosen, new_seed()))
+}
+
+pub fn drive_again() { _ = start(@settings) }
 
 pub fn toggle_pick(place: Int) {
   if not @can_pick { return }
@@ -89,9 +103,8 @@ pub fn ask_for_hint() {
 pub fn reveal_hint() {
   if not @can_reveal { return }
 
-  // If another tab has moved on, the hint is for a seat that's gone, and nobody should pay for it.
-  expected = @saved.value
-  if @saved.change(it => it == expected and it.spend_reveal()) { @picks = Picks(@hint?.push) }
+  var next = copy @saved.value
+  if next.spend_reveal() and save(next) { @picks = Picks(@hint?.push) }
 }
 
 task play_for_computer {
@@ -110,15 +123,9 @@ action play(push: Push, beats: List<Beat>) {
   turn = before.preview(push)
   clear_plans()
 
-  // Another tab may have played this turn already, and then the push is for a seat that's gone.
-  expected = @saved.value
-  is_saved = @saved.change(it => {
-    if it != expected { return false }
-    it.pushes.push(push)
-    true
-  })
-
-  if not is_saved { return }
+  var next = copy @saved.value
+  next.pushes.push(push)
+  if not save(next) { return }
 
   bend: List<Beat> = if before.bend() is none { [] } else { [:bending] }
   for beat in beats + bend {

@@ -41,7 +41,7 @@ fn ready_to_push(event: PointerEvent) {
 pub view Controls() {
   <div class="controls {game.trip.side().name}">
     if game.trip.is_over() {
-      <button class="plain push scoring" on.click={game.start(game.settings)}>"Again"</button>
+      <button class="plain push scoring" on.click={game.drive_again()}>"Again"</button>
     } else {
       <TurnButtons/>
       <HintButton/>

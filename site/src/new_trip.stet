@@ -10,8 +10,7 @@ pub view NewTripDialog(on.close) {
   var settings = game.settings
 
   fn set_off() {
-    game.start(@settings)
-    on.close()
+    if game.start(@settings) { on.close() }
   }
 
   <dialog.Dialog aria-label="New trip" on.close={on.close()}>
