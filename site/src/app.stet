@@ -10,6 +10,9 @@ import ./new_trip { NewTripDialog }
 import ./route { Route }
 import ./scores { WordLists }
 
+// Nothing goes around the check for a change from another tab.
+claim never uses Storage.set except [game.save, sound.toggle_mute]
+
 type Popup = help | new_trip
 
 var popup: Popup? = none
