@@ -62,3 +62,13 @@ test "a key that's held down picks just once" {
   tab.key_up("a")
   expect tab.texts(css(".held")) == ["A"]
 }
+
+test "Enter still pushes after a lined-up tile has been clicked back into the lap" {
+  tab = open_game("ABC JKLMNOPQR XY")
+  pick(tab, "CA")
+  wait(1s)
+  tab.click(css(".held", text: "C"))
+  tab.press("enter")
+  wait(1s)
+  expect drawn(tab) == "BC AJKLMNOPQ XYR"
+}
