@@ -1,5 +1,5 @@
 import test_tabs { BrowserTab, css, wait }
-import ./driver { drawn, open_game, pick, socket }
+import ./driver { drawn, open_game, pick, saved_game, socket }
 
 with test_tabs
 
@@ -71,4 +71,36 @@ test "Enter still pushes after a lined-up tile has been clicked back into the la
   tab.press("enter")
   wait(1s)
   expect drawn(tab) == "BC AJKLMNOPQ XYR"
+}
+
+test "Enter pushes what's lined up, however that was done and whatever was clicked since" {
+  set_time_limit(120s)
+  tab = open_game("TQS ARTJKLMNO XY")
+  match each("typed", "clicked", "swapped", "shown") {
+    "typed" => press_all(tab, "s t")
+    "clicked" => pick(tab, "ST")
+    "swapped" => {
+      pick(tab, "TS")
+      tab.click("Swap")
+    }
+    else => {
+      tab.click("Hint")
+      wait(1s)
+      tab.click("Show it, 3 left")
+    }
+  }
+
+  bystander: Str? = each(none, "h1", ".commentary", ".route p", ".chosen", ".words.left")
+  if bystander is some(selector) { tab.click(css(selector)) }
+  tab.press("enter")
+  wait(1s)
+  expect drawn(tab) == "Q STARTJKLM XYNO"
+}
+
+test "Enter on another button presses that one, and doesn't push" {
+  tab = open_game("ABC JKLMNOPQR XY")
+  pick(tab, "AB")
+  tab.press_in(each("Swap", "Hint", "Sound", "How to play", "New trip"), "enter")
+  wait(1s)
+  expect saved_game(tab).pushes.is_empty()
 }
