@@ -1,4 +1,4 @@
-// Playing by typing. Each key leaves the focus on Push, so that Enter needs no shortcut.
+// Playing by typing. Each key leaves the focus on Push, so that Enter doesn't press another button.
 
 import widgets/shortcuts { Command, Listener }
 import ./game
@@ -22,6 +22,10 @@ live commands = @letter_commands + [
 
 pub fn press(event: KeyEvent) {
   if not game.can_pick or event.repeat { return }
+
+  // A click on anything but a control leaves nothing focused, and then Enter comes to the page.
+  if event.key == "Enter" and event.target_is_self { return game.push_picks() }
+
   key = @listener.press(event, @commands) else return
   match key {
     :letter(letter) => pick_letter(letter)
