@@ -1,7 +1,7 @@
 // These measure the real layout, since the styles and not the code decide where a tile is drawn.
 
 import test_tabs { BoundingBox, css, wait }
-import ./driver { open_game, pick }
+import ./driver { open_game, pick, socket }
 
 with test_tabs
 
@@ -39,4 +39,14 @@ test "picked tiles line up beside the row, in the order that they'll read" {
   wait(1s)
   lefts = ["C", "A", "J"].map(letter => tab.bounding_box(css(".tile", text: letter)).x)
   expect lefts[0] < lefts[1] < lefts[2]
+}
+
+// This is what a small phone has left once its browser has drawn its own bars.
+test "on a short phone, tapping a tile doesn't move the next one" {
+  tab = open_game("ABC JKLMNOPQR XY")
+  tab.resize(375, 553)
+  before = tab.bounding_box(socket("left", "B"))
+  tab.tap(socket("left", "A"))
+  wait(1s)
+  expect tab.bounding_box(socket("left", "B")) == before
 }
