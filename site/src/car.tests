@@ -1,7 +1,7 @@
 // These measure the real layout, since the styles and not the code decide where a tile is drawn.
 
 import test_tabs { BoundingBox, css, wait }
-import ./driver { open_game, pick, socket }
+import ./driver { drawn, open_game, pick, socket }
 
 with test_tabs
 
@@ -49,4 +49,25 @@ test "on a short phone, tapping a tile doesn't move the next one" {
   tab.tap(socket("left", "A"))
   wait(1s)
   expect tab.bounding_box(socket("left", "B")) == before
+}
+
+test "wherever the window cuts off the car, picking and pushing never scroll the page" {
+  set_time_limit(120s)
+  (width, height) = each((320, 470), (390, 600), (844, 340))
+  tab = open_game("ABC JKLMNOPQR XY")
+  tab.resize(width, height)
+  way = if height < 400 { "key" } else { each("key", "pointer") }
+  top = tab.bounding_box(css("h1")).y
+  for letter in ["A", "B"] {
+    if way == "key" { tab.press(letter.lower_ascii()) } else { tab.click(socket("left", letter)) }
+    expect tab.bounding_box(css("h1")).y == top
+  }
+
+  for key in ["left", "backspace", "enter"] {
+    tab.press(key)
+    expect tab.bounding_box(css("h1")).y == top
+  }
+
+  wait(1s)
+  expect drawn(tab) == "AC BJKLMNOPQ XYR"
 }
