@@ -1,5 +1,6 @@
 // Playing by typing. Each key leaves the focus on Push, so that Enter doesn't press another button.
 
+import browser
 import widgets/shortcuts { Command, Listener }
 import ./game
 import ./seat { Letter, spell }
@@ -44,4 +45,11 @@ fn pick_letter(letter: Letter) {
   game.toggle_pick(free else places.last() else return)
 }
 
-pub fn focus_push() { Window.focus("push") }
+// `Window.focus` would scroll to Push, and on a short screen that moves the lap between two taps.
+pub action focus_push() {
+  restart if running
+
+  // Push can't take the focus until it's drawn as enabled.
+  await next_draw()
+  if document.get_element_by_id("push") is some(button) { button.focus(prevent_scroll: true) }
+}
