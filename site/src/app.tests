@@ -1,4 +1,4 @@
-import test_tabs { css, open_tab, role }
+import test_tabs { css, open_tab, role, wait }
 import ./driver { drawn, letters_in, open_game, pick, play, push, scores, socket, status }
 
 with test_tabs
@@ -164,4 +164,12 @@ test "a push for a turn that another tab has just played is dropped" {
 test "clicking at random never breaks the page" {
   set_time_limit(120s)
   open_game("STAE RATEMOCEN PETR", opponent: :computer(:sweet)).run_random_steps(80)
+}
+
+test "on a short phone, the help opens at its top" {
+  tab = open_game("ABC JKLMNOPQR XY")
+  tab.resize(375, 553)
+  tab.click("How to play")
+  wait(1s)
+  expect tab.bounding_box(css("dialog h2")).y >= tab.bounding_box(css("dialog")).y
 }
