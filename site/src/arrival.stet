@@ -22,7 +22,7 @@ pub view Arrival() {
     <dialog.Dialog aria-label="The end of the trip" on.close={@is_open = false}>
       <hgroup>
         <p>"Are we there yet? Yes! We're at {game.settings.destination.label}."</p>
-        <h2>{commentary.verdict(game.trip)}</h2>
+        <h2 tabindex="-1" autofocus>{commentary.verdict(game.trip)}</h2>
       </hgroup>
       <div class="results">
         for side in Side.all {
@@ -31,7 +31,7 @@ pub view Arrival() {
       </div>
       <footer>
         <button on.click={@is_open = false}>"See the seat"</button>
-        <button class="primary" autofocus on.click={game.drive_again()}>"Drive again"</button>
+        <button class="primary" on.click={game.drive_again()}>"Drive again"</button>
       </footer>
     </dialog.Dialog>
   }

@@ -7,7 +7,7 @@ import ./seat { middle, row_size }
 
 pub view HelpDialog(on.close) {
   <dialog.Dialog aria-label="How to play" on.close={on.close()}>
-    <h2>"How to play"</h2>
+    <h2 tabindex="-1" autofocus>"How to play"</h2>
     <Example/>
     <ol>
       <li>
@@ -34,7 +34,7 @@ pub view HelpDialog(on.close) {
       "You can type the letters. " <KeyCaps keys="enter"/> " pushes, " <KeyCaps keys="backspace"/>
       " puts one back, and " <KeyCaps keys="left"/> " swaps two."
     </p>
-    <footer><button class="primary" autofocus on.click={on.close()}>"Got it"</button></footer>
+    <footer><button class="primary" on.click={on.close()}>"Got it"</button></footer>
   </dialog.Dialog>
 }
 
