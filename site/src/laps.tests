@@ -89,3 +89,10 @@ test "the three showings are counted to the end of the longest trip, and the nex
   tab.click("Hint")
   expect tab.is_enabled("Show it, 3 left")
 }
+
+test "a double click on Hint gives just the hint" {
+  tab = open_game("TQS ARTJKLMNO XY")
+  tab.double_click("Hint")
+  expect status(tab) == "Psst, Tess: you can make a word of 5 letters."
+  expect tab.is_enabled("Show it, 3 left")
+}
