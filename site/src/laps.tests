@@ -1,5 +1,5 @@
 import test_tabs { css, wait }
-import ./driver { open_game, pick, play, push, scores, status }
+import ./driver { open_game, pick, play, push, saved_game, scores, status }
 import ./trip { Stretch }
 
 with test_tabs
@@ -95,4 +95,24 @@ test "a double click on Hint gives just the hint" {
   tab.double_click("Hint")
   expect status(tab) == "Psst, Tess: you can make a word of 5 letters."
   expect tab.is_enabled("Show it, 3 left")
+}
+
+test "a double click on any of a turn's buttons spends no more than a single one" {
+  set_time_limit(120s)
+  (stage, button) = (each("fresh", "picked", "hinted"), each(1..=3))
+  var spent = List<(Int, List<Int>)>()
+  for is_double in [false, true] {
+    tab = open_game("TQS ARTJKLMNO XY")
+    if stage == "picked" { pick(tab, "ST") }
+    if stage == "hinted" { tab.click("Hint") }
+    wait(1s)
+    target = css(".controls button:nth-of-type({button})")
+    if tab.is_disabled(target) { return }
+    if is_double { tab.double_click(target) } else { tab.click(target) }
+    wait(2s)
+    spent.push((saved_game(tab).pushes.size, saved_game(tab).revealed))
+    tab.close()
+  }
+
+  expect spent[1] == spent[0]
 }
