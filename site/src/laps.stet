@@ -84,6 +84,8 @@ view HintButton() {
     aria-label={if @is_asked { "Show it, {game.reveals_left} left" } else { "Hint" }}
     disabled={if @is_asked { not game.can_reveal } else { not game.can_pick }}
     on.click={
+      // A double click on Hint mustn't go on to spend a Show it.
+      if event.click_count > 1 { return }
       if @is_asked { game.reveal_hint() } else { game.ask_for_hint() }
       ready_to_push(event)
     }
