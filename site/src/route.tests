@@ -57,3 +57,10 @@ test "the car leans the way that was announced, and only during the bend" {
   expect tab.attribute(css(".car"), "data-swerve") is none
   expect tab.texts(css(".caption")) == ["How the row will read after one tile or two"]
 }
+
+test "the keyboard can reach the words that explain a bend" {
+  tab = open_game("ABC JKLMNOPQR XYZ", road: [:straight, :bend(:left)])
+  tab.press_in("New trip", "tab")
+  wait(1s)
+  expect tab.texts(role(:tooltip)) == ["Turn 2: a bend slides everything left after Ned's push"]
+}
