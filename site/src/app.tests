@@ -1,5 +1,7 @@
 import test_tabs { css, open_tab, role, wait }
-import ./driver { drawn, letters_in, open_game, pick, play, push, scores, socket, status }
+import ./driver {
+  drawn, letters_in, open_game, open_quietly, pick, play, push, scores, socket, status,
+}
 
 with test_tabs
 
@@ -185,4 +187,16 @@ test "every dialog opens with its heading in sight, however short the window" {
   wait(2s)
   (heading, box) = (tab.bounding_box(css("dialog h2")), tab.bounding_box(css("dialog")))
   expect box.y <= heading.y and heading.y + heading.height <= box.y + box.height
+}
+
+test "Tab shows every tooltip on the page" {
+  tab = open_quietly(none)
+  var shown = Set<Text>()
+  for _ in 0..30 {
+    tab.press("tab")
+    wait(1s)
+    for tip in tab.texts(role(:tooltip)) { shown.add(tip) }
+  }
+
+  expect shown.size > 0 and shown.size == tab.count(css("[data-tip]"))
 }
