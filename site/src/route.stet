@@ -41,7 +41,7 @@ view Marker(turn: Int, stretch: Stretch, is_passed: Bool) {
       :straight => <span class="dot"></span>
       :bend(toward) => {
         label = "Turn {turn + 1}: a bend slides everything {toward.name} after {name(side)}'s push"
-        <span class="bend" role="img" aria-label={label} data-tip={label}>
+        <span class="bend" role="img" tabindex="0" aria-label={label} data-tip={label}>
           <Arrow toward={toward}/>
         </span>
       }
