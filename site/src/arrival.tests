@@ -60,3 +60,11 @@ test "another trip has the same opponent and destination" {
   expect saved_game(tab).pushes.is_empty()
   expect saved_game(tab).settings == Settings { opponent: :computer(:sly), destination: :pool }
 }
+
+test "the result doesn't cover a new trip that's being chosen" {
+  tab = open_game("ABC JKLMNOPQR XY", road: [:straight])
+  play(tab, "A")
+  tab.click("New trip")
+  wait(2s)
+  expect tab.texts(css("dialog h2")) == ["New trip"]
+}
