@@ -1,5 +1,5 @@
 import test_tabs { BrowserTab, css, wait }
-import ./driver { open_game, play, saved_game }
+import ./driver { open_game, pick, play, saved_game }
 import ./record { Settings }
 
 with test_tabs
@@ -67,4 +67,25 @@ test "the result doesn't cover a new trip that's being chosen" {
   tab.click("New trip")
   wait(2s)
   expect tab.texts(css("dialog h2")) == ["New trip"]
+}
+
+test "a dialog that's opened at any moment of the last turn is left alone, and the result follows" {
+  (opener, closer) = each(("New trip", "Cancel"), ("How to play", "Got it"))
+  tab = open_game("ABC JKLMNOPQR XY", road: [:straight])
+  pick(tab, "A")
+  tab.click("Push")
+  wait(each(0ms, 500ms, 1s, 2s))
+  tab.click(opener)
+  always(() => tab.texts(css("dialog h2")) == [opener], () => wait(5s))
+  tab.click(closer)
+  expect tab.texts(css("dialog h2")) == ["It's a tie, at 0 each."]
+
+  // Once it has been seen, it stays away.
+  for label in ["See the seat", opener, closer] {
+    wait(1s)
+    tab.click(label)
+  }
+
+  wait(5s)
+  expect tab.count(css("dialog")) == 0
 }
