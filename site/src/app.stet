@@ -44,7 +44,7 @@ view Page() {
     <Route/>
     <Car/>
     <WordLists/>
-    if game.trip.is_over() { <Arrival/> }
+    if game.trip.is_over() { <Arrival is_held_back={@popup is not none}/> }
     if @popup == :help { <HelpDialog on.close={@popup = none}/> }
     if @popup == :new_trip { <NewTripDialog on.close={@popup = none}/> }
     <tooltips.Tooltips/>

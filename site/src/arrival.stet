@@ -9,7 +9,8 @@ import ./seat { Side }
 // The pause lets the last word be seen before the result covers it.
 const pause = 1200ms
 
-pub view Arrival() {
+// While another dialog is open, the result waits for it to close.
+pub view Arrival(is_held_back: Bool) {
   var is_open = false
   live misses = recap.misses(game.trip)
 
@@ -18,7 +19,7 @@ pub view Arrival() {
     @is_open = true
   }
 
-  if @is_open {
+  if @is_open and not is_held_back {
     <dialog.Dialog aria-label="The end of the trip" on.close={@is_open = false}>
       <hgroup>
         <p>"Are we there yet? Yes! We're at {game.settings.destination.label}."</p>
