@@ -1,7 +1,7 @@
 // What's saved, and what happens when the game is open in more than one tab.
 
 import json
-import test_tabs { BrowserTab, css, open_tab, wait }
+import test_tabs { BrowserTab, becomes_true, css, open_tab, wait }
 import ./driver { drawn, open_game, open_quietly, pick, play, push, scores }
 import ./record { Record, Settings }
 
@@ -137,4 +137,11 @@ test "a game can be played over a saved one that can't be read" {
   tab.reload()
   expect tab.is_visible("Turn 3 of 18")
   expect tab.stored(:local, "game.unread") == "from a newer version"
+}
+
+test "the computer's turn is seen even though the game is open in a hidden tab too" {
+  tab = open_game("ABC JKLMSTAQQ TXR", opponent: :computer(:bored))
+  open_tab("/").hide()
+  play(tab, "AB")
+  expect becomes_true(3s, () => tab.texts(css(".held")) == ["T", "R"])
 }
