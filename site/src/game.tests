@@ -2,8 +2,9 @@
 
 import json
 import test_tabs { BrowserTab, becomes_true, css, open_tab, wait }
-import ./driver { drawn, open_game, open_quietly, pick, play, push, scores }
+import ./driver { drawn, open_game, open_quietly, pick, play, push, saved_game, scores }
 import ./record { Record, Settings }
+import ./trip { Stretch }
 
 with test_tabs
 
@@ -144,4 +145,25 @@ test "the computer's turn is seen even though the game is open in a hidden tab t
   open_tab("/").hide()
   play(tab, "AB")
   expect becomes_true(3s, () => tab.texts(css(".held")) == ["T", "R"])
+}
+
+test "a hidden tab never plays, and the computer goes on once it's shown" {
+  stretch: Stretch = each(:straight, :bend(:left))
+  tab = open_game("ABC JKLMNOPQR XY", road: [stretch, stretch], opponent: :computer(:bored))
+  hidden = open_tab("/")
+  hides_first = each(true, false)
+  if hides_first { hidden.hide() }
+  pick(tab, "A")
+  tab.click("Push")
+  tab.close()
+  if not hides_first {
+    wait(1s)
+    hidden.hide()
+  }
+
+  wait(20s)
+  expect saved_game(hidden).pushes.size == 1
+  hidden.show()
+  wait(5s)
+  expect saved_game(hidden).pushes.size == 2
 }
