@@ -112,6 +112,9 @@ task play_for_computer {
   restart on @saved.value
 
   await sleep(thinking_time)
+
+  // A hidden tab has no frames, so this leaves the move to a tab in which it can be watched.
+  _ = await Window.next_frame()
   mood = @settings.mood(@latest.side()) else return
   play(computer.choose(@latest, mood, new_seed()), [:lining_up, :shoving, :dropping])
 }
