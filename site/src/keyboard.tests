@@ -104,3 +104,9 @@ test "Enter on another button presses that one, and doesn't push" {
   wait(1s)
   expect saved_game(tab).pushes.is_empty()
 }
+
+test "a letter can be typed as the capital that its tile shows" {
+  tab = open_game("ABC JKLMNOPQR XY")
+  press_all(tab, "shift+c shift+a")
+  expect tab.texts(css(".held")) == ["A", "C"]
+}
