@@ -1,4 +1,5 @@
 import test_tabs { BrowserTab, css, wait }
+import ./dictionary { alphabet }
 import ./driver { drawn, open_game, pick, saved_game, socket }
 
 with test_tabs
@@ -109,4 +110,18 @@ test "a letter can be typed as the capital that its tile shows" {
   tab = open_game("ABC JKLMNOPQR XY")
   press_all(tab, "shift+c shift+a")
   expect tab.texts(css(".held")) == ["A", "C"]
+}
+
+test "each letter of the game picks its tile in either case, but not as a browser's shortcut" {
+  set_time_limit(120s)
+  letters = each(alphabet[..8], alphabet[8..])
+  tab = open_game("{letters} JKLMNOPQR XY")
+  for letter in letters.chars {
+    key = "{letter}".lower_ascii()
+    for (chord, picked) in [(key, 1), ("shift+{key}", 1), ("ctrl+{key}", 0), ("alt+{key}", 0)] {
+      tab.press(chord)
+      expect tab.texts(css(".held")) == List.filled(picked, "{letter}")
+      tab.press("backspace")
+    }
+  }
 }
