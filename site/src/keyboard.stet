@@ -3,23 +3,29 @@
 import browser
 import widgets/shortcuts { Command, Listener }
 import ./game
-import ./seat { Letter, spell }
+import ./seat { Letter, Tile, spell }
 
 type Key = letter(Letter) | take_back | swap
 
 var listener = Listener()
 
-live letter_commands = game.trip.lap().map(tile => Command {
-  id: Key.letter(tile.letter),
-  label: "Pick {spell([tile])}",
-  keys: spell([tile]).lower_ascii(),
-})
+live letter_commands = game.trip.lap().flat_map(tile => commands_for(tile))
 
 live commands = @letter_commands + [
   Command { id: Key.take_back, label: "Put a tile back", keys: "backspace" },
   Command { id: Key.swap, label: "Swap the two tiles", keys: "left" },
   Command { id: Key.swap, label: "Swap the two tiles", keys: "right" },
 ]
+
+// The tiles are in capitals, so some people will hold Shift.
+fn commands_for(tile: Tile) -> List<Command<Key>> {
+  letter = spell([tile])
+  ["", "shift+"].map(modifier => Command {
+    id: Key.letter(tile.letter),
+    label: "Pick {letter}",
+    keys: "{modifier}{letter.lower_ascii()}",
+  })
+}
 
 pub fn press(event: KeyEvent) {
   if not game.can_pick or event.repeat { return }
