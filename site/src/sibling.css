@@ -67,49 +67,7 @@
 }
 
 .eyes { transform-origin: 120px 122px; animation: blink 5.3s infinite; }
-.right .mouth { fill: #6e1f1c; stroke-linejoin: round; }
-
-.head { transform-origin: 120px 180px; transition: rotate 0.4s; }
-.arm { rotate: 9deg; transition: rotate 0.3s; }
-.arm.inner { rotate: -9deg; }
-
-[data-expression="thinking"] .head { rotate: 6deg; }
-[data-expression="thinking"] .pupil { translate: 1px 3px; }
-[data-expression="sulking"] .head { rotate: -7deg; }
-[data-expression="sulking"] .pupil { translate: -8px 0; }
-[data-expression="startled"] .pupil { translate: -4px -2px; }
-[data-expression="straining"] .mouth { fill: white; stroke-width: 3.5; }
-[data-expression="straining"] .arm { rotate: -48deg; }
-[data-expression="delighted"] .arm { animation: cheer 1.8s; --raised: 160deg; }
-[data-expression="delighted"] .inner { --raised: -150deg; }
-
-@keyframes cheer { 20%, 75% { rotate: var(--raised); } }
-
-.bubble {
-  position: absolute;
-  z-index: 4;
-  top: calc(1.95 * var(--u));
-  width: max-content;
-  max-width: calc(3.8 * var(--u));
-  margin: 0;
-  padding: calc(0.12 * var(--u)) calc(0.22 * var(--u));
-  border-radius: calc(0.3 * var(--u));
-  background: white;
-  box-shadow: 0 3px 0 #0003;
-  color: var(--ink);
-  font: 800 max(12px, 0.24 * var(--u)) / 1.2 var(--font-heading);
-  animation: speak 3s both;
-}
-
-.bubble.left { left: calc(2.85 * var(--u)); border-bottom-left-radius: 0; transform-origin: 0 100%; }
-.bubble.right { right: calc(2.85 * var(--u)); border-bottom-right-radius: 0; transform-origin: 100% 100%; }
-
-@keyframes speak {
-  0%, 100% { scale: 0.6; opacity: 0; }
-  6%, 92% { scale: 1; opacity: 1; }
-}
-
-.eyes { animation-duration: 6.7s; }
+.right .eyes { animation-duration: 6.7s; }
 
 @keyframes blink {
   0%, 96%, 100% { scale: 1 1; }
