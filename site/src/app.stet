@@ -2,13 +2,15 @@ import icons { Icon }
 import widgets/tooltips
 import ./arrival { Arrival }
 import ./game
-import ./sound
+import ./sound { BrowserSpeaker, Speaker }
 import ./help { HelpDialog }
 import ./keyboard
 import ./car { Car }
 import ./new_trip { NewTripDialog }
 import ./route { Route }
 import ./scores { WordLists }
+
+with Speaker = BrowserSpeaker {}
 
 // Nothing goes around the check for a change from another tab.
 claim never uses Storage.set except [game.save, sound.toggle_mute]

@@ -10,6 +10,19 @@ const scale = [392.0, 440.0, 523.3, 587.3, 659.3, 784.0, 880.0, 1046.5, 1174.7]
 live muted = storage.slot("muted", false)
 pub live is_muted = @muted.value
 
+// A note glides from one pitch to another. Its length and its delay are in seconds.
+pub port Speaker {
+  play(from_pitch: F64, to_pitch: F64, length: F64, delay: F64)
+}
+
+pub data BrowserSpeaker {}
+
+pub BrowserSpeaker is Speaker {
+  fn play(self, from_pitch: F64, to_pitch: F64, length: F64, delay: F64) {
+    synthesize(from_pitch, to_pitch, length, delay)
+  }
+}
+
 // A browser allows sound only after a click or a key press, so this is made for the first note.
 var audio: AudioContext? = none
 
@@ -33,8 +46,12 @@ pub fn word(letters: Int) {
 }
 
 fn note(from_pitch: F64, to_pitch: F64, length: F64 = 0.1, delay: F64 = 0.0) {
+  if not @is_muted { Speaker.play(from_pitch, to_pitch, length, delay) }
+}
+
+fn synthesize(from_pitch: F64, to_pitch: F64, length: F64, delay: F64) {
   // After a reload the computer may move before anyone has clicked, and its notes would pile up.
-  if @is_muted or not window.navigator.user_activation.has_been_active { return }
+  if not window.navigator.user_activation.has_been_active { return }
   if @audio is none and window.supports("AudioContext") { @audio = AudioContext() }
   context = @audio else return
   start = context.current_time + delay
