@@ -4,7 +4,7 @@ A word game for two siblings on a long drive. Nine letter tiles lie across the b
 one or two in from your side, and try to land a word on the middle. Whatever falls off the far end
 drops into your sibling's lap. Play a friend on the same screen, or the computer.
 
-Click or type one or two of your letters, and press **Push** or Enter. The lines under the row show
+Click or type one or two of your letters, and press **Push** or Enter. The lines above the row show
 where the letters will land. Backspace puts a tile back, and ← or → swaps two. **Hint** gives the
 length of the best word, and **Show it** lines that word up, three times a trip for each
 sibling. The game is saved in the browser, so it carries on after a reload.
@@ -16,6 +16,21 @@ The page is HTML and SVG, written in Stet. **Stet's pages are experimental.** Th
     stet test           # runs the tests
     stet prove          # proves the claims
     stet release        # writes the site to site/dist
+
+## Questions for the owner
+
+1. **Should the word list change?** It lacks everyday words, such as HERO, TACO, DONATE, NOTHING
+   and TOGETHER, and it has the misspellings MISLEADED, ENROLED and ENROLING. But a saved game is
+   scored again from the list, so a new list can change the score of a trip that's already been
+   played. In 900 trips between computers, 400 more words offered a better push in about 8%, and
+   changed the score of about 2%. The list could be replaced at that cost, or each saved game could
+   name the list that it began with.
+2. **Does a word that was already over the middle count as made?** Today it scores for whoever
+   pushes next, if it's still there and nobody has scored it. So after Tess's START, Ned may get
+   TART. That's about one word in eleven. The alternative is to score only a word that wasn't
+   covering the middle before the push.
+3. **Should a word score if the bend carries it off the middle?** Today it doesn't, since the row is
+   read once, after the bend. The alternative is to read it after the push as well.
 
 ## The rules that it keeps
 
@@ -41,7 +56,8 @@ Where the brief is silent, the page decides:
 - The computer always takes the most points on offer. Its mood (sweet, bored or sly) only chooses
   between pushes that score the same. Sweet leaves you the most ways to score, sly leaves you the
   shortest best word, and bored doesn't look ahead.
-- Showing the same turn's word again costs nothing.
+- Showing the same turn's word again costs nothing, and a double click on **Hint** is just a hint.
+- The computer moves only in a tab that can be seen.
 - The tiles use sixteen letters, and the game knows about 8,000 words. The list was written by hand
   and isn't a whole dictionary, so the page shows whether a word counts before you push.
 
@@ -89,11 +105,12 @@ every seat, road and seed.
 - No word lies on its middle, and the first push can make one. The dealer checks that on every deal,
   and deals again if it has to. That it ever finds such a deal is only tested.
 - A saved game replays to a trip with just its own letters, road and pushes, or is refused. A game
-  that was played by the rules is never refused, and comes back the same, through its JSON too.
+  that was played by the rules is never refused, and comes back the same, through its JSON too,
+  as long as the word list hasn't changed.
 
 **What the page is given to draw** (`outlook.stet`, `spots.stet`)
 
-- The line under the row for the picked tiles has just the row and the word that their push would
+- The line above the row for the picked tiles has just the row and the word that their push would
   give. A line with blanks promises no word.
 - Every tile has one spot at every beat of a turn. At rest, that's its place in its lap or the row.
 
@@ -103,11 +120,16 @@ every seat, road and seed.
   The claim that a played game is never refused takes the same for granted of a trip's own claims.
 - They take the word list, and looking a word up in it, as given.
 - None covers `game.stet`, which joins the rules to the page and its storage, or any view or style.
+  The compiler does check that only its `save` and the Sound button write to storage.
 
 ## What's checked as it runs
 
-A saved game is replayed when it's read, and one that breaks the rules gives way to a new deal. A
-push or a **Show it** is dropped if another tab has changed the game since this one last heard.
+A saved game is replayed when it's read, and one with an impossible seat or push gives way to a new
+deal. That deal isn't saved until someone plays. Nothing checks that a game which was edited by hand
+has a fair deal, a fair road or a true count of **Show it**.
+
+A push, a **Show it** or a new trip is dropped if another tab has changed the game since this one
+last heard. A browser that's killed can still lose its last minute of turns.
 
 ## What's only tested
 
@@ -120,11 +142,15 @@ push or a **Show it** is dropped if another tab has changed the game since this 
 - That the page plays by the rules and draws what they say. Page tests read back the tiles, the
   scores, the route and the count of **Show it**, and whole games are compared with a separate model
   of the rules.
-- Saving, reloading, full storage, and two tabs that play at once.
-- The layout, at four widths from 320 to 1280 pixels.
+- Saving from the first deal on, reloading, full storage, and tabs that play at once, are hidden or
+  have fallen behind.
+- Playing by the keyboard, and that Tab reaches every tooltip.
+- The layout, at four widths from 320 to 1280 pixels. In a short window, picking never scrolls the
+  page, and each dialog opens at its top.
+- That the Sound button silences the notes.
 
 The page has been tried only in Chromium. The sounds run without an error, but nobody has listened
-to them, and no test would notice if the Sound button stopped silencing them.
+to them.
 
 ## Stet's parts
 
