@@ -17,21 +17,6 @@ The page is HTML and SVG, written in Stet. **Stet's pages are experimental.** Th
     stet prove          # proves the claims
     stet release        # writes the site to site/dist
 
-## Questions for the owner
-
-1. **Should the word list change?** It lacks everyday words, such as HERO, TACO, DONATE, NOTHING
-   and TOGETHER, and it has the misspellings MISLEADED, ENROLED and ENROLING. But a saved game is
-   scored again from the list, so a new list can change the score of a trip that's already been
-   played. In 900 trips between computers, 400 more words offered a better push in about 8%, and
-   changed the score of about 2%. The list could be replaced at that cost, or each saved game could
-   name the list that it began with.
-2. **Does a word that was already over the middle count as made?** Today it scores for whoever
-   pushes next, if it's still there and nobody has scored it. So after Tess's START, Ned may get
-   TART. That's about one word in eleven. The alternative is to score only a word that wasn't
-   covering the middle before the push.
-3. **Should a word score if the bend carries it off the middle?** Today it doesn't, since the row is
-   read once, after the bend. The alternative is to read it after the push as well.
-
 ## The rules that it keeps
 
 These three are from [the brief](SPEC.md):
@@ -48,15 +33,20 @@ Where the brief is silent, the page decides:
 - A word has three letters or more, reads from left to right, and scores a point a letter.
 - A word is new if neither sibling has scored it on this trip. If the longest word has been used,
   the longest unused one scores. Of two that are equally long, the one further left scores.
+- A word that was already over the middle scores for whoever pushes next, if it still covers the
+  middle and is the longest new word. So after Tess's START, Ned may get TART.
 - A bend slides the row one place after that turn's push. The row is read once, after both, and the
-  word goes to whoever pushed. Every bend is on the route from the start, and each sibling gets one
-  in every six turns: 1 to 6, 7 to 12, and so on. The first two turns have none.
+  word goes to whoever pushed. So a word that the bend carries off the middle doesn't score.
+- Every bend is on the route from the start, and each sibling gets one in every six turns: 1 to 6,
+  7 to 12, and so on. The first two turns have none.
 - In a bend, the end tile drops into the lap on that side. The gap is filled by the oldest tile of
   the lap beside it, or from the other lap if that would take someone's last tile.
 - The computer always takes the most points on offer. Its mood (sweet, bored or sly) only chooses
   between pushes that score the same. Sweet leaves you the most ways to score, sly leaves you the
   shortest best word, and bored doesn't look ahead.
-- Showing the same turn's word again costs nothing, and a double click on **Hint** is just a hint.
+- Each sibling has **Show it** three times a trip. Showing the same turn's word again costs nothing,
+  and a double click on **Hint** is just a hint.
+- A saved game that was edited by hand only has to be playable.
 - The computer moves only in a tab that can be seen.
 - The tiles use sixteen letters, and the game knows about 8,000 words. The list was written by hand
   and isn't a whole dictionary, so the page shows whether a word counts before you push.

@@ -74,6 +74,23 @@ test "a word that has scored is called out before it's pushed again" {
   expect scores(tab) == ["3", "0"]
 }
 
+test "a word that's left on the middle scores for whoever pushes next, as the help warns" {
+  tab = open_game("BSCDGIP TARTGLMCB DGLMNPT")
+  play(tab, "BS")
+  play(tab, "G")
+  expect letters_in(tab, "row") == "STARTGLMG"
+  expect tab.texts(css(".words.left li")) == ["START 5"]
+  expect tab.texts(css(".words.right li")) == ["TART 4"]
+  tab.click("How to play")
+  expect tab.has_text(css("dialog"), "leave another new word on the middle, your sibling can score")
+}
+
+test "the row is read after the bend, so a word that it carries off the middle scores nothing" {
+  tab = open_game("BCDGIPT GLMCATGCB DGLMNPT", road: [:bend(:right), :straight])
+  play(tab, "B")
+  expect letters_in(tab, "row") == "CBGLMCATG" and scores(tab) == ["0", "0"]
+}
+
 test "each sibling's words are listed on their own side" {
   tab = open_game("AB XCATXDOGX YZ")
   play(tab, "A")

@@ -17,7 +17,8 @@ pub view HelpDialog(on.close) {
       <li>
         <b>"Land a word on the middle. "</b>
         "It needs three letters or more, reads left to right, and scores a point a letter. "
-        "Only the longest new word counts, and each word scores once a trip."
+        "Only the longest new word counts, and each word scores once a trip. "
+        "If you leave another new word on the middle, your sibling can score it with their push."
       </li>
       <li>
         <b>"Watch for bends. "</b>
