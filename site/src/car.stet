@@ -14,7 +14,7 @@ import ./tiles { Tiles }
 live status = if game.playback is some(now) {
   commentary.in_motion(now.turn, now.beat)
 } else if game.planned is some(turn) {
-  commentary.forecast(turn)
+  commentary.forecast(turn, game.trip.word_list)
 } else if game.hint is some(best) {
   commentary.hint(best)
 } else {

@@ -1,5 +1,6 @@
 // The sentences that say what has happened and what to do next.
 
+import ./dictionary { WordList }
 import ./scoring { longest_new_word, points }
 import ./seat { Side }
 import ./spots { Beat }
@@ -24,9 +25,9 @@ pub fn prompt(trip: Trip, is_computer: Bool) -> Text {
   if is_computer { "{who} is thinking…" } else { "{who}, pick one or two tiles." }
 }
 
-pub fn forecast(turn: Turn) -> Text {
+pub fn forecast(turn: Turn, list: WordList) -> Text {
   if turn.word is some(word) { return "Push to score {points(word)} for {word.text}!" }
-  match longest_new_word(turn.seat.row, []) {
+  match longest_new_word(list, turn.seat.row, []) {
     some(used) => "{used.text} has already scored on this trip."
     none => "That lands no word on the middle, but you can still push."
   }

@@ -2,6 +2,7 @@
 
 import random { Rng }
 import ./computer
+import ./dictionary
 import ./scoring { longest_new_word }
 import ./seat { Push, Seat, spell }
 import ./trip { Stretch, Trip, side_at }
@@ -44,15 +45,17 @@ pub spec fn is_fair_road(road: [Stretch], destination: Destination) -> Bool {
     and every leg in 0..road.size / 6 { is_fair_leg(road, 6 * leg) }
 }
 
-// Nobody has pushed yet. No word is lying on the middle, but the first push can put one there.
+// Nobody has pushed yet. By the newest list, no word is lying on the middle, but the first push can
+// put one there.
 pub spec fn is_fresh_deal(trip: Trip) -> Bool {
   opaque
 
   trip.turns.is_empty()
+    and trip.word_list == dictionary.newest
     and Seat.of(spell(trip.seat.left), spell(trip.seat.row), spell(trip.seat.right)) == trip.seat
     and trip.seat.left.size == 7
     and trip.seat.right.size == 7
-    and longest_new_word(trip.seat.row, []) is none
+    and longest_new_word(trip.word_list, trip.seat.row, []) is none
     and any push: Push { trip.allows(push) and trip.preview(push).word is not none }
 }
 
@@ -96,8 +99,8 @@ fn deal_with_opening(road: [Stretch], edit rng: Rng) -> Trip {
   claim result.road == road and is_fresh_deal(result)
 
   loop {
-    trip = Trip(deal(edit rng), road)
-    if longest_new_word(trip.seat.row, []) is not none { continue }
+    trip = Trip(deal(edit rng), road, dictionary.newest)
+    if longest_new_word(trip.word_list, trip.seat.row, []) is not none { continue }
     if computer.best_turn(trip)?.word is not none { return trip }
   }
 }

@@ -1,4 +1,4 @@
-import ./dictionary { alphabet }
+import ./dictionary { alphabet, newest }
 import ./seat { Side }
 
 test "a deal has seven tiles in each lap, and no two tiles share an id" {
@@ -15,7 +15,7 @@ test "the bags hold the letters that the word list was made for" {
 test "no word is dealt onto the middle, but the first push can make one" {
   seed = each(0..4)
   trip = new_trip(:pool, seed)
-  expect longest_new_word(trip.seat.row, []) is none
+  expect longest_new_word(newest, trip.seat.row, []) is none
   expect computer.best_turn(trip)?.word is not none
 }
 

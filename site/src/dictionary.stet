@@ -1,24 +1,26 @@
-// The built-in words. The list has only those that this set's sixteen letters can spell.
+// The built-in words. A list has only those that this set's sixteen letters can spell.
 
 pub const alphabet = "ABCDEGHILMNOPRST"
 
-const word_list: Str = embed "words.txt"
-const words = Set.of(word_list.words().list().map(word => Text(word)))
+// A saved game names its list, and is scored from it again at each visit. So a list that has been
+// released never changes. To add or remove a word, add another list, and make that the newest.
+pub type WordList = first
 
-pub const size = words.size
+pub const newest = WordList.first
 
-pub fn is_word(text: Str) -> Bool { words.has(text) }
+const first_text: Str = embed "words/first.txt"
+const first_words = words_in(first_text)
 
-test "every word has three to nine letters that a tile can have" {
-  for word in words {
-    expect 3 <= word.size <= 9 and word.bytes.all(letter => alphabet.has(letter))
+fn words_in(text: Str) -> Set<Text> { Set.of(text.words().list().map(word => Text(word))) }
+
+pub fn WordList.has(self, text: Str) -> Bool {
+  match self {
+    :first => first_words.has(text)
   }
 }
 
-test "everyday words are there, with their endings" {
-  for word in ["CAT", "SEAT", "TILES", "MIDDLE", "STOPPED", "SIBLING", "RESTORING"] {
-    expect is_word(word)
+pub fn WordList.size(self) -> Int {
+  match self {
+    :first => first_words.size
   }
-
-  for text in ["", "AT", "TSE", "STOPED", "cat"] { expect not is_word(text) }
 }

@@ -3,6 +3,7 @@
 import json
 import test_tabs { BrowserTab, css, open_blank_tab, wait }
 import ./deal { Destination }
+import ./dictionary { WordList, newest }
 import ./record { Opponent, Record, Settings, read_record }
 import ./trip { Stretch }
 
@@ -12,10 +13,11 @@ pub fn open_game(
   road: [Stretch] = [:straight, :straight, :straight, :straight],
   opponent: Opponent = :friend,
   destination: Destination = :grandma,
+  word_list: WordList = newest,
 ) -> BrowserTab {
   [left, row, right] = picture.split(' ').list() else panic("a seat has three parts")
-  record = Record { settings: Settings { opponent, destination }, left, row, right, road }
-  open_quietly(json.encode(record))
+  settings = Settings { opponent, destination }
+  open_quietly(json.encode(Record { settings, left, row, right, road, word_list }))
 }
 
 // The sound is off, since only Chromium can play it and the simulated browser is much faster.

@@ -2,6 +2,7 @@
 
 import json
 import test_tabs { BrowserTab, becomes_true, css, open_tab, wait }
+import ./dictionary { newest }
 import ./driver { drawn, open_game, open_quietly, pick, play, push, saved_game, scores }
 import ./record { Record, Settings }
 import ./trip { Stretch }
@@ -49,6 +50,16 @@ test "whatever is done from a first visit on, another tab and a reload show the 
   expect game_shown(open_tab("/")) == shown
   tab.reload()
   expect game_shown(tab) == shown
+}
+
+test "a game that names a word list which the page doesn't have is one that it can't read" {
+  known = json.encode(saved_game(open_game("ABC JKLMNOPQR XY", word_list: :first)))
+  unknown = known.replace(`"word_list":"first"`, `"word_list":"hundredth"`)
+  tab = open_quietly(unknown)
+  wait(5s)
+  expect tab.count(css(".tile")) == 23 and tab.stored(:local, "game") == unknown
+  perform(tab, :push)
+  expect tab.stored(:local, "game.unread") == unknown and saved_game(tab).word_list == newest
 }
 
 test "just opening the page leaves alone a saved game that it can't read" {

@@ -3,6 +3,7 @@
 import widgets/dialog
 import widgets/shortcuts { KeyCaps }
 import ./dictionary
+import ./game
 import ./seat { middle, row_size }
 
 pub view HelpDialog(on.close) {
@@ -29,7 +30,8 @@ pub view HelpDialog(on.close) {
     </ol>
     <p class="muted">
       "The tiles use only the letters {dictionary.alphabet}, and the game knows "
-      "{dictionary.size.with_commas()} words. You see whether a word counts before you push."
+      "{game.trip.word_list.size().with_commas()} words. "
+      "You see whether a word counts before you push."
     </p>
     <p class="muted wide-only">
       "You can type the letters. " <KeyCaps keys="enter"/> " pushes, " <KeyCaps keys="backspace"/>

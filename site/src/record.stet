@@ -1,9 +1,11 @@
-// A game as it's saved: the deal, the road and the pushes so far. Everything else is worked out
-// by playing those again, so a saved game can't hold a score that the rules wouldn't give.
+// A game as it's saved: the deal, the road, the word list and the pushes so far. Everything else is
+// worked out by playing those again, so a saved game can't hold a score that the rules wouldn't
+// give.
 
 import json { Json }
 import ./computer { Mood }
 import ./deal { Destination }
+import ./dictionary { WordList }
 import ./seat { Push, Seat, Side, spell }
 import ./trip { Stretch, Trip, same_pushes_same_turns, side_at }
 
@@ -27,20 +29,24 @@ pub data Record {
   pushes: List<Push> = [],
   // The turns on which a player was shown the best word.
   revealed: List<Int> = [],
+  // A game that names no list was saved when there was only one.
+  word_list: WordList = :first,
 }
 
 Record is Json
 
-// Whether this is a trip of just the record's seat, road and pushes.
+// Whether this is a trip of just the record's seat, road, word list and pushes.
 pub spec fn Record.describes(self, trip: Trip) -> Bool {
   Seat.of(@left, @row, @right) == trip.start
     and trip.road == @road
+    and trip.word_list == @word_list
     and trip.turns.size == @pushes.size
     and every number, turn in trip.turns { turn.push == @pushes[number] }
 }
 
 pub fn Record.new(settings: Settings, seed: Int) -> Record {
   claim result.settings == settings and result.pushes.is_empty() and result.revealed.is_empty()
+  claim result.word_list == dictionary.newest
   claim deal.is_fair_road(result.road, settings.destination)
   claim result.replay() is some(trip) and deal.is_fresh_deal(trip)
 
@@ -51,6 +57,7 @@ pub fn Record.new(settings: Settings, seed: Int) -> Record {
     row: spell(dealt.seat.row),
     right: spell(dealt.seat.right),
     road: dealt.road,
+    word_list: dealt.word_list,
   }
 }
 
@@ -68,10 +75,10 @@ pub fn Record.replay(self) -> Trip? {
   start = try Seat.of(@left, @row, @right)
   if start.left.is_empty() or @road.is_empty() { return none }
 
-  var trip = Trip(start, @road)
+  var trip = Trip(start, @road, @word_list)
   for number, push in @pushes {
     invariant Seat.of(@left, @row, @right) == trip.start and trip.road == @road
-    invariant trip.turns.size == number
+    invariant trip.word_list == @word_list and trip.turns.size == number
     invariant every earlier, turn in trip.turns { turn.push == @pushes[earlier] }
 
     prove every played: Trip {

@@ -30,6 +30,6 @@ test "a game that's already in someone's browser comes back turn for turn" {
   trip = record.replay() else panic("it's a playable game")
   expect record.settings == Settings { opponent: :computer(:sly), destination: :pool }
   expect trip.turns.map(turn => picture(turn.seat)) == ["B CAJKLMNOP XYQR", "BCA JKLMNOPYX QR"]
-  expect trip.bend() == :right
+  expect trip.bend() == :right and trip.word_list == :first
   expect Side.all.map(side => record.reveals_left(side)) == [2, 3]
 }

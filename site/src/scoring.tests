@@ -1,6 +1,9 @@
+import ./dictionary { newest }
 import ./seat { seat_of }
 
-fn word_in(row: Str, used: [Text]) -> Word? { longest_new_word(seat_of("X {row} X").row, used) }
+fn word_in(row: Str, used: [Text]) -> Word? {
+  longest_new_word(newest, seat_of("X {row} X").row, used)
+}
 
 test "a word scores only if it covers the middle seat" {
   expect word_in("XXCATXXXX", []) == Word { text: "CAT", start: 2 }

@@ -1,5 +1,6 @@
 // A whole game: whose turn it is, what a turn does, and who has scored what.
 
+import ./dictionary { WordList }
 import ./scoring { Word, longest_new_word, may_score, points }
 import ./seat { Push, Seat, Side, Tile, spell }
 
@@ -10,6 +11,7 @@ pub type Stretch = straight | bend(toward: Side)
 pub data Turn { side: Side, push: Push, seat: Seat, word: Word? }
 
 pub type Trip {
+  pub readonly word_list: WordList,
   pub readonly start: Seat,
   pub readonly road: List<Stretch>,
   pub readonly seat: Seat,
@@ -31,10 +33,14 @@ pub type Trip {
   claim every number, turn in @turns {
     follows(seat_before(@start, @turns, number), number, @road[number], turn)
   }
-  // Each turn's word was read from the row that it left, and from the words scored before it.
+  // Each turn's word was read by the trip's own list, from the row that it left and the words
+  // scored before it.
   claim every number, turn in @turns {
-    turn.word
-      == longest_new_word(turn.seat.row, @turns[..number].filter_map(each => each.word?.text))
+    turn.word == longest_new_word(
+      @word_list,
+      turn.seat.row,
+      @turns[..number].filter_map(each => each.word?.text),
+    )
   }
 
 pub spec fn seat_before(start: Seat, turns: [Turn], number: Int) -> Seat {
@@ -58,13 +64,14 @@ pub fn side_at(turn: Int) -> Side {
   if turn % 2 == 0 { :left } else { :right }
 }
 
-pub fn Trip.new(take start: Seat, take road: List<Stretch>) -> Trip {
+pub fn Trip.new(take start: Seat, take road: List<Stretch>, word_list: WordList) -> Trip {
   require start.left.size > 0
   claim result.start == start and result.seat == start and result.road == road
+  claim result.word_list == word_list
   claim result.turns.is_empty() and result.used.is_empty()
   claim every side: Side { result.score(side) == 0 }
 
-  Trip { start, road, seat: start, turns: [], used: [] }
+  Trip { word_list, start, road, seat: start, turns: [], used: [] }
 }
 
 pub fn Trip.side(self) -> Side { side_at(@turns.size) }
@@ -99,23 +106,25 @@ pub fn Trip.preview(self, push: Push) -> Turn {
   }
 
   claim if result.word is some(word) {
-    may_score(row, @used, word.start, word.end())
+    may_score(@word_list, row, @used, word.start, word.end())
       and word.text == spell(row[word.start..word.end()])
   }
 
   claim every start in 0..9 {
     every end in 0..=9 {
-      if may_score(row, @used, start, end) { end - start <= points(result.word) }
+      if may_score(@word_list, row, @used, start, end) { end - start <= points(result.word) }
     }
   }
 
   claim if result.word is some(word) {
-    every start in 0..word.start { not may_score(row, @used, start, start + word.text.size) }
+    every start in 0..word.start {
+      not may_score(@word_list, row, @used, start, start + word.text.size)
+    }
   }
 
   var seat = @seat.pushed(@side(), push)
   if @bend() is some(toward) { seat = seat.slid(toward) }
-  Turn { side: @side(), push, seat, word: longest_new_word(seat.row, @used) }
+  Turn { side: @side(), push, seat, word: longest_new_word(@word_list, seat.row, @used) }
 }
 
 pub fn Trip.play(edit self, push: Push) {
@@ -124,7 +133,7 @@ pub fn Trip.play(edit self, push: Push) {
   claim @turns == old @turns + [turn] and @seat == turn.seat
   claim @score(turn.side) == old @score(turn.side) + points(turn.word)
   claim @score(turn.side.other) == old @score(turn.side.other)
-  claim @start == old @start and @road == old @road
+  claim @start == old @start and @road == old @road and @word_list == old @word_list
 
   played = @preview(push)
   if played.word is some(word) { @used.push(word.text) }
@@ -157,6 +166,7 @@ pub fn Trip.leader(self) -> Side? {
 pub proof fn same_pushes_same_turns(one: Trip, other: Trip, count: Int) {
   claim if one.start == other.start
       and one.road == other.road
+      and one.word_list == other.word_list
       and 0 <= count <= min(one.turns.size, other.turns.size)
       and every number in 0..count { one.turns[number].push == other.turns[number].push } {
     one.turns[..count] == other.turns[..count]

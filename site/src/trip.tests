@@ -1,7 +1,8 @@
+import ./dictionary { newest }
 import ./seat { picture, seat_of }
 
 pub fn straight_trip(start: Str, turns: Int) -> Trip {
-  Trip(seat_of(start), List.filled(turns, Stretch.straight))
+  Trip(seat_of(start), List.filled(turns, Stretch.straight), newest)
 }
 
 test "siblings take turns, and a word scores for whoever made it" {
@@ -25,7 +26,7 @@ test "a word scores once a trip, whoever brings it back" {
 test "a word that the bend carries onto the middle scores for the sibling who pushed" {
   expect straight_trip("WXYC ATXXXXXXX XX", 1).preview(:two(2, 3)).word is none
 
-  var trip = Trip(seat_of("WXYC ATXXXXXXX XX"), [:bend(:right)])
+  var trip = Trip(seat_of("WXYC ATXXXXXXX XX"), [:bend(:right)], newest)
   trip.play(:two(2, 3))
   expect picture(trip.seat) == "X WYCATXXXX XXXXX"
   expect trip.words(:left) == [Word { text: "CAT", start: 2 }]
@@ -33,7 +34,7 @@ test "a word that the bend carries onto the middle scores for the sibling who pu
 
 test "a word that the bend carries off the middle doesn't score" {
   expect straight_trip("XXX XXXCATXXX XX", 1).preview(:one(0)).word?.text == "CAT"
-  expect Trip(seat_of("XXX XXXCATXXX XX"), [:bend(:right)]).preview(:one(0)).word is none
+  expect Trip(seat_of("XXX XXXCATXXX XX"), [:bend(:right)], newest).preview(:one(0)).word is none
 }
 
 test "the trip ends with the road, and the higher score wins" {

@@ -3,7 +3,7 @@
 import random
 import test_tabs { css, wait }
 import ./computer { Mood }
-import ./dictionary { is_word }
+import ./dictionary { WordList }
 import ./driver { drawn, open_quietly, push, saved_game, scores }
 import ./recap
 import ./record { Record, Settings }
@@ -11,10 +11,16 @@ import ./seat { Side, picture }
 import ./trip { Stretch }
 
 // Index 0 is the left sibling, and 1 is the right.
-data Model { laps: List<Text>, row: Text, used: List<Text> = [], scores: List<Int> = [0, 0] }
+data Model {
+  list: WordList,
+  laps: List<Text>,
+  row: Text,
+  used: List<Text> = [],
+  scores: List<Int> = [0, 0],
+}
 
 fn model_of(record: Record) -> Model {
-  Model { laps: [record.left, record.right], row: record.row }
+  Model { list: record.word_list, laps: [record.left, record.right], row: record.row }
 }
 
 fn Model.picture(self) -> Text { "{@laps[0]} {@row} {@laps[1]}" }
@@ -50,7 +56,7 @@ fn Model.score(edit self, who: Int) {
   for size in reverse 3..=9 {
     for start in 0..=9 - size {
       word = Text(@row[start..start + size])
-      if start <= 4 < start + size and is_word(word) and not @used.has(word) {
+      if start <= 4 < start + size and @list.has(word) and not @used.has(word) {
         @scores[who] += size
         @used.push(word)
         return
