@@ -1,0 +1,94 @@
+// A trip keeps the word list that it began with, to its end.
+
+import test_tabs { BrowserTab, css, wait }
+import ./driver { open_quietly, pick, play, push, scores, status }
+
+with test_tabs
+
+// Opens a game as the page saved it before a game named its list.
+fn open_old_game(picture: Str, pushes: Str = "", opponent: Str = `"friend"`) -> BrowserTab {
+  [left, row, right] = picture.split(' ').list() else panic("a seat has three parts")
+  open_quietly(
+    `{"settings":{"opponent":`
+      + opponent
+      + `,"destination":"grandma"},`
+      + `"left":"`
+      + left
+      + `","row":"`
+      + row
+      + `","right":"`
+      + right
+      + `",`
+      + `"road":["straight","straight","straight","straight"],`
+      + `"pushes":[`
+      + pushes
+      + `],"revealed":[]}`
+  )
+}
+
+fn words(tab: BrowserTab) -> List<Text> { tab.texts(css(".words li")) }
+
+test "an old trip keeps its points for a misspelled word" {
+  tab = open_old_game("MIBCGOP SLEADEDCB DGLMNPT", pushes: `{"two":[0,1]}`)
+  expect scores(tab) == ["9", "0"] and words(tab) == ["MISLEADED 9"]
+}
+
+test "an old trip gains no longer word, even after another turn and a reload" {
+  tab = open_old_game("DOBCGIP NATEGLMCB DGLMNPT", pushes: `{"two":[0,1]}`)
+  expect scores(tab) == ["3", "0"] and words(tab) == ["ATE 3"]
+  play(tab, "G")
+  tab.reload()
+  expect tab.is_visible("Turn 3 of 4")
+  expect scores(tab) == ["3", "0"] and words(tab) == ["ATE 3"]
+}
+
+test "an old trip that was only just dealt has the first list in its hint, lines and help" {
+  tab = open_old_game("HBCDGIP EROCLMNGB DGLMNPT")
+  tab.click("Hint")
+  expect status(tab) == "Psst, Tess: there's no word this turn, so push anything."
+  pick(tab, "BH")
+  expect status(tab) == "That lands no word on the middle, but you can still push."
+  expect tab.count(css(".planner .scores")) == 0
+  push(tab)
+  expect scores(tab) == ["0", "0"]
+  tab.click("How to play")
+  expect tab.has_text(css("dialog"), "the game knows 7,978 words")
+}
+
+test "on an old trip, Show it lines up the first list's best word" {
+  tab = open_old_game("MIBCGOP SLEADEDCB DGLMNPT")
+  tab.click("Hint")
+  wait(1s)
+  tab.click("Show it, 3 left")
+  expect tab.texts(css(".planner .scores")).join("") == "MISLEADED"
+}
+
+test "on an old trip, the computer finds the first list's best word" {
+  tab = open_old_game("BC GMISLEADG SDE", opponent: `{"computer":"bored"}`)
+  play(tab, "B")
+  wait(5s)
+  expect tab.texts(css(".words.right li")) == ["MISLEADED 9"]
+}
+
+// The figures are those that the page showed when it saved this. LITE would make it a tie.
+test "an old trip that's finished keeps its words, its winner and the words that got away" {
+  tab = open_quietly(
+    `{"settings":{"opponent":"friend","destination":"seaside"},`
+      + `"left":"OCOTSRN","row":"LADITERER","right":"TSPLEPE",`
+      + `"road":["straight","straight","straight",{"bend":"left"},{"bend":"right"},"straight",`
+      + `"straight",{"bend":"left"},{"bend":"right"},"straight","straight","straight",`
+      + `"straight","straight","straight",{"bend":"left"},{"bend":"right"},"straight",`
+      + `"straight","straight",{"bend":"right"},{"bend":"left"},"straight","straight",`
+      + `"straight","straight","straight","straight",{"bend":"right"},{"bend":"left"}],`
+      + `"pushes":[{"two":[5,1]},{"two":[1,4]},{"one":0},{"two":[4,6]},{"two":[0,4]},`
+      + `{"two":[6,0]},{"one":2},{"one":0},{"one":2},{"two":[5,1]},{"two":[4,7]},{"two":[4,6]},`
+      + `{"one":0},{"two":[4,2]},{"two":[0,5]},{"one":5},{"two":[3,8]},{"one":0},{"two":[2,6]},`
+      + `{"one":6},{"two":[4,6]},{"two":[0,4]},{"one":0},{"one":5},{"two":[5,1]},{"one":5},`
+      + `{"two":[3,5]},{"one":0},{"two":[0,4]},{"two":[11,8]}],"revealed":[]}`
+  )
+  wait(2s)
+  expect tab.texts(css("dialog h2")) == ["Tess wins, 32 to 30."]
+  expect tab.texts(css(".made"))
+    == ["CLAD, LOITERS, LITERS, LIT, DOOR, DONOR, DON", "TERSE, TERSER, ERST, LITER, TEPEE, LITRE"]
+  expect tab.texts(css(".missed")) == ["LAD (turn 3)", "STEEL (turn 8)"]
+}
