@@ -1,7 +1,7 @@
-// A trip keeps the word list that it began with, to its end.
+// A new trip has the newest word list, and a trip keeps the list that it began with, to its end.
 
 import test_tabs { BrowserTab, css, wait }
-import ./driver { open_quietly, pick, play, push, scores, status }
+import ./driver { letters_in, open_game, open_quietly, pick, play, push, scores, status }
 
 with test_tabs
 
@@ -27,6 +27,27 @@ fn open_old_game(picture: Str, pushes: Str = "", opponent: Str = `"friend"`) -> 
 }
 
 fn words(tab: BrowserTab) -> List<Text> { tab.texts(css(".words li")) }
+
+test "on a new trip, Hint knows of HERO, and it scores" {
+  tab = open_game("HBCDGIP EROCLMNGB DGLMNPT")
+  tab.click("Hint")
+  expect status(tab) == "Psst, Tess: you can make a word of 4 letters."
+  play(tab, "BH")
+  expect letters_in(tab, "row") == "BHEROCLMN" and words(tab) == ["HERO 4"]
+}
+
+test "on a new trip, an everyday word scores in full and a misspelled one doesn't" {
+  (seat, letters, word, score) = each(
+    ("DOBCGIP NATEGLMCB DGLMNPT", "DO", "DONATE", "6"),
+    ("TOBCDIP GETHERLMC BGLMNPT", "TO", "TOGETHER", "8"),
+    ("MIBCGOP SLEADEDCB DGLMNPT", "MI", "MISLEAD", "7"),
+  )
+  tab = open_game(seat)
+  play(tab, letters)
+  expect scores(tab) == [score, "0"] and words(tab) == ["{word} {score}"]
+  tab.reload()
+  expect scores(tab) == [score, "0"] and words(tab) == ["{word} {score}"]
+}
 
 test "an old trip keeps its points for a misspelled word" {
   tab = open_old_game("MIBCGOP SLEADEDCB DGLMNPT", pushes: `{"two":[0,1]}`)
