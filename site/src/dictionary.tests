@@ -63,3 +63,122 @@ test "everyday words are there, with their endings" {
     for text in ["", "AT", "TSE", "STOPED", "cat"] { expect not list.has(text) }
   }
 }
+
+const everyday_words = """
+  EPEE GOTH HERO IOTA LIEN LIRA LODE NOSH PITA TACO AGILE AMPED ANGST APHID ARDOR BACON BESET BETEL
+  BIDET BORER BOTCH CAPON EMBED EMCEE GORSE HEATH HOMED HOMER IMPEL LOBED LODES LOGIN METED MOTET
+  NACRE PAEAN PITAS POLED POLIO RAMEN REBID REPOT RERAN RIGOR SHILL SIGMA SPLAT STAID TACIT TACOS
+  THETA TIBIA TILDE ABSORB ADDICT ADHERE ADMIRE ALLIED ALLIES ALPACA ASPIRE BAMBOO BEHOLD BINGED
+  BISHOP BOMBER BRIDAL CANAPE CARESS COBALT COMPEL CORNEA DECODE DEMOTE DEPICT DEPORT DEPOSE DERAIL
+  DERIDE DESIST DESPOT DIGGER DISARM DISPEL DOGGIE DONATE DOSAGE ELAPSE ENCASE ENCORE ENDEAR ENROLL
+  ENTAIL GELATO GENDER GENIAL GENOME GOSSIP GRADER GROTTO HASSLE HERBAL HOLLER HOMAGE HOODIE IMPALE
+  IMPEDE INDOOR INSTIL LEGATO LESION LETHAL LIMBER LINTEL MADAME MADMAN MADMEN MARLIN MENIAL METTLE
+  MISHAP MOANER NEATEN NOSHED OPIATE PAROLE PATINA PHOBIA PIGPEN POMELO RADIAN RAMPED REBORN RECAST
+  RECODE REGALE REGENT REGIME REHEAT REHIRE REPAST REPOST REREAD RESEAL RESELL RETEST RIOTER SECEDE
+  SEDATE SERAPH SIGNER SIGNET SLALOM SORBET STIGMA STROBE TAMALE TATTER TATTLE TATTOO TEASEL TIDBIT
+  TIPTOP TOOLED TRIAGE TSETSE ADDRESS AIRPORT ANCIENT ANIMATE ANOTHER ARRANGE ARTICLE ATTEMPT
+  ATTRACT BALANCE BALLOON BANDAGE BARGAIN BEDROOM CABINET CAPABLE CARAMEL CEILING CHAMBER CLASSIC
+  COLLECT COLLEGE COMBINE COMMAND COMPARE COMPETE CONCERN CONNECT CONSIST CONSOLE CONTACT CONTAIN
+  CONTENT CONTEST CONTROL CORONER CORRECT DECIMAL DECLARE DECLINE DELIGHT DEPOSIT DESCEND DIGITAL
+  DISEASE DISTORT DOORMAT EDITION EMOTION EPISODE ETERNAL GARBAGE GENERAL GENETIC HABITAT HEADSET
+  ILLEGAL ILLNESS IMITATE INITIAL INSIGHT INSPECT INSTANT ISOLATE LEATHER LIBERAL LOGICAL MANATEE
+  MASSAGE MEDICAL MERMAID MILLION MIRACLE MISSION NOTHING OATMEAL OPINION ORGANIC OSTRICH PASSAGE
+  PASSION PENSION POPCORN POSTAGE POSTMAN PREDICT PROCEED PROCESS PROGRAM PROPOSE RADICAL REALISE
+  RECEIPT RESPOND ROMANCE SCANDAL SECTION SESSION SHAMPOO SIMILAR SINCERE SOMEONE SPECIAL SPONSOR
+  TENSION TOPSOIL TORNADO TORPEDO ACCIDENT ADDITION AIRPLANE ALPHABET APPETITE APPROACH BASEBALL
+  BATHROOM CALENDAR CHAMPION CHEMICAL COMPLAIN COMPLETE CONSIDER CONSTANT CREATION CRIMINAL DECISION
+  DECORATE DELICATE DESCRIBE DIRECTOR DISASTER DISTANCE DOORBELL ELECTION ELECTRIC ELEPHANT ENGINEER
+  ENROLLED ENTRANCE ESTIMATE GENERATE HANDSOME HEADACHE HERITAGE HORRIBLE HOSPITAL INCREASE INDICATE
+  INNOCENT INTEREST INTERIOR INTERNAL INTERNET LEMONADE LOCATION MAINTAIN MATERIAL MEDICINE MIDNIGHT
+  MINISTER NATIONAL NEIGHBOR OBSTACLE ORIGINAL PERSONAL POSITION POSSIBLE PRACTICE PRINCESS PRISONER
+  PROGRESS REACTION REGISTER RELATION RELIGION REMEMBER RESEARCH RESIDENT ROMANTIC SENTENCE SEPARATE
+  STANDARD STRENGTH TERRIBLE TOGETHER ATTENTION CELEBRATE CHALLENGE CHARACTER CHOCOLATE CONDITION
+  CONTINENT CROCODILE DIRECTION DISAPPEAR ENROLLING IMPORTANT NIGHTMARE OPERATION PASSENGER
+  PINEAPPLE PRESIDENT SCIENTIST SOMETHING SOMETIMES SPAGHETTI TELEPHONE TELESCOPE TRANSPORT
+  """
+
+test "the newest list has a wide sample of everyday words, and their endings" {
+  expect split(everyday_words).filter(word => not newest.has(word)) == []
+  for word in ["DONATES", "DONATED", "DONATING", "ADMIRED", "HEROES"] { expect newest.has(word) }
+}
+
+test "the newest list has no names, abbreviations or crude words" {
+  others = "ALICE CHARLES PETE PARIS LONDON SPAIN APRIL DNA ETC MRS NASA ASAP CRAP DAMN ARSE"
+  expect split(others).filter(word => newest.has(word)) == []
+}
+
+// The tests below hold each word of the newest list to the rules of English endings.
+
+// The words that are one of these, with a prefix or without.
+fn built_on(stems: Str) -> List<Text> {
+  ["", "BE", "DIS", "MIS", "RE"].flat_map(prefix => split(stems).map(stem => "{prefix}{stem}"))
+}
+
+// The stem with this ending simply stuck on, if that's listed. HOPED is fine, since it's HOPE's.
+fn stuck_on(stem: Str, ending: Str) -> Text? {
+  if newest.has("{stem}{ending}") and not newest.has("{stem}E") { "{stem}{ending}" } else { none }
+}
+
+test "no verb with a past of its own has been given -ED" {
+  verbs = built_on(
+    "BEAR BEAT BEGIN BEND BIND BLEED BREED BRING CAST CATCH CLING COST DEAL EAT GRIND HEAR HOLD "
+      + "LEAD LEND MEAN MEET READ SELL SEND SHOOT SLEEP SLING SPEND SPREAD SPRING STAND STEAL "
+      + "STING TEACH TEAR TELL TREAD"
+  )
+  doubling = built_on("BEGINN DIGG GETT HITT LETT SETT SHEDD SITT SLITT SPINN SPLITT")
+  expect (verbs + doubling).filter_map(verb => stuck_on(verb, "ED")) == []
+}
+
+fn is_vowel(letter: u8) -> Bool { "AEIO".has(letter) }
+
+// The last letter doubles after a short vowel that's stressed, in Britain and America alike.
+fn must_double(word: Str) -> Bool {
+  [before, vowel, last] = word.bytes[word.size - 3..] else panic("a word has three letters")
+  is_stressed = word.bytes.count(is_vowel) == 1
+    or split("ROL PEL APPAL STIL THRAL BEL MIT").any(end => word.ends_with(end))
+      and not split("RAPPEL LABEL LIBEL LIMIT DELIMIT").has(Text(word))
+  is_stressed and is_vowel(vowel) and not is_vowel(before) and not is_vowel(last) and last != 'H'
+}
+
+test "a stressed last letter is doubled before -ED and -ING" {
+  stems = listed(newest).filter(word => must_double(word))
+  expect stems.has("STOP") and stems.has("ENROL")
+  expect ["ED", "ING"].flat_map(ending => stems.filter_map(stem => stuck_on(stem, ending))) == []
+}
+
+test "a silent E is dropped before -ING, and a plural is spelled as it's said" {
+  words = listed(newest)
+  with_e =
+    words.filter(word => word.ends_with("EING") and not is_vowel(word[max(0, word.size - 5)]))
+  expect with_e.all(word => split("BEING AGEING BINGEING SINGEING").has(word))
+  expect words.filter(word => word.ends_with("SHS") or word.ends_with("SSS")) == []
+  expect words.filter(word => word.ends_with("MANS") and newest.has(word.replace("MANS", "MEN")))
+    == ["MANS"]
+}
+
+test "a verb that has -ED has -S and -ING too, if they fit" {
+  not_verbs = split(
+    "ANTLERED BIGOTED BRINDLED CHEESED CLICHED EAGLED EARED HATTED HELMETED LIDDED MASTED ORBED "
+      + "PETALED PETALLED PIMPLED RIMMED SHED SLATTED SPORED STILTED TALENTED TEENAGED THORNED "
+      + "TOOTHED"
+  )
+  var missing = List<Text>()
+  for past in listed(newest) {
+    root = past.strip_suffix("ED") else continue
+    if root.size < 2 or is_vowel(root[root.size - 1]) or not_verbs.has(past) { continue }
+    undoubled = if root[root.size - 1] == root[root.size - 2] {
+      root[..root.size - 1]
+    } else {
+      root
+    }
+
+    stems = [Text(root), "{root}E", Text(undoubled)].filter(stem => newest.has(stem))
+    if stems.is_empty() { continue }
+    if past.size < 9 and not newest.has("{root}ING") { missing.push("{root}ING") }
+    if not stems.any(stem => newest.has("{stem}S") or newest.has("{stem}ES")) {
+      missing.push("{stems[0]}S")
+    }
+  }
+
+  expect missing == []
+}
