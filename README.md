@@ -25,6 +25,10 @@ These three are from [the brief](SPEC.md):
 2. Only the longest new word covering the middle scores, once per trip.
 3. The computer never overlooks a word that it can make on its current turn.
 
+The words in those rules are those of the trip's own list, and there's a fourth:
+
+4. A change to the word list never changes the words, scores or winner of a trip that has begun.
+
 Where the brief is silent, the page decides:
 
 - Each lap starts with seven tiles, and Tess, on the left, goes first. A trip has 12, 18 or 30
@@ -48,13 +52,26 @@ Where the brief is silent, the page decides:
   and a double click on **Hint** is just a hint.
 - A saved game that was edited by hand only has to be playable.
 - The computer moves only in a tab that can be seen.
-- The tiles use sixteen letters, and the game knows about 8,000 words. The list was written by hand
-  and isn't a whole dictionary, so the page shows whether a word counts before you push.
+- The tiles use sixteen letters, and a new trip knows 17,469 words. No list is complete. This one
+  was written by hand and isn't a whole dictionary, so the page shows whether a word counts before
+  you push. British and American spellings both count, and names, abbreviations, slurs and crude
+  words aren't added.
+- A trip keeps the list that it began with, to its end. That goes for its scores, the lines above
+  the row, hints, the computer, the words that got away and the count in the help. A first visit,
+  **New trip** and **Drive again** deal and play by the newest list.
+- A saved game that names no list has the first, of 7,978 words. One that names a list which the
+  page doesn't have can't be read.
+
+## Changing the words
+
+The lists are in site/src/words. Saved games are scored from them, so never edit one that has been
+released. Add a case to `WordList` in `dictionary.stet`, make it `newest`, give it its counts and
+checksum in `dictionary.tests`, and run `stet accept`.
 
 ## What's proved
 
 The rules are in files of site/src that have no vars or views. These claims about them hold for
-every seat, road and seed.
+every seat, road, seed and word list.
 
 **Tiles** (`seat.stet`)
 
@@ -68,20 +85,21 @@ every seat, road and seed.
 
 **Turns and scores** (`scoring.stet`, `trip.stet`)
 
-- A trip starts from the seat and road that it was given, with no score. Tess goes first, the
+- A trip starts from the seat, road and list that it was given, with no score. Tess goes first, the
   siblings take turns until the road ends, and the seat changes only by their pushes and its bends.
+  No turn changes its list.
 - The sibling whose turn it is always has a tile to push.
-- A word that scores is in the list, has three letters or more, covers the middle and is new. No
-  longer word qualifies, nor an equally long one further left, and a turn scores nothing only if no
-  word does.
+- A word that scores is in the trip's list, has three letters or more, covers the middle and is new.
+  No longer word qualifies, nor an equally long one further left, and a turn scores nothing only if
+  no word does.
 - No word scores twice in a trip.
 - A word adds a point a letter to the pusher's score, and nothing to the other's. The leader is the
   sibling with more points.
 
 **The computer and hints** (`computer.stet`, `record.stet`)
 
-- In every mood, the computer's push is an allowed one, and no allowed push would score more, with
-  the turn's bend counted. The same goes for the push that a hint is about.
+- In every mood, the computer's push is an allowed one, and no allowed push would score more by the
+  trip's list, with the turn's bend counted. The same goes for the push that a hint is about.
 - Of the pushes that score as much, it takes one that its mood rates highest. The ratings themselves
   are only tested.
 - On any turn, counting a **Show it** uses up one of that sibling's three, unless the turn is
@@ -90,13 +108,15 @@ every seat, road and seed.
 
 **New and saved games** (`deal.stet`, `record.stet`)
 
-- A new game has the chosen settings, seven tiles in each lap, and 12, 18 or 30 turns to match its
-  destination. Each sibling gets one bend in every six turns, and the first two turns are straight.
-- No word lies on its middle, and the first push can make one. The dealer checks that on every deal,
-  and deals again if it has to. That it ever finds such a deal is only tested.
-- A saved game replays to a trip with just its own letters, road and pushes, or is refused. A game
-  that was played by the rules is never refused, and comes back the same, through its JSON too,
-  as long as the word list hasn't changed.
+- A new game has the chosen settings, the newest list, seven tiles in each lap, and 12, 18 or 30
+  turns to match its destination. Each sibling gets one bend in every six turns, and the first two
+  turns are straight.
+- No word of that list lies on its middle, and the first push can make one. The dealer checks that
+  on every deal, and deals again if it has to. That it ever finds such a deal is only tested.
+- A saved game replays to a trip with just its own letters, road, list and pushes, or is refused. A
+  game that was played by the rules is never refused, and comes back the same, through its JSON too.
+  That a list's words never change, and that a game which names no list gets the first, are only
+  tested.
 
 **What the page is given to draw** (`outlook.stet`, `spots.stet`)
 
@@ -108,23 +128,29 @@ every seat, road and seed.
 
 - They take for granted that each call returns, so they don't rule out a panic or an endless loop.
   The claim that a played game is never refused takes the same for granted of a trip's own claims.
-- They take the word list, and looking a word up in it, as given.
+- They take the word lists, and looking a word up in one, as given.
 - None covers `game.stet`, which joins the rules to the page and its storage, or any view or style.
   The compiler does check that only its `save` and the Sound button write to storage.
 
 ## What's checked as it runs
 
-A saved game is replayed when it's read, and one with an impossible seat or push gives way to a new
-deal. That deal isn't saved until someone plays. Nothing checks that a game which was edited by hand
-has a fair deal, a fair road or a true count of **Show it**.
+A saved game is replayed when it's read, and one with an impossible seat or push, or an unknown list,
+gives way to a new deal. That deal isn't saved until someone plays. Nothing checks that a game which
+was edited by hand has a fair deal, a fair road or a true count of **Show it**.
 
 A push, a **Show it** or a new trip is dropped if another tab has changed the game since this one
 last heard. A browser that's killed can still lose its last minute of turns.
 
+A tab that's still running the page from before lists had names knows only the first list. If a
+newer trip is played in that tab without reloading it, the trip goes over to the first list.
+
 ## What's only tested
 
-- The word list: its letters, its count at each length, a checksum, and that each word is found. It
-  hasn't been checked against a dictionary. To change it, update `dictionary.tests` too.
+- Each word list: its letters, its count at each length, a checksum, and that each word is found.
+  The newest is also held to a sample of everyday words and to the rules for spelling endings. No
+  list has been checked against a dictionary.
+- That games saved before lists had names keep their words, scores and winner, and that each part of
+  the page goes by the trip's list.
 - What each mood prefers, and that the mood chosen in the dialog is the one that plays.
 - Which letters are dealt, and that the bends vary in place and go the same ways for both siblings.
 - The closing list of words that got away, the lines with blanks, the ring on the loose tile, and

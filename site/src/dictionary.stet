@@ -4,23 +4,35 @@ pub const alphabet = "ABCDEGHILMNOPRST"
 
 // A saved game names its list, and is scored from it again at each visit. So a list that has been
 // released never changes. To add or remove a word, add another list, and make that the newest.
-pub type WordList = first
+pub type WordList = first | second
 
-pub const newest = WordList.first
+pub const newest = WordList.second
 
 const first_text: Str = embed "words/first.txt"
 const first_words = words_in(first_text)
+
+// The second list is kept as its changes to the first, so that the page has each word just once.
+const added_text: Str = embed "words/second_added.txt"
+const removed_text: Str = embed "words/second_removed.txt"
+const added_words = words_in(added_text)
+const removed_words = words_in(removed_text)
 
 fn words_in(text: Str) -> Set<Text> { Set.of(text.words().list().map(word => Text(word))) }
 
 pub fn WordList.has(self, text: Str) -> Bool {
   match self {
     :first => first_words.has(text)
+    :second => if first_words.has(text) {
+      not removed_words.has(text)
+    } else {
+      added_words.has(text)
+    }
   }
 }
 
 pub fn WordList.size(self) -> Int {
   match self {
     :first => first_words.size
+    :second => first_words.size - removed_words.size + added_words.size
   }
 }

@@ -5,6 +5,10 @@ import sha256
 fn listed(list: WordList) -> List<Text> {
   match list {
     :first => split(first_text)
+    :second => {
+      removed = split(removed_text)
+      split(first_text).filter(word => not removed.has(word)) + split(added_text)
+    }
   }
 }
 
@@ -14,11 +18,13 @@ fn split(text: Str) -> List<Text> {
 
 // Saved games are scored from these lists, so never change a row to make a test pass. Add a list.
 table counts_by_length(list: WordList) -> List<Int> {
-  :first => [294, 1071, 1703, 2148, 1748, 787, 227]
+  :first  => [294, 1071, 1703, 2148, 1748, 787, 227]
+  :second => [326, 1172, 1988, 3127, 4079, 3872, 2905]
 }
 
 table checksum(list: WordList) -> Str {
-  :first => "0434d3ab305885b98510bf533330514e99d989aee43dfa6943a871c5b6455487"
+  :first  => "0434d3ab305885b98510bf533330514e99d989aee43dfa6943a871c5b6455487"
+  :second => "07f271282bbd08f87931ddee5fc8efe27baa7ba387c32f10ad033fabd06955e7"
 }
 
 test "each list has all its words, at every length" {
@@ -62,6 +68,11 @@ test "everyday words are there, with their endings" {
 
     for text in ["", "AT", "TSE", "STOPED", "cat"] { expect not list.has(text) }
   }
+}
+
+test "the second list has every word of the first, but for three misspellings" {
+  expect listed(:first).filter(word => not WordList.second.has(word))
+    == ["ENROLED", "ENROLING", "MISLEADED"]
 }
 
 const everyday_words = """
@@ -136,7 +147,7 @@ fn must_double(word: Str) -> Bool {
   [before, vowel, last] = word.bytes[word.size - 3..] else panic("a word has three letters")
   is_stressed = word.bytes.count(is_vowel) == 1
     or split("ROL PEL APPAL STIL THRAL BEL MIT").any(end => word.ends_with(end))
-      and not split("RAPPEL LABEL LIBEL LIMIT DELIMIT").has(Text(word))
+      and not split("CAROL RAPPEL LABEL LIBEL LIMIT DELIMIT").has(Text(word))
   is_stressed and is_vowel(vowel) and not is_vowel(before) and not is_vowel(last) and last != 'H'
 }
 
@@ -158,9 +169,9 @@ test "a silent E is dropped before -ING, and a plural is spelled as it's said" {
 
 test "a verb that has -ED has -S and -ING too, if they fit" {
   not_verbs = split(
-    "ANTLERED BIGOTED BRINDLED CHEESED CLICHED EAGLED EARED HATTED HELMETED LIDDED MASTED ORBED "
-      + "PETALED PETALLED PIMPLED RIMMED SHED SLATTED SPORED STILTED TALENTED TEENAGED THORNED "
-      + "TOOTHED"
+    "ANTLERED BIGOTED BRINDLED CAPED CHEESED CLICHED DISEASED EAGLED EARED HATTED HELMETED "
+      + "LIDDED LOBED MASTED ORBED PETALED PETALLED PIMPLED RIMMED SHED SLATTED SPORED STILTED "
+      + "TALENTED TEENAGED THORNED TOOTHED"
   )
   var missing = List<Text>()
   for past in listed(newest) {

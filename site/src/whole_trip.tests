@@ -89,7 +89,8 @@ test "random pushes against the computer match the model, and it misses nothing"
   set_time_limit(120s)
   seed = each(0..6)
   mood = Mood.all[seed % 3]
-  record = Record(Settings { destination: :seaside }, seed)
+  word_list = WordList.all[each(0..WordList.all.size)]
+  record = Record { ..Record(Settings { destination: :seaside }, seed), word_list }
   var trip = record.replay() else panic("a new game is playable")
   var model = model_of(record), rng = random.new(seed)
   for turn, stretch in record.road {

@@ -1,7 +1,10 @@
 // A new trip has the newest word list, and a trip keeps the list that it began with, to its end.
 
 import test_tabs { BrowserTab, css, wait }
-import ./driver { letters_in, open_game, open_quietly, pick, play, push, scores, status }
+import ./dictionary { WordList }
+import ./driver {
+  saved_game, letters_in, open_game, open_quietly, pick, play, push, scores, status,
+}
 
 with test_tabs
 
@@ -112,4 +115,40 @@ test "an old trip that's finished keeps its words, its winner and the words that
   expect tab.texts(css(".made"))
     == ["CLAD, LOITERS, LITERS, LIT, DOOR, DONOR, DON", "TERSE, TERSER, ERST, LITER, TEPEE, LITRE"]
   expect tab.texts(css(".missed")) == ["LAD (turn 3)", "STEEL (turn 8)"]
+}
+
+test "the trip after an old one has the newest list, however it's begun" {
+  tab = open_old_game(
+    "HBCDGIP EROCLMNGB DGLMNPT",
+    pushes: `{"one":0},{"one":0},{"one":0},{"one":0}`,
+  )
+  wait(2s)
+  for label in each("Drive again", "See the seat,Again", "See the seat,New trip,Set off")
+      .split(',') {
+    tab.click(label)
+  }
+
+  expect saved_game(tab).word_list == :second
+  tab.click("How to play")
+  expect tab.has_text(css("dialog"), "the game knows 17,469 words")
+}
+
+test "a first visit has the newest list" {
+  expect saved_game(open_quietly(none)).word_list == :second
+}
+
+test "on a new trip, the computer finds the new list's best word" {
+  (seat, word) = each(("BC GMISLEADG SDE", "MISLEADS 8"), ("BC GGGGDONAG BET", "DONATE 6"))
+  tab = open_game(seat, opponent: :computer(:bored))
+  play(tab, "B")
+  wait(5s)
+  expect tab.texts(css(".words.right li")) == [word]
+}
+
+test "a word got away only if it's in the trip's own list" {
+  list = each(WordList.first, :second)
+  tab = open_game("HBCDGIP EROCLMNGB DGLMNPT", road: [:straight], word_list: list)
+  play(tab, "C")
+  wait(2s)
+  expect tab.texts(css(".missed")).join("") == if list == :first { "" } else { "HERO (turn 1)" }
 }

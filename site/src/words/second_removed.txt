@@ -1,0 +1,1 @@
+ENROLED ENROLING MISLEADED
