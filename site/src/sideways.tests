@@ -1,7 +1,7 @@
 // A phone that's held sideways shows all that a turn needs, with no scrolling.
 
 import test_tabs { BoundingBox, BrowserTab, css, wait }
-import ./driver { letters_in, open_game, scores, socket }
+import ./driver { letters_in, open_game, pick, push, scores, socket }
 
 with test_tabs
 
@@ -50,4 +50,79 @@ test "a turn can be played by tapping, with all of it in view before and after" 
   expect letters_in(tab, "row") == "BHEROCLMN" and scores(tab) == ["4", "0"]
   expect out_of_view(tab, parts, window(width, height)) == []
   expect tab.bounding_box(css(".car")) == car
+}
+
+fn overlapping(tab: BrowserTab, targets: [Text]) -> List<(Text, Text)> {
+  boxes = targets.map(target => tab.bounding_box(css(target)))
+  var pairs = List<(Text, Text)>()
+  for later, box in boxes {
+    for earlier in 0..later {
+      if box.overlaps(boxes[earlier]) { pairs.push((targets[earlier], targets[later])) }
+    }
+  }
+
+  pairs
+}
+
+// Everything that's showing is in the window, clear of the rest, and has room for its words.
+fn expect_it_all_fits(tab: BrowserTab, area: BoundingBox) {
+  others: List<Text> = [".minor:nth-child(2)", ".route", "header", ".sign", ".bubble"]
+  targets = parts + others.filter(target => tab.count(css(target)) > 0)
+  expect out_of_view(tab, targets, area) == []
+  expect overlapping(tab, targets) == []
+  for target in ["html", ".commentary", ".caption", ".push", ".minor:last-child", ".tag.right"] {
+    expect not tab.overflows_horizontally(css(target))
+  }
+}
+
+// The last two are a small phone, and one whose browser has drawn its own bars.
+fn each_phone() -> (Int, Int) {
+  each((800, 380), (667, 375), (932, 430), (568, 320), (667, 320))
+}
+
+test "on any phone held sideways, each stage of a turn fits with nothing overlapping" {
+  set_time_limit(240s)
+  (width, height) = each_phone()
+  tab = open_game("ERBCDGH STORINGLM ACDEIPT", road: List.filled(30, :bend(:right)))
+  tab.resize(width, height)
+  wait(1s)
+  expect tab.is_visible(css(".sign"))
+  expect_it_all_fits(tab, window(width, height))
+  tab.click("Hint")
+  expect_it_all_fits(tab, window(width, height))
+  pick(tab, "DE")
+  wait(1s)
+  expect_it_all_fits(tab, window(width, height))
+  push(tab)
+  wait(600ms)
+  expect tab.is_visible(css(".bubble"))
+  expect_it_all_fits(tab, window(width, height))
+}
+
+test "on any phone held sideways, a tile is easy to tap, however the laps are shared" {
+  set_time_limit(240s)
+  (width, height) = each_phone()
+  seat = each("HBCDGIPDGLMNP EROCLMNGB T", "T EROCLMNGB HBCDGIPDGLMNP", "HBCDGIPDGLMNPT EROCLMNGB ")
+  tab = open_game(seat, opponent: :computer(:bored))
+  tab.resize(width, height)
+  wait(1s)
+  expect_it_all_fits(tab, window(width, height))
+
+  // A fingertip needs 44 pixels. The smaller windows only have room for a little less.
+  least = if height >= 375 { 44.0 } else { 36.0 }
+  for target in [".push", ".minor:last-child"] {
+    expect tab.bounding_box(css(target)).height >= least
+  }
+
+  for side in ["left", "right"] {
+    lap = tab.bounding_box(css(".lap.{side}"))
+    for place in 0..tab.count(css(".lap.{side} .socket")) {
+      button = tab.bounding_box(css(".lap.{side} .socket:nth-child({place + 1})"))
+      expect button.width >= least and button.height >= least and is_within(button, lap)
+      expect is_within(
+        tab.bounding_box(css(".tile[data-area={side}][data-place='{place}']")),
+        button,
+      )
+    }
+  }
 }
