@@ -52,6 +52,9 @@ Where the brief is silent, the page decides:
   and a double click on **Hint** is just a hint.
 - A saved game that was edited by hand only has to be playable.
 - The computer moves only in a tab that can be seen.
+- A phone held sideways shows a whole turn with no scrolling: the row, the lines above it, both
+  laps, the buttons, both scores, the news and any bend. The title and the scenery make way. That's
+  any window that's wider than it's high, and under 1000 by 500 pixels.
 - The tiles use sixteen letters, and a new trip knows 17,469 words. No list is complete. This one
   was written by hand and isn't a whole dictionary, so the page shows whether a word counts before
   you push. British and American spellings both count, and names, abbreviations, slurs and crude
@@ -163,6 +166,8 @@ newer trip is played in that tab without reloading it, the trip goes over to the
 - Playing by the keyboard, and that Tab reaches every tooltip.
 - The layout, at four widths from 320 to 1280 pixels. In a short window, picking never scrolls the
   page, and each dialog opens at its top.
+- That a turn fits five sizes of phone held sideways, with nothing overlapping, however the tiles
+  are shared. At 667 by 375 and up, a tile's button is at least 44 pixels square.
 - That the Sound button silences the notes.
 
 The page has been tried only in Chromium. The sounds run without an error, but nobody has listened

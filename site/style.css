@@ -25,6 +25,13 @@ main {
   padding: 12px clamp(6px, 2vw, 24px) 40px;
 }
 
+/* This query, here and in the views' sheets, is for a phone held sideways. That gets a squat version
+   of the wide layout. Main stops being a container, so the upright phone's rules don't apply. */
+@media (orientation: landscape) and (width < 1000px) and (height < 500px) {
+  main { container-type: normal; grid-template-columns: minmax(0, 1fr) auto; gap: 4px 8px; padding: 0 4px 24px; }
+  main > * { grid-column: 1 / -1; }
+}
+
 dialog { width: min(34rem, 100vw - 24px); max-width: none; }
 
 /* Whatever belongs to a sibling has the class of their side, and so their color. */

@@ -9,3 +9,10 @@ header button[aria-pressed] { background: none; color: inherit; }
   header { gap: 0; }
   hgroup p { display: none; }
 }
+
+/* Sideways, the buttons share a line with the route, and the title is left to screen readers. */
+@media (orientation: landscape) and (width < 1000px) and (height < 500px) {
+  header { grid-area: 1 / 2; gap: 0; width: auto; height: 36px; }
+  hgroup { position: absolute; width: 1px; height: 1px; overflow: hidden; clip-path: inset(50%); }
+  .wide-only { display: none; }
+}

@@ -106,3 +106,25 @@
   .backrest { z-index: 1; border-radius: calc(0.3 * var(--u)); }
   .cushion, .floor, .middle-seat { z-index: 2; }
 }
+
+/* Sideways, the car fills the window below the route, and its trays hold fifteen tiles. */
+@media (orientation: landscape) and (width < 1000px) and (height < 500px) {
+  .car {
+    --u: min((100cqw - 8px) / 15, max(32px, (100dvh - 44px) / 7.5));
+    --height: 7.5;
+    --sibling-top: 1.02;
+    --sibling-width: 2;
+    --backrest-top: 0.76;
+    --planner-height: 1.38;
+    --row-top: 2.48;
+    --floor-top: 4.16;
+    --lap-top: 4.3;
+    --lap-inset: 0.2;
+    --lap-columns: 5;
+    --lap-rows: 3;
+    --lap-pitch: 1.02;
+
+    border-radius: calc(0.5 * var(--u)) calc(0.5 * var(--u)) 14px 14px;
+    box-shadow: 0 0 0 3px var(--paint);
+  }
+}

@@ -53,7 +53,7 @@ test "on a short phone, tapping a tile doesn't move the next one" {
 
 test "wherever the window cuts off the car, picking and pushing never scroll the page" {
   set_time_limit(120s)
-  (width, height) = each((320, 470), (390, 600), (844, 340))
+  (width, height) = each((320, 470), (390, 600), (844, 340), (1100, 340))
   tab = open_game("ABC JKLMNOPQR XY")
   tab.resize(width, height)
   way = if height < 400 { "key" } else { each("key", "pointer") }

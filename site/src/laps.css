@@ -80,3 +80,14 @@
   .push { grid-area: 1 / 2; font-size: calc(0.5 * var(--u)); }
   .minor { font-size: 14px; }
 }
+
+@media (orientation: landscape) and (width < 1000px) and (height < 500px) {
+  .controls {
+    left: calc(5.55 * var(--u));
+    grid-template-rows: calc(1.7 * var(--u)) calc(1.3 * var(--u));
+    width: calc(3.9 * var(--u));
+  }
+
+  .push { font-size: calc(0.5 * var(--u)); }
+  .minor { font-size: max(12px, 0.3 * var(--u)); }
+}

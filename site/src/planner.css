@@ -45,3 +45,8 @@
   .planner { --line: calc(0.72 * var(--u)); --caption: calc(0.5 * var(--u)); }
   .line { font-size: calc(0.46 * var(--u)); }
 }
+
+@media (orientation: landscape) and (width < 1000px) and (height < 500px) {
+  .planner { --line: calc(0.54 * var(--u)); --caption: calc(0.36 * var(--u)); }
+  .line { font-size: calc(0.4 * var(--u)); }
+}

@@ -87,3 +87,14 @@
   .sign { top: calc(2.1 * var(--u)); flex-direction: column; padding: 0 8px 6px; gap: 0; text-align: center; }
   .diamond { width: 36px; height: 36px; margin-block: -20px 6px; font-size: 18px; }
 }
+
+/* Sideways, the route is its own container, so a short strip gets the upright phone's signs. */
+@media (orientation: landscape) and (width < 1000px) and (height < 500px) {
+  .route { container-type: inline-size; grid-area: 1 / 1; align-self: start; margin: 0; }
+  .strip { padding-top: 13px; }
+  .little-car { top: 0; width: 26px; }
+
+  .sign { top: calc(0.08 * var(--u)); padding-block: calc(0.07 * var(--u)); }
+  .sign p > * { display: inline; }
+  .diamond { width: calc(0.46 * var(--u)); height: calc(0.46 * var(--u)); border: 0; font-size: calc(0.3 * var(--u)); }
+}

@@ -53,3 +53,7 @@ svg, .dusk { position: absolute; inset: 0; width: 100%; height: 100%; max-width:
 @container (width < 700px) {
   .window { inset-inline: calc(0.7 * var(--u)); }
 }
+
+@media (orientation: landscape) and (width < 1000px) and (height < 500px) {
+  .window { display: none; }
+}

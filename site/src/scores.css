@@ -57,3 +57,9 @@
   .tag.left { left: calc(0.3 * var(--u)); }
   .tag.right { right: calc(0.3 * var(--u)); }
 }
+
+@media (orientation: landscape) and (width < 1000px) and (height < 500px) {
+  .tag { top: calc(0.14 * var(--u)); width: calc(2.55 * var(--u)); height: calc(0.84 * var(--u)); font-size: 13px; }
+  .tag.left { left: calc(0.22 * var(--u)); }
+  .tag.right { right: calc(0.22 * var(--u)); }
+}

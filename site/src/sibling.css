@@ -80,3 +80,19 @@
   .bubble.left { left: calc(3.05 * var(--u)); }
   .bubble.right { right: calc(3.05 * var(--u)); }
 }
+
+/* Sideways, the bubble goes below its sibling's chin, clear of the row and the lines above it. */
+@media (orientation: landscape) and (width < 1000px) and (height < 500px) {
+  .sibling.left { left: calc(0.5 * var(--u)); }
+  .sibling.right { right: calc(0.5 * var(--u)); }
+
+  .bubble {
+    top: auto;
+    bottom: calc((var(--height) - var(--row-top) - 1.1) * var(--u));
+    max-width: calc(2.8 * var(--u));
+    padding-inline: 6px;
+  }
+
+  .bubble.left { left: calc(0.1 * var(--u)); }
+  .bubble.right { right: calc(0.1 * var(--u)); }
+}

@@ -126,3 +126,11 @@ test "on any phone held sideways, a tile is easy to tap, however the laps are sh
     }
   }
 }
+
+test "an upright phone and a wide screen keep their title and scenery, even in a short window" {
+  (width, height) = each((375, 667), (320, 470), (1280, 450), (900, 600))
+  tab = open_game("HBCDGIP EROCLMNGB DGLMNPT")
+  tab.resize(width, height)
+  expect tab.bounding_box(css("h1")).y < tab.bounding_box(css(".route")).y
+  expect tab.is_visible(css(".window"))
+}

@@ -30,8 +30,12 @@
 
 .held { z-index: 6; box-shadow: 0 0 0 3px var(--mustard), 0 calc(0.12 * var(--u)) calc(0.1 * var(--u)) #0008; }
 
-/* A phone has no room beside the row, so there a picked tile waits in its lap. */
+/* On a phone, whichever way up, a picked tile waits in its lap. */
 @container (width < 700px) {
+  .held { background: var(--ink); color: var(--cream); }
+}
+
+@media (orientation: landscape) and (width < 1000px) and (height < 500px) {
   .held { background: var(--ink); color: var(--cream); }
 }
 
