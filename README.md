@@ -25,7 +25,7 @@ These three are from [the brief](SPEC.md):
 2. Only the longest new word covering the middle scores, once per trip.
 3. The computer never overlooks a word that it can make on its current turn.
 
-The words in those rules are those of the trip's own list, and there's a fourth:
+A word there means one in the trip's own list. The owner has added a fourth rule:
 
 4. A change to the word list never changes the words, scores or winner of a trip that has begun.
 
@@ -137,9 +137,9 @@ every seat, road, seed and word list.
 
 ## What's checked as it runs
 
-A saved game is replayed when it's read, and one with an impossible seat or push, or an unknown list,
-gives way to a new deal. That deal isn't saved until someone plays. Nothing checks that a game which
-was edited by hand has a fair deal, a fair road or a true count of **Show it**.
+A saved game is replayed when it's read, and one with an impossible seat or push, or an unknown
+list, gives way to a new deal. That deal isn't saved until someone plays. Nothing checks that a game
+which was edited by hand has a fair deal, a fair road or a true count of **Show it**.
 
 A push, a **Show it** or a new trip is dropped if another tab has changed the game since this one
 last heard. A browser that's killed can still lose its last minute of turns.
