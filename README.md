@@ -9,6 +9,9 @@ where the letters will land. Backspace puts a tile back, and ← or → swaps tw
 length of the best word, and **Show it** lines that word up, three times a trip for each
 sibling. The game is saved in the browser, so it carries on after a reload.
 
+Once in every six turns you can **reach over** instead. Pick one tile, tap a place in the row or type
+its number, and press **Reach over** or Enter.
+
 The page is HTML and SVG, written in Stet. **Stet's pages are experimental.** The commands need Node
 22.15 or later, and some of the tests need Chromium.
 
@@ -25,9 +28,11 @@ These three are from [the brief](SPEC.md):
 2. Only the longest new word covering the middle scores, once per trip.
 3. The computer never overlooks a word that it can make on its current turn.
 
-A word there means one in the trip's own list. The owner has added a fourth rule:
+A word there means one in the trip's own list. The owner has added these:
 
 4. A change to the word list never changes the words, scores or winner of a trip that has begun.
+5. Nobody reaches over twice in the same six turns, or at all in a trip that began without reaches.
+6. A tile that a reach knocks out goes to the other sibling, and rule 3 covers reaches too.
 
 Where the brief is silent, the page decides:
 
@@ -45,16 +50,17 @@ Where the brief is silent, the page decides:
   7 to 12, and so on. The first two turns have none.
 - In a bend, the end tile drops into the lap on that side. The gap is filled by the oldest tile of
   the lap beside it, or from the other lap if that would take someone's last tile.
-- The computer always takes the most points on offer. Its mood (sweet, bored or sly) only chooses
-  between pushes that score the same. Sweet leaves you the most ways to score, sly leaves you the
-  shortest best word, and bored doesn't look ahead.
+- The computer always takes the most points on offer, and reaches only if that scores more than
+  every push. Its mood (sweet, bored or sly) only chooses between the moves that are left. Sweet
+  leaves you the most ways to score, sly leaves you the shortest best word, and bored doesn't look
+  ahead. Sweet and sly count your reach, if you'll have one.
 - Each sibling has **Show it** three times a trip. Showing the same turn's word again costs nothing,
   and a double click on **Hint** is just a hint.
 - A saved game that was edited by hand only has to be playable.
 - The computer moves only in a tab that can be seen.
 - A phone held sideways shows a whole turn with no scrolling: the row, the lines above it, both
-  laps, the buttons, both scores, the news and any bend. The title and the scenery make way. That's
-  any window that's wider than it's high, and under 1000 by 500 pixels.
+  laps, the buttons, both scores, both reaches, the news and any bend. The title and the scenery
+  make way. That's any window that's wider than it's high, and under 1000 by 500 pixels.
 - The tiles use sixteen letters, and a new trip knows 17,469 words. No list is complete. This one
   was written by hand and isn't a whole dictionary, so the page shows whether a word counts before
   you push. British and American spellings both count, and names, abbreviations, slurs and crude
@@ -64,6 +70,32 @@ Where the brief is silent, the page decides:
   **New trip** and **Drive again** deal and play by the newest list.
 - A saved game that names no list has the first, of 7,978 words. One that names a list which the
   page doesn't have can't be read.
+
+### Reaching over
+
+- In place of a push, a sibling may put one tile from their lap on any of the row's nine places. The
+  tile that lay there drops into the other lap as its newest, even if it has the same letter, and
+  nothing slides. Any bend follows, and the row is read and scored just as after a push.
+- Each sibling has one reach in turns 1 to 6, one in 7 to 12, and so on. It's spent whether or not
+  it scores, and an unused one is lost.
+- A label by each score says whether that sibling has their reach, and if not, on which turn the
+  next comes, or that none does. Both come with the first of the six turns, so Ned's label says turn
+  7 though he plays on turn 8.
+- With one tile picked, the row's places are numbered 1 to 9 from the left. Choosing one shows how
+  the row will read and what would score, and nothing is spent until **Reach over** or Enter.
+  Another place moves the choice. The same place, a second tile or Backspace goes back to a push.
+- Trying a place with no reach left, or without just one tile picked, changes nothing, and the news
+  says why.
+- **Hint** gives the length of the best push's word, or says that no push scores. If a reach that
+  the sibling has would score more, it gives that length too. **Show it** lines up the better move,
+  or the push on a tie, and spends no reach.
+- The words that got away count a reach only if the sibling had one on that turn, and mark the words
+  that needed it.
+- A first visit, **New trip** and **Drive again** have reaches. The deal takes no account of them,
+  so a first push can still make a word.
+- A trip that began before reaches has none, to its end. Its labels and its help say so, and its row
+  can't be tapped.
+- A saved game with a reach that wasn't allowed can't be read.
 
 ## Changing the words
 
