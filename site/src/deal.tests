@@ -1,5 +1,5 @@
 import ./dictionary { alphabet, newest }
-import ./seat { Side }
+import ./seat { Side, picture }
 
 test "a deal has seven tiles in each lap, and no two tiles share an id" {
   seed = each(0..4)
@@ -87,4 +87,15 @@ test "a new trip is livelier than a deal that's taken as it comes" {
   }
 
   expect chosen > as_it_comes
+}
+
+// These are the seats that the page dealt before a sibling could reach over.
+test "a seed deals the seat that it always has" {
+  (seed, dealt) = each(
+    (0, "LENTCGA PODOSAHIM PELTRSI"),
+    (1, "DNIPMNO RERARIHAB TCSLAET"),
+    (2, "HILAPRT RENASEBET SSMOCDA"),
+    (3, "ANRATBG LOTERINID CHLEDSE"),
+  )
+  expect picture(new_trip(:pool, seed).seat) == dealt
 }
