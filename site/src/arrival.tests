@@ -57,7 +57,7 @@ test "another trip has the same opponent and destination" {
     tab.click("Drive again")
   }
 
-  expect saved_game(tab).pushes.is_empty()
+  expect saved_game(tab).moves.is_empty()
   expect saved_game(tab).settings == Settings { opponent: :computer(:sly), destination: :pool }
 }
 

@@ -4,7 +4,7 @@ import random { Rng }
 import ./computer
 import ./dictionary
 import ./scoring { longest_new_word }
-import ./seat { Push, Seat, spell }
+import ./seat { Move, Seat, spell }
 import ./trip { Stretch, Trip, side_at }
 
 const lap_size = 7
@@ -56,7 +56,7 @@ pub spec fn is_fresh_deal(trip: Trip) -> Bool {
     and trip.seat.left.size == 7
     and trip.seat.right.size == 7
     and longest_new_word(trip.word_list, trip.seat.row, []) is none
-    and any push: Push { trip.allows(push) and trip.preview(push).word is not none }
+    and any move: Move { trip.allows(move) and trip.preview(move).word is not none }
 }
 
 // Some deals hardly allow a word, so this tries several and keeps the liveliest.

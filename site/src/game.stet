@@ -4,7 +4,7 @@ import storage
 import ./computer
 import ./picks { Picks }
 import ./record { Record, Settings, read_record }
-import ./seat { Push, Side }
+import ./seat { Move, Side }
 import ./scoring { Word }
 import ./sound
 import ./spots { Beat }
@@ -45,8 +45,8 @@ pub live swerve: Side? = if @playback?.beat == :bending { @trip.bend() } else { 
 pub live fresh_word: Word? = if @playback is none { @trip.turns.last()?.word } else { none }
 
 // What the tiles that are picked would do.
-pub live planned: Turn? = match @picks.push {
-  some(push) if @trip.allows(push) => @trip.preview(push)
+pub live planned: Turn? = match @picks.move {
+  some(move) if @trip.allows(move) => @trip.preview(move)
   else => none
 }
 
@@ -90,8 +90,8 @@ pub fn toggle_pick(place: Int) {
 
 pub fn swap_picks() { @picks.swap() }
 
-pub fn push_picks() {
-  if @planned is some(turn) { play(turn.push, [:shoving, :dropping]) }
+pub fn play_picks() {
+  if @planned is some(turn) { play(turn.move, [:shoving, :dropping]) }
 }
 
 pub fn ask_for_hint() {
@@ -104,7 +104,7 @@ pub fn reveal_hint() {
   if not @can_reveal { return }
 
   var next = copy @saved.value
-  if next.spend_reveal() and save(next) { @picks = Picks(@hint?.push) }
+  if next.spend_reveal() and save(next) { @picks = Picks(@hint?.move) }
 }
 
 task play_for_computer {
@@ -119,15 +119,15 @@ task play_for_computer {
   play(computer.choose(@latest, mood, new_seed()), [:lining_up, :shoving, :dropping])
 }
 
-action play(push: Push, beats: List<Beat>) {
+action play(move: Move, beats: List<Beat>) {
   skip if running
 
   before = @latest
-  turn = before.preview(push)
+  turn = before.preview(move)
   clear_plans()
 
   var next = copy @saved.value
-  next.pushes.push(push)
+  next.moves.push(move)
   if not save(next) { return }
 
   bend: List<Beat> = if before.bend() is none { [] } else { [:bending] }

@@ -76,7 +76,7 @@ fn miss_a_new_trip(tab: BrowserTab) -> Text {
     row: "RQPONMLKJ",
     right: "VW",
     road: [:straight, :straight, :straight],
-    pushes: [:one(0)],
+    moves: [:one(0)],
   })
 
   tab.store(:local, "game", other_trip, is_heard: false)
@@ -173,8 +173,8 @@ test "a hidden tab never plays, and the computer goes on once it's shown" {
   }
 
   wait(20s)
-  expect saved_game(hidden).pushes.size == 1
+  expect saved_game(hidden).moves.size == 1
   hidden.show()
   wait(5s)
-  expect saved_game(hidden).pushes.size == 2
+  expect saved_game(hidden).moves.size == 2
 }

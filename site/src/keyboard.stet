@@ -31,7 +31,7 @@ pub fn press(event: KeyEvent) {
   if not game.can_pick or event.repeat { return }
 
   // A click on anything but a control leaves nothing focused, and then Enter comes to the page.
-  if event.key == "Enter" and event.target_is_self { return game.push_picks() }
+  if event.key == "Enter" and event.target_is_self { return game.play_picks() }
 
   key = @listener.press(event, @commands) else return
   match key {

@@ -103,7 +103,7 @@ test "Enter on another button presses that one, and doesn't push" {
   pick(tab, "AB")
   tab.press_in(each("Swap", "Hint", "Sound", "How to play", "New trip"), "enter")
   wait(1s)
-  expect saved_game(tab).pushes.is_empty()
+  expect saved_game(tab).moves.is_empty()
 }
 
 test "a letter can be typed as the capital that its tile shows" {

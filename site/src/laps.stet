@@ -55,7 +55,7 @@ view TurnButtons() {
     class="plain push"
     class.scoring={game.planned?.word is not none}
     disabled={game.planned is none}
-    on.click={game.push_picks()}
+    on.click={game.play_picks()}
   >
     "Push"
     <Icon

@@ -110,7 +110,7 @@ test "a double click on any of a turn's buttons spends no more than a single one
     if tab.is_disabled(target) { return }
     if is_double { tab.double_click(target) } else { tab.click(target) }
     wait(2s)
-    spent.push((saved_game(tab).pushes.size, saved_game(tab).revealed))
+    spent.push((saved_game(tab).moves.size, saved_game(tab).revealed))
     tab.close()
   }
 

@@ -86,14 +86,14 @@ test "the computer plays in the mood that was chosen" {
     left: "XX",
     row: "CATXXXXXX",
     right: "X",
-    pushes: [:one(0)],
+    moves: [:one(0)],
   }
 
   var seen = Set<Int>()
   for _ in 0..16 {
     tab.store(:local, "game", json.encode(neds_turn))
     wait(4s)
-    seen.add(saved_game(tab).pushes[1].places().size)
+    seen.add(saved_game(tab).moves[1].places().size)
   }
 
   expect [1, 2].filter(count => seen.has(count)).map(count => "{count}").join(" ") == tiles_pushed

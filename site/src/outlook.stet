@@ -2,7 +2,7 @@
 
 import ./picks { Picks }
 import ./scoring { Word }
-import ./seat { Push, Tile }
+import ./seat { Move, Tile }
 import ./trip { Trip, Turn }
 
 pub data Outlook { key count: Int, row: List<Tile?>, is_chosen: Bool, word: Word? }
@@ -11,13 +11,13 @@ pub fn outlooks(trip: Trip, picks: Picks) -> List<Outlook> {
   // A line without blanks promises just what the picked tiles would do.
   claim every line in result {
     if line.is_chosen {
-      picks.push is some(push) and trip.allows(push) and shows(line, trip.preview(push))
+      picks.move is some(move) and trip.allows(move) and shows(line, trip.preview(move))
     } else {
       line.word is none
     }
   }
 
-  claim if picks.push is some(push) and trip.allows(push) {
+  claim if picks.move is some(move) and trip.allows(move) {
     any line in result { line.is_chosen }
   }
 
@@ -30,9 +30,9 @@ spec fn shows(line: Outlook, turn: Turn) -> Bool {
 
 fn outlook(trip: Trip, picks: Picks, count: Int) -> Outlook? {
   proved require 1 <= count <= 2
-  claim if picks.push is some(push) and push.places().size == count {
-    if trip.allows(push) {
-      result is some(line) and line.is_chosen and shows(line, trip.preview(push))
+  claim if picks.move is some(move) and move.places().size == count {
+    if trip.allows(move) {
+      result is some(line) and line.is_chosen and shows(line, trip.preview(move))
     } else {
       result is none
     }
@@ -56,10 +56,10 @@ fn outlook(trip: Trip, picks: Picks, count: Int) -> Outlook? {
   }
 
   if places.size < count { return none }
-  push: Push = if count == 1 { :one(places[0]) } else { :two(places[0], places[1]) }
-  if not trip.allows(push) { return none }
+  move: Move = if count == 1 { :one(places[0]) } else { :two(places[0], places[1]) }
+  if not trip.allows(move) { return none }
 
-  turn = trip.preview(push)
+  turn = trip.preview(move)
   Outlook {
     count,
     row: turn.seat.row.map(tile => if stand_ins.has(tile) { none } else { some(tile) }),
@@ -72,8 +72,8 @@ fn outlook(trip: Trip, picks: Picks, count: Int) -> Outlook? {
 // is picked, the newest tile stands in for it.
 pub fn loose_tile(trip: Trip, picks: Picks) -> Tile? {
   toward = try trip.bend()
-  push = picks.push else Push.one(trip.lap().size - 1)
-  if not trip.allows(push) { return none }
-  row = trip.preview(push).seat.row
+  move = picks.move else Move.one(trip.lap().size - 1)
+  if not trip.allows(move) { return none }
+  row = trip.preview(move).seat.row
   if toward == :right { row.first() } else { row.last() }
 }

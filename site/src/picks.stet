@@ -1,17 +1,17 @@
 // The tiles that a player has picked from their lap, but not yet pushed.
 
-import ./seat { Push }
+import ./seat { Move }
 
-pub type Picks { pub readonly push: Push? = none }
+pub type Picks { pub readonly move: Move? = none }
 
-pub fn Picks.new(push: Push? = none) -> Picks { Picks { push } }
+pub fn Picks.new(move: Move? = none) -> Picks { Picks { move } }
 
-pub fn Picks.places(self) -> List<Int> { @push?.places() else [] }
+pub fn Picks.places(self) -> List<Int> { @move?.places() else [] }
 
 // Picks a tile, or puts it back if it's picked already. A third tile replaces the second, which
 // makes it quick to try one letter after another.
 pub fn Picks.toggle(edit self, place: Int) {
-  @push = match @push {
+  @move = match @move {
     none => :one(place)
     some(:one(first)) if first == place => none
     some(:one(first)) => :two(first, place)
@@ -22,7 +22,7 @@ pub fn Picks.toggle(edit self, place: Int) {
 }
 
 pub fn Picks.swap(edit self) {
-  if @push is some(:two(first, second)) { @push = :two(second, first) }
+  if @move is some(:two(first, second)) { @move = :two(second, first) }
 }
 
 test "however tiles are toggled, the picks are a push that fits the lap" (taps: List<u8>) {
@@ -32,6 +32,6 @@ test "however tiles are toggled, the picks are a push that fits the lap" (taps: 
     was_picked = picks.places().has(place)
     picks.toggle(place)
     expect picks.places().has(place) != was_picked
-    expect picks.push?.fits(4) else true
+    expect picks.move?.fits(4) else true
   }
 }

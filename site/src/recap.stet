@@ -20,7 +20,7 @@ pub fn misses(finished: Trip) -> List<Miss> {
       }
     }
 
-    trip.play(turn.push)
+    trip.play(turn.move)
   }
 
   found

@@ -1,4 +1,4 @@
-// A game as it's saved: the deal, the road, the word list and the pushes so far. Everything else is
+// A game as it's saved: the deal, the road, the word list and the moves so far. Everything else is
 // worked out by playing those again, so a saved game can't hold a score that the rules wouldn't
 // give.
 
@@ -6,8 +6,8 @@ import json { Json }
 import ./computer { Mood }
 import ./deal { Destination }
 import ./dictionary { WordList }
-import ./seat { Push, Seat, Side, spell }
-import ./trip { Stretch, Trip, same_pushes_same_turns, side_at }
+import ./seat { Move, Seat, Side, spell }
+import ./trip { Stretch, Trip, same_moves_same_turns, side_at }
 
 const reveals_each = 3
 
@@ -26,26 +26,26 @@ pub data Record {
   row: Text,
   right: Text,
   road: List<Stretch>,
-  pushes: List<Push> = [],
+  moves: List<Move> = [],
   // The turns on which a player was shown the best word.
   revealed: List<Int> = [],
   // A game that names no list was saved when there was only one.
   word_list: WordList = :first,
 }
 
-Record is Json
+Record is Json { moves as "pushes" }
 
-// Whether this is a trip of just the record's seat, road, word list and pushes.
+// Whether this is a trip of just the record's seat, road, word list and moves.
 pub spec fn Record.describes(self, trip: Trip) -> Bool {
   Seat.of(@left, @row, @right) == trip.start
     and trip.road == @road
     and trip.word_list == @word_list
-    and trip.turns.size == @pushes.size
-    and every number, turn in trip.turns { turn.push == @pushes[number] }
+    and trip.turns.size == @moves.size
+    and every number, turn in trip.turns { turn.move == @moves[number] }
 }
 
 pub fn Record.new(settings: Settings, seed: Int) -> Record {
-  claim result.settings == settings and result.pushes.is_empty() and result.revealed.is_empty()
+  claim result.settings == settings and result.moves.is_empty() and result.revealed.is_empty()
   claim result.word_list == dictionary.newest
   claim deal.is_fair_road(result.road, settings.destination)
   claim result.replay() is some(trip) and deal.is_fresh_deal(trip)
@@ -76,25 +76,25 @@ pub fn Record.replay(self) -> Trip? {
   if start.left.is_empty() or @road.is_empty() { return none }
 
   var trip = Trip(start, @road, @word_list)
-  for number, push in @pushes {
+  for number, move in @moves {
     invariant Seat.of(@left, @row, @right) == trip.start and trip.road == @road
     invariant trip.word_list == @word_list and trip.turns.size == number
-    invariant every earlier, turn in trip.turns { turn.push == @pushes[earlier] }
+    invariant every earlier, turn in trip.turns { turn.move == @moves[earlier] }
 
     prove every played: Trip {
-      if @describes(played) { trip.allows(push) }
+      if @describes(played) { trip.allows(move) }
     } by {
-      same_pushes_same_turns(trip, played, number)
+      same_moves_same_turns(trip, played, number)
     }
 
-    if not trip.allows(push) { return none }
-    trip.play(push)
+    if not trip.allows(move) { return none }
+    trip.play(move)
   }
 
   prove every played: Trip {
     if @describes(played) { trip.turns == played.turns }
   } by {
-    same_pushes_same_turns(trip, played, @pushes.size)
+    same_moves_same_turns(trip, played, @moves.size)
   }
 
   trip
@@ -113,14 +113,14 @@ pub fn Record.reveals_left(self, side: Side) -> Int {
 
 // Seeing the same turn's word a second time costs nothing.
 pub fn Record.may_reveal(self) -> Bool {
-  claim result == (@revealed.has(@pushes.size) or @reveals_used(side_at(@pushes.size)) < 3)
+  claim result == (@revealed.has(@moves.size) or @reveals_used(side_at(@moves.size)) < 3)
 
-  @revealed.has(@pushes.size) or @reveals_left(side_at(@pushes.size)) > 0
+  @revealed.has(@moves.size) or @reveals_left(side_at(@moves.size)) > 0
 }
 
 // Counts this turn's word as shown. It returns false if the sibling has had their share.
 pub fn Record.spend_reveal(edit self) -> Bool {
-  spec turn = (old @pushes).size
+  spec turn = (old @moves).size
   spec is_charged = result and not (old @revealed).has(turn)
   claim result == old @may_reveal()
   claim @revealed == if is_charged { old @revealed + [turn] } else { old @revealed }
@@ -134,7 +134,7 @@ pub fn Record.spend_reveal(edit self) -> Bool {
   claim @reveals_used(side_at(turn).other) == (old self).reveals_used(side_at(turn).other)
 
   if not @may_reveal() { return false }
-  if not @revealed.has(@pushes.size) { @revealed.push(@pushes.size) }
+  if not @revealed.has(@moves.size) { @revealed.push(@moves.size) }
   true
 }
 

@@ -5,7 +5,7 @@ fn sample() -> Record {
 }
 
 test "a saved game comes back with its score" {
-  saved = json.encode(Record { ..sample(), pushes: [:one(0)] })
+  saved = json.encode(Record { ..sample(), moves: [:one(0)] })
   expect read_record(saved)?.replay()?.score(:left) == 5
 }
 
@@ -14,8 +14,8 @@ test "a record that breaks the rules isn't read" {
     Record { ..sample(), row: "TART" },
     Record { ..sample(), left: "" },
     Record { ..sample(), road: [] },
-    Record { ..sample(), pushes: [:two(1, 1)] },
-    Record { ..sample(), pushes: [:one(0), :one(0)] },
+    Record { ..sample(), moves: [:two(1, 1)] },
+    Record { ..sample(), moves: [:one(0), :one(0)] },
   ]
 
   for record in broken { expect read_record(json.encode(record)) is none }

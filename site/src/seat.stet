@@ -16,7 +16,7 @@ pub type Letter = u8 where 'A' <= it <= 'Z'
 pub data Tile { key id: Int, letter: Letter }
 
 // One or two tiles, given by their places in the lap, in the order that they'll read in the row.
-pub type Push = one(Int) | two(Int, Int)
+pub type Move = one(Int) | two(Int, Int)
 
 // Each lap begins with the tile that has been there longest.
 pub type Seat {
@@ -43,7 +43,7 @@ pub fn Seat.lap(self, side: Side) -> [Tile] {
 
 pub fn Seat.tiles(self) -> List<Tile> { @left + @row + @right }
 
-pub fn Push.places(self) -> List<Int> {
+pub fn Move.places(self) -> List<Int> {
   claim if self is :one(place) { result == [place] }
   claim if self is :two(first, second) { result == [first, second] }
 
@@ -53,7 +53,7 @@ pub fn Push.places(self) -> List<Int> {
   }
 }
 
-pub fn Push.fits(self, lap_size: Int) -> Bool {
+pub fn Move.fits(self, lap_size: Int) -> Bool {
   // Any tile of the lap may be pushed, and so may any two different ones, in either order.
   spec places = @places()
   claim result
@@ -67,17 +67,17 @@ pub fn Push.fits(self, lap_size: Int) -> Bool {
 }
 
 // Pushes tiles in from one side. As many drop off the far end, into the other lap.
-pub fn Seat.pushed(self, side: Side, push: Push) -> Seat {
-  require push.fits(@lap(side).size)
-  spec entering = push.places().map(place => @lap(side)[place])
+pub fn Seat.pushed(self, side: Side, move: Move) -> Seat {
+  require move.fits(@lap(side).size)
+  spec entering = move.places().map(place => @lap(side)[place])
   spec staying = row_size - entering.size
   claim is_permutation(result.tiles(), @tiles())
   claim result.lap(side).size == @lap(side).size - entering.size
 
   // The tiles that stay in the lap keep their order, and close up.
   claim every place, tile in @lap(side) {
-    if not push.places().has(place) {
-      result.lap(side)[place - push.places().count(gone => gone < place)] == tile
+    if not move.places().has(place) {
+      result.lap(side)[place - move.places().count(gone => gone < place)] == tile
     }
   }
 
@@ -89,7 +89,7 @@ pub fn Seat.pushed(self, side: Side, push: Push) -> Seat {
     result.row == @row[entering.size..] + entering and result.left == @left + @row[..entering.size]
   }
 
-  (held, kept) = take_out(@lap(side), push)
+  (held, kept) = take_out(@lap(side), move)
   match side {
     :left => {
       edge = row_size - held.size
@@ -100,10 +100,10 @@ pub fn Seat.pushed(self, side: Side, push: Push) -> Seat {
 }
 
 // Splits a lap into the tiles that are pushed and those that are kept.
-fn take_out(lap: [Tile], push: Push) -> (List<Tile>, List<Tile>) {
-  require push.fits(lap.size)
+fn take_out(lap: [Tile], move: Move) -> (List<Tile>, List<Tile>) {
+  require move.fits(lap.size)
 
-  match push {
+  match move {
     :one(place) => ([lap[place]], lap[..place] + lap[place + 1..])
     :two(first, second) => {
       (low, high) = (min(first, second), max(first, second))

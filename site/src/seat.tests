@@ -19,9 +19,9 @@ test "a push from the right drops tiles into the left lap" {
 }
 
 test "a push needs tiles that are in the lap, and can't use one twice" {
-  expect Push.one(2).fits(3) and Push.two(2, 0).fits(3)
-  expect not Push.one(3).fits(3) and not Push.one(-1).fits(3)
-  expect not Push.two(1, 1).fits(3) and not Push.two(0, 3).fits(3)
+  expect Move.one(2).fits(3) and Move.two(2, 0).fits(3)
+  expect not Move.one(3).fits(3) and not Move.one(-1).fits(3)
+  expect not Move.two(1, 1).fits(3) and not Move.two(0, 3).fits(3)
 }
 
 test "a bend fills its gap with the oldest tile on that side" {

@@ -1,6 +1,6 @@
 // Where each tile is drawn, at rest and at each beat of a turn.
 
-import ./seat { Push, Seat, Side, Tile, row_size }
+import ./seat { Move, Seat, Side, Tile, row_size }
 import ./trip { Turn }
 
 // A place in the row can be off either end, for a tile that's about to go on or has just come off.
@@ -51,10 +51,10 @@ pub fn at_rest(seat: Seat) -> List<Placed> {
 }
 
 // The tiles of a push wait just off the end of the row.
-pub fn lined_up(seat: Seat, side: Side, push: Push) -> List<Placed> {
+pub fn lined_up(seat: Seat, side: Side, move: Move) -> List<Placed> {
   claim is_permutation(result.map(each => each.tile), seat.tiles())
 
-  places = push.places()
+  places = move.places()
   first_row_place = if side == :left { -places.size } else { row_size }
   var placed = at_rest(seat)
   for edit each in placed {
@@ -67,9 +67,9 @@ pub fn lined_up(seat: Seat, side: Side, push: Push) -> List<Placed> {
   placed
 }
 
-fn shoved(seat: Seat, side: Side, push: Push) -> List<Placed> {
-  shift = push.places().size * if side == :left { 1 } else { -1 }
-  var placed = lined_up(seat, side, push)
+fn shoved(seat: Seat, side: Side, move: Move) -> List<Placed> {
+  shift = move.places().size * if side == :left { 1 } else { -1 }
+  var placed = lined_up(seat, side, move)
   for edit each in placed {
     if each.spot is :row(place) | :held(_, _, place) { each.spot = :row(place + shift) }
   }
@@ -84,9 +84,9 @@ pub fn during(before: Seat, turn: Turn, beat: Beat) -> List<Placed> {
   }
 
   match beat {
-    :lining_up => lined_up(before, turn.side, turn.push)
-    :shoving => shoved(before, turn.side, turn.push)
-    :dropping => at_rest(before.pushed(turn.side, turn.push))
+    :lining_up => lined_up(before, turn.side, turn.move)
+    :shoving => shoved(before, turn.side, turn.move)
+    :dropping => at_rest(before.pushed(turn.side, turn.move))
     :bending => at_rest(turn.seat)
   }
 }

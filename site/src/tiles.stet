@@ -8,7 +8,7 @@ import ./spots { Placed }
 live placed = if game.playback is some(now) {
   spots.during(now.before.seat, now.turn, now.beat)
 } else if game.planned is some(turn) {
-  spots.lined_up(game.trip.seat, turn.side, turn.push)
+  spots.lined_up(game.trip.seat, turn.side, turn.move)
 } else {
   spots.at_rest(game.trip.seat)
 }

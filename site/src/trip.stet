@@ -2,13 +2,13 @@
 
 import ./dictionary { WordList }
 import ./scoring { Word, longest_new_word, may_score, points }
-import ./seat { Push, Seat, Side, Tile, spell }
+import ./seat { Move, Seat, Side, Tile, spell }
 
 // The road has a stretch for each turn. A bend slides the row toward one side.
 pub type Stretch = straight | bend(toward: Side)
 
 // A turn that has been played, and the seat as it came to rest.
-pub data Turn { side: Side, push: Push, seat: Seat, word: Word? }
+pub data Turn { side: Side, move: Move, seat: Seat, word: Word? }
 
 pub type Trip {
   pub readonly word_list: WordList,
@@ -28,7 +28,7 @@ pub type Trip {
   // The sibling whose turn it is always has a tile to push.
   claim @seat.lap(side_at(@turns.size)).size > 0
   claim @turns.size <= @road.size
-  // The siblings take turns, and the seat changes only by their pushes and the road's bends.
+  // The siblings take turns, and the seat changes only by their moves and the road's bends.
   claim @seat == seat_before(@start, @turns, @turns.size)
   claim every number, turn in @turns {
     follows(seat_before(@start, @turns, number), number, @road[number], turn)
@@ -52,10 +52,10 @@ pub spec fn seat_before(start: Seat, turns: [Turn], number: Int) -> Seat {
 // Whether this turn, counting from 0, is one that could be played on this seat.
 pub spec fn follows(seat: Seat, number: Int, stretch: Stretch, turn: Turn) -> Bool {
   turn.side == (if number % 2 == 0 { :left } else { :right })
-    and turn.push.fits(seat.lap(turn.side).size)
+    and turn.move.fits(seat.lap(turn.side).size)
     and turn.seat == match stretch {
-      :straight => seat.pushed(turn.side, turn.push)
-      :bend(toward) => seat.pushed(turn.side, turn.push).slid(toward)
+      :straight => seat.pushed(turn.side, turn.move)
+      :bend(toward) => seat.pushed(turn.side, turn.move).slid(toward)
     }
 }
 
@@ -78,14 +78,14 @@ pub fn Trip.side(self) -> Side { side_at(@turns.size) }
 pub fn Trip.lap(self) -> [Tile] { @seat.lap(@side()) }
 pub fn Trip.is_over(self) -> Bool { @turns.size == @road.size }
 
-pub fn Trip.allows(self, push: Push) -> Bool {
+pub fn Trip.allows(self, move: Move) -> Bool {
   spec lap = if @turns.size % 2 == 0 { @seat.left } else { @seat.right }
-  claim result == (@turns.size < @road.size and push.fits(lap.size))
+  claim result == (@turns.size < @road.size and move.fits(lap.size))
 
-  not @is_over() and push.fits(@lap().size)
+  not @is_over() and move.fits(@lap().size)
 }
 
-// The side that the row will slide toward after this turn's push, if there's a bend.
+// The side that the row will slide toward after this turn's move, if there's a bend.
 pub fn Trip.bend(self) -> Side? {
   claim every toward: Side {
     (result == toward) == (@road.get(@turns.size) == Stretch.bend(toward))
@@ -95,14 +95,14 @@ pub fn Trip.bend(self) -> Side? {
   toward
 }
 
-// What a push would do. The row is read once, when both the push and any bend are over.
-pub fn Trip.preview(self, push: Push) -> Turn {
-  require @allows(push)
+// What a move would do. The row is read once, when both the move and any bend are over.
+pub fn Trip.preview(self, move: Move) -> Turn {
+  require @allows(move)
   spec row = result.seat.row
-  claim result.side == @side() and result.push == push
+  claim result.side == @side() and result.move == move
   claim result.seat == match @road[@turns.size] {
-    :straight => @seat.pushed(@side(), push)
-    :bend(toward) => @seat.pushed(@side(), push).slid(toward)
+    :straight => @seat.pushed(@side(), move)
+    :bend(toward) => @seat.pushed(@side(), move).slid(toward)
   }
 
   claim if result.word is some(word) {
@@ -122,20 +122,20 @@ pub fn Trip.preview(self, push: Push) -> Turn {
     }
   }
 
-  var seat = @seat.pushed(@side(), push)
+  var seat = @seat.pushed(@side(), move)
   if @bend() is some(toward) { seat = seat.slid(toward) }
-  Turn { side: @side(), push, seat, word: longest_new_word(@word_list, seat.row, @used) }
+  Turn { side: @side(), move, seat, word: longest_new_word(@word_list, seat.row, @used) }
 }
 
-pub fn Trip.play(edit self, push: Push) {
-  require @allows(push)
-  spec turn = old @preview(push)
+pub fn Trip.play(edit self, move: Move) {
+  require @allows(move)
+  spec turn = old @preview(move)
   claim @turns == old @turns + [turn] and @seat == turn.seat
   claim @score(turn.side) == old @score(turn.side) + points(turn.word)
   claim @score(turn.side.other) == old @score(turn.side.other)
   claim @start == old @start and @road == old @road and @word_list == old @word_list
 
-  played = @preview(push)
+  played = @preview(move)
   if played.word is some(word) { @used.push(word.text) }
   @seat = played.seat
   @turns.push(played)
@@ -162,15 +162,15 @@ pub fn Trip.leader(self) -> Side? {
   if left > right { :left } else if right > left { :right } else { none }
 }
 
-// Two trips that start alike stay alike, for as long as their pushes are the same.
-pub proof fn same_pushes_same_turns(one: Trip, other: Trip, count: Int) {
+// Two trips that start alike stay alike, for as long as their moves are the same.
+pub proof fn same_moves_same_turns(one: Trip, other: Trip, count: Int) {
   claim if one.start == other.start
       and one.road == other.road
       and one.word_list == other.word_list
       and 0 <= count <= min(one.turns.size, other.turns.size)
-      and every number in 0..count { one.turns[number].push == other.turns[number].push } {
+      and every number in 0..count { one.turns[number].move == other.turns[number].move } {
     one.turns[..count] == other.turns[..count]
   }
 
-  if count > 0 { same_pushes_same_turns(one, other, count - 1) }
+  if count > 0 { same_moves_same_turns(one, other, count - 1) }
 }

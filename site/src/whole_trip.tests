@@ -196,10 +196,10 @@ test "a first visit can be played to the end, and the page agrees with the model
     push(tab)
     wait(5s)
     record = saved_game(tab)
-    expect record.pushes.size == 2 * round + 2
+    expect record.moves.size == 2 * round + 2
 
     var model = model_of(record)
-    for turn, made in record.pushes {
+    for turn, made in record.moves {
       best = model.best_score(turn % 2, record.road[turn])
       model.take_turn(turn % 2, made.places(), record.road[turn])
       expect turn % 2 == 0 or model.scores[1] == best
