@@ -13,7 +13,9 @@ pub table Mood | label: Str | habit: Str {
 }
 
 pub fn all_pushes(lap_size: Size) -> List<Move> {
-  claim every move: Move { result.has(move) == move.fits(lap_size) }
+  claim every move: Move {
+    result.has(move) == (move.fits(lap_size) and not move.is_reach())
+  }
 
   var pushes = List<Move>()
   for first in 0..lap_size {
@@ -34,6 +36,7 @@ spec fn comes_before(move: Move, first: Int, second: Int) -> Bool {
   match move {
     :one(a) => a < first or (a == first and a < second)
     :two(a, b) => a < first or (a == first and b < second)
+    :reach(_, _) => false
   }
 }
 

@@ -11,7 +11,7 @@ test "in any mood, the computer takes the longest word" (mood: Mood, seed: u8) {
 }
 
 test "the computer finds a word that needs the bend" (mood: Mood, seed: u8) {
-  trip = Trip(seat_of("XXC ATXXXXXXX XX"), [:bend(:right)], newest)
+  trip = Trip(seat_of("XXC ATXXXXXXX XX"), [:bend(:right)], newest, has_reaches: false)
   expect word_chosen(trip, mood, seed) == "CAT"
 }
 

@@ -5,14 +5,13 @@ import ./computer
 import ./dictionary
 import ./scoring { longest_new_word }
 import ./seat { Move, Seat, spell }
-import ./trip { Stretch, Trip, side_at }
+import ./trip { Stretch, Trip, side_at, turns_per_leg }
 
 const lap_size = 7
 const vowels_per_lap = 2
 const vowel_bag = "AAAEEEEIIOO"
 const consonant_bag = "BCDDGHLLMNNPPRRRSSSTTTT"
 
-const turns_per_leg = 6
 const deals_to_try = 10
 
 pub table Destination | label: Str    | legs: Int {
@@ -99,7 +98,7 @@ fn deal_with_opening(road: [Stretch], edit rng: Rng) -> Trip {
   claim result.road == road and is_fresh_deal(result)
 
   loop {
-    trip = Trip(deal(edit rng), road, dictionary.newest)
+    trip = Trip(deal(edit rng), road, dictionary.newest, has_reaches: false)
     if longest_new_word(trip.word_list, trip.seat.row, []) is not none { continue }
     if computer.best_turn(trip)?.word is not none { return trip }
   }

@@ -13,8 +13,8 @@ pub fn Picks.places(self) -> List<Int> { @move?.places() else [] }
 pub fn Picks.toggle(edit self, place: Int) {
   @move = match @move {
     none => :one(place)
-    some(:one(first)) if first == place => none
-    some(:one(first)) => :two(first, place)
+    some(:one(first) | :reach(first, _)) if first == place => none
+    some(:one(first) | :reach(first, _)) => :two(first, place)
     some(:two(first, second)) if first == place => :one(second)
     some(:two(first, second)) if second == place => :one(first)
     some(:two(first, _)) => :two(first, place)

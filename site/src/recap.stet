@@ -10,7 +10,8 @@ pub data Miss { turn_number: Int, side: Side, word: Text }
 // The turns on which a longer word was there for the taking. A word is listed just once for each
 // sibling, and not at all if they went on to score it.
 pub fn misses(finished: Trip) -> List<Miss> {
-  var trip = Trip(finished.start, finished.road, finished.word_list), found = List<Miss>()
+  var trip = Trip(finished.start, finished.road, finished.word_list, finished.has_reaches)
+  var found = List<Miss>()
   for index, turn in finished.turns {
     if computer.best_turn(trip)?.word is some(best) and points(best) > points(turn.word) {
       is_listed = found.any(miss => miss.side == turn.side and miss.word == best.text)

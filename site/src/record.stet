@@ -31,15 +31,18 @@ pub data Record {
   revealed: List<Int> = [],
   // A game that names no list was saved when there was only one.
   word_list: WordList = :first,
+  // A game that doesn't say began before a sibling could reach over.
+  has_reaches: Bool = false,
 }
 
 Record is Json { moves as "pushes" }
 
-// Whether this is a trip of just the record's seat, road, word list and moves.
+// Whether this is a trip of just the record's seat, road, word list, reaches and moves.
 pub spec fn Record.describes(self, trip: Trip) -> Bool {
   Seat.of(@left, @row, @right) == trip.start
     and trip.road == @road
     and trip.word_list == @word_list
+    and trip.has_reaches == @has_reaches
     and trip.turns.size == @moves.size
     and every number, turn in trip.turns { turn.move == @moves[number] }
 }
@@ -58,6 +61,7 @@ pub fn Record.new(settings: Settings, seed: Int) -> Record {
     right: spell(dealt.seat.right),
     road: dealt.road,
     word_list: dealt.word_list,
+    has_reaches: dealt.has_reaches,
   }
 }
 
@@ -75,10 +79,11 @@ pub fn Record.replay(self) -> Trip? {
   start = try Seat.of(@left, @row, @right)
   if start.left.is_empty() or @road.is_empty() { return none }
 
-  var trip = Trip(start, @road, @word_list)
+  var trip = Trip(start, @road, @word_list, @has_reaches)
   for number, move in @moves {
     invariant Seat.of(@left, @row, @right) == trip.start and trip.road == @road
-    invariant trip.word_list == @word_list and trip.turns.size == number
+    invariant trip.word_list == @word_list and trip.has_reaches == @has_reaches
+    invariant trip.turns.size == number
     invariant every earlier, turn in trip.turns { turn.move == @moves[earlier] }
 
     prove every played: Trip {

@@ -1,4 +1,4 @@
-// The back seat: a row of nine tiles with a lap at each end, and the two ways that tiles move.
+// The back seat: a row of nine tiles with a lap at each end, and the three ways that tiles move.
 
 pub const row_size = 9
 pub const middle = 4
@@ -15,8 +15,9 @@ pub type Letter = u8 where 'A' <= it <= 'Z'
 // The id tells apart two tiles with the same letter, so that each can be followed as it moves.
 pub data Tile { key id: Int, letter: Letter }
 
-// One or two tiles, given by their places in the lap, in the order that they'll read in the row.
-pub type Move = one(Int) | two(Int, Int)
+// A push of one or two tiles, in the order that they'll read in the row, or a reach that puts one
+// on a place in the row. Tiles are given by their places in the lap.
+pub type Move = one(Int) | two(Int, Int) | reach(place: Int, target: Int)
 
 // Each lap begins with the tile that has been there longest.
 pub type Seat {
@@ -43,32 +44,50 @@ pub fn Seat.lap(self, side: Side) -> [Tile] {
 
 pub fn Seat.tiles(self) -> List<Tile> { @left + @row + @right }
 
+pub fn Move.is_reach(self) -> Bool { self is :reach(_, _) }
+
 pub fn Move.places(self) -> List<Int> {
-  claim if self is :one(place) { result == [place] }
+  claim if self is :one(place) | :reach(place, _) { result == [place] }
   claim if self is :two(first, second) { result == [first, second] }
 
   match self {
-    :one(place) => [place]
+    :one(place) | :reach(place, _) => [place]
     :two(first, second) => [first, second]
   }
 }
 
 pub fn Move.fits(self, lap_size: Int) -> Bool {
-  // Any tile of the lap may be pushed, and so may any two different ones, in either order.
+  // Any tile of the lap may be pushed, and so may any two different ones, in either order. A reach
+  // may put any tile on any of the nine places.
   spec places = @places()
   claim result
     == (places.all(place => 0 <= place < lap_size)
-      and places.count(place => place == places[0]) == 1)
+      and places.count(place => place == places[0]) == 1
+      and if self is :reach(_, target) { 0 <= target < 9 } else { true })
 
   match self {
     :one(place) => 0 <= place < lap_size
     :two(first, second) => 0 <= first < lap_size and 0 <= second < lap_size and first != second
+    :reach(place, target) => 0 <= place < lap_size and 0 <= target < row_size
   }
 }
 
-// Pushes tiles in from one side. As many drop off the far end, into the other lap.
-pub fn Seat.pushed(self, side: Side, move: Move) -> Seat {
+pub fn Seat.after(self, side: Side, move: Move) -> Seat {
   require move.fits(@lap(side).size)
+  claim is_permutation(result.tiles(), @tiles())
+  claim result
+    == if move is :reach(place, target) {
+      @reached(side, place, target)
+    } else {
+      @pushed(side, move)
+    }
+
+  if move is :reach(place, target) { @reached(side, place, target) } else { @pushed(side, move) }
+}
+
+// Pushes tiles in from one side. As many drop off the far end, into the other lap.
+fn Seat.pushed(self, side: Side, move: Move) -> Seat {
+  require move.fits(@lap(side).size) and not move.is_reach()
   spec entering = move.places().map(place => @lap(side)[place])
   spec staying = row_size - entering.size
   claim is_permutation(result.tiles(), @tiles())
@@ -99,12 +118,32 @@ pub fn Seat.pushed(self, side: Side, move: Move) -> Seat {
   }
 }
 
-// Splits a lap into the tiles that are pushed and those that are kept.
+// Puts a tile on a place in the row. The one that lay there drops into the other lap.
+fn Seat.reached(self, side: Side, place: Int, target: Int) -> Seat {
+  require 0 <= place < @lap(side).size and 0 <= target < row_size
+  claim is_permutation(result.tiles(), @tiles())
+  claim result.lap(side) == @lap(side)[..place] + @lap(side)[place + 1..]
+  claim result.lap(side.other) == @lap(side.other) + [@row[target]]
+
+  // Nothing slides.
+  claim every at in 0..9 {
+    result.row[at] == if at == target { @lap(side)[place] } else { @row[at] }
+  }
+
+  (held, kept) = take_out(@lap(side), :one(place))
+  row = @row[..target] + held + @row[target + 1..]
+  match side {
+    :left => Seat { left: kept, row, right: @right + [@row[target]] }
+    :right => Seat { left: @left + [@row[target]], row, right: kept }
+  }
+}
+
+// Splits a lap into the tiles that are played and those that are kept.
 fn take_out(lap: [Tile], move: Move) -> (List<Tile>, List<Tile>) {
   require move.fits(lap.size)
 
   match move {
-    :one(place) => ([lap[place]], lap[..place] + lap[place + 1..])
+    :one(place) | :reach(place, _) => ([lap[place]], lap[..place] + lap[place + 1..])
     :two(first, second) => {
       (low, high) = (min(first, second), max(first, second))
       ([lap[first], lap[second]], lap[..low] + lap[low + 1..high] + lap[high + 1..])

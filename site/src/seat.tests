@@ -44,3 +44,16 @@ test "a tile has a capital letter" {
   expect Seat.of("a", "JKLMNOPQR", "B") is none
   expect Seat.of("A", "JKLMNOPÉ", "B") is none
 }
+
+test "a reach knocks one tile into the other lap, and nothing slides" {
+  seat = seat_of("ABC JKLMNOPQR XY")
+  expect picture(seat.after(:left, :reach(1, 0))) == "AC BKLMNOPQR XYJ"
+  expect picture(seat.after(:left, :reach(2, 8))) == "AB JKLMNOPQC XYR"
+  expect picture(seat.after(:right, :reach(0, 3))) == "ABCM JKLXNOPQR Y"
+}
+
+test "a reach needs a tile that's in the lap, and a place that's in the row" {
+  expect Move.reach(0, 0).fits(3) and Move.reach(2, 8).fits(3)
+  expect not Move.reach(3, 0).fits(3) and not Move.reach(-1, 0).fits(3)
+  expect not Move.reach(0, 9).fits(3) and not Move.reach(0, -1).fits(3)
+}

@@ -86,7 +86,7 @@ pub fn during(before: Seat, turn: Turn, beat: Beat) -> List<Placed> {
   match beat {
     :lining_up => lined_up(before, turn.side, turn.move)
     :shoving => shoved(before, turn.side, turn.move)
-    :dropping => at_rest(before.pushed(turn.side, turn.move))
+    :dropping => at_rest(before.after(turn.side, turn.move))
     :bending => at_rest(turn.seat)
   }
 }

@@ -4,6 +4,9 @@ import ./dictionary { WordList }
 import ./scoring { Word, longest_new_word, may_score, points }
 import ./seat { Move, Seat, Side, Tile, spell }
 
+// Each sibling has one reach, and one bend, in each leg of the road.
+pub const turns_per_leg = 6
+
 // The road has a stretch for each turn. A bend slides the row toward one side.
 pub type Stretch = straight | bend(toward: Side)
 
@@ -12,6 +15,7 @@ pub data Turn { side: Side, move: Move, seat: Seat, word: Word? }
 
 pub type Trip {
   pub readonly word_list: WordList,
+  pub readonly has_reaches: Bool,
   pub readonly start: Seat,
   pub readonly road: List<Stretch>,
   pub readonly seat: Seat,
@@ -24,6 +28,14 @@ pub type Trip {
   claim @used == @turns.filter_map(turn => turn.word?.text)
   claim every later in 0..@used.size {
     every earlier in 0..later { @used[earlier] != @used[later] }
+  }
+  // Nobody reaches over twice in the same six turns, or at all in a trip without reaches.
+  claim every later, turn in @turns {
+    if turn.move.is_reach() {
+      @has_reaches and every earlier in 0..later {
+        not is_reach_by(@turns[earlier], turn.side) or earlier / 6 != later / 6
+      }
+    }
   }
   // The sibling whose turn it is always has a tile to push.
   claim @seat.lap(side_at(@turns.size)).size > 0
@@ -43,6 +55,10 @@ pub type Trip {
     )
   }
 
+spec fn is_reach_by(turn: Turn, side: Side) -> Bool {
+  turn.side == side and turn.move is :reach(_, _)
+}
+
 pub spec fn seat_before(start: Seat, turns: [Turn], number: Int) -> Seat {
   require 0 <= number <= turns.size
 
@@ -54,8 +70,8 @@ pub spec fn follows(seat: Seat, number: Int, stretch: Stretch, turn: Turn) -> Bo
   turn.side == (if number % 2 == 0 { :left } else { :right })
     and turn.move.fits(seat.lap(turn.side).size)
     and turn.seat == match stretch {
-      :straight => seat.pushed(turn.side, turn.move)
-      :bend(toward) => seat.pushed(turn.side, turn.move).slid(toward)
+      :straight => seat.after(turn.side, turn.move)
+      :bend(toward) => seat.after(turn.side, turn.move).slid(toward)
     }
 }
 
@@ -64,25 +80,45 @@ pub fn side_at(turn: Int) -> Side {
   if turn % 2 == 0 { :left } else { :right }
 }
 
-pub fn Trip.new(take start: Seat, take road: List<Stretch>, word_list: WordList) -> Trip {
+pub fn Trip.new(
+  take start: Seat,
+  take road: List<Stretch>,
+  word_list: WordList,
+  has_reaches: Bool,
+) -> Trip {
   require start.left.size > 0
   claim result.start == start and result.seat == start and result.road == road
-  claim result.word_list == word_list
+  claim result.word_list == word_list and result.has_reaches == has_reaches
   claim result.turns.is_empty() and result.used.is_empty()
   claim every side: Side { result.score(side) == 0 }
 
-  Trip { word_list, start, road, seat: start, turns: [], used: [] }
+  Trip { word_list, has_reaches, start, road, seat: start, turns: [], used: [] }
 }
 
 pub fn Trip.side(self) -> Side { side_at(@turns.size) }
 pub fn Trip.lap(self) -> [Tile] { @seat.lap(@side()) }
 pub fn Trip.is_over(self) -> Bool { @turns.size == @road.size }
 
+// Whether this sibling still has their reach for the six turns that the trip is in.
+pub fn Trip.has_reach(self, side: Side) -> Bool {
+  spec is_spent = any number, turn in @turns {
+    is_reach_by(turn, side) and number / 6 == @turns.size / 6
+  }
+
+  claim result == (@has_reaches and @turns.size < @road.size and not is_spent)
+
+  this_leg = @turns[@turns.size - @turns.size % turns_per_leg..]
+  @has_reaches
+    and not @is_over()
+    and not this_leg.any(turn => turn.side == side and turn.move.is_reach())
+}
+
 pub fn Trip.allows(self, move: Move) -> Bool {
   spec lap = if @turns.size % 2 == 0 { @seat.left } else { @seat.right }
-  claim result == (@turns.size < @road.size and move.fits(lap.size))
+  spec is_affordable = move is not :reach(_, _) or @has_reach(@side())
+  claim result == (@turns.size < @road.size and move.fits(lap.size) and is_affordable)
 
-  not @is_over() and move.fits(@lap().size)
+  not @is_over() and move.fits(@lap().size) and (not move.is_reach() or @has_reach(@side()))
 }
 
 // The side that the row will slide toward after this turn's move, if there's a bend.
@@ -101,8 +137,8 @@ pub fn Trip.preview(self, move: Move) -> Turn {
   spec row = result.seat.row
   claim result.side == @side() and result.move == move
   claim result.seat == match @road[@turns.size] {
-    :straight => @seat.pushed(@side(), move)
-    :bend(toward) => @seat.pushed(@side(), move).slid(toward)
+    :straight => @seat.after(@side(), move)
+    :bend(toward) => @seat.after(@side(), move).slid(toward)
   }
 
   claim if result.word is some(word) {
@@ -122,7 +158,7 @@ pub fn Trip.preview(self, move: Move) -> Turn {
     }
   }
 
-  var seat = @seat.pushed(@side(), move)
+  var seat = @seat.after(@side(), move)
   if @bend() is some(toward) { seat = seat.slid(toward) }
   Turn { side: @side(), move, seat, word: longest_new_word(@word_list, seat.row, @used) }
 }
@@ -134,6 +170,7 @@ pub fn Trip.play(edit self, move: Move) {
   claim @score(turn.side) == old @score(turn.side) + points(turn.word)
   claim @score(turn.side.other) == old @score(turn.side.other)
   claim @start == old @start and @road == old @road and @word_list == old @word_list
+  claim @has_reaches == old @has_reaches
 
   played = @preview(move)
   if played.word is some(word) { @used.push(word.text) }
