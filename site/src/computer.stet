@@ -1,9 +1,9 @@
-// The computer's choice of push. It always takes the most points on offer, and its mood only
-// decides between pushes that score the same.
+// The computer's choice of move. It always takes the most points on offer, by a push if it can, and
+// its mood only decides between the moves that are left.
 
 import random
 import ./scoring { points }
-import ./seat { Move }
+import ./seat { Move, row_size }
 import ./trip { Trip, Turn }
 
 pub table Mood | label: Str | habit: Str {
@@ -12,7 +12,7 @@ pub table Mood | label: Str | habit: Str {
   sly          | "Sly"      | "Leaves you as little as it can."
 }
 
-pub fn all_pushes(lap_size: Size) -> List<Move> {
+fn all_pushes(lap_size: Size) -> List<Move> {
   claim every move: Move {
     result.has(move) == (move.fits(lap_size) and not move.is_reach())
   }
@@ -40,41 +40,80 @@ spec fn comes_before(move: Move, first: Int, second: Int) -> Bool {
   }
 }
 
+fn all_reaches(lap_size: Size) -> List<Move> {
+  claim every move: Move {
+    result.has(move) == (move.fits(lap_size) and move.is_reach())
+  }
+
+  var reaches = List<Move>()
+  for place in 0..lap_size {
+    for target in 0..row_size { reaches.push(:reach(place, target)) }
+  }
+
+  reaches
+}
+
+pub fn all_moves(trip: Trip) -> List<Move> {
+  require not trip.is_over()
+  claim every move: Move { result.has(move) == trip.allows(move) }
+
+  pushes = all_pushes(trip.lap().size)
+  if trip.has_reach(trip.side()) { pushes + all_reaches(trip.lap().size) } else { pushes }
+}
+
 fn points_for(trip: Trip, move: Move) -> Int {
   require trip.allows(move)
 
   points(trip.preview(move).word)
 }
 
-// The pushes that tie for the most points. If no word can be made, that's all of them.
-pub fn best_moves(trip: Trip) -> List<Move> {
-  require not trip.is_over()
+// Those of the moves that tie for the most points. If none makes a word, that's all of them.
+fn highest_scoring(trip: Trip, moves: [Move]) -> List<Move> {
+  proved require moves.size > 0 and every move in moves { trip.allows(move) }
   claim result.size > 0
   claim every best in result {
-    trip.allows(best) and every move: Move {
-      if trip.allows(move) { points_for(trip, move) <= points_for(trip, best) }
-    }
+    moves.has(best) and every move in moves { points_for(trip, move) <= points_for(trip, best) }
   }
 
-  claim every move: Move {
-    if trip.allows(move) and points_for(trip, move) == points_for(trip, result[0]) {
-      result.has(move)
-    }
+  claim every move in moves {
+    if points_for(trip, move) == points_for(trip, result[0]) { result.has(move) }
   }
 
-  moves = all_pushes(trip.lap().size)
   most = moves.map(move => points_for(trip, move)).max() else panic("a lap is never empty")
   moves.filter(move => points_for(trip, move) == most)
 }
 
-// A turn that scores as much as any can, or none if the trip is over.
-pub fn best_turn(trip: Trip) -> Turn? {
-  claim (result is none) == trip.is_over()
-  claim if result is some(best) {
-    trip.allows(best.move) and best == trip.preview(best.move) and every move: Move {
-      if trip.allows(move) { points(trip.preview(move).word) <= points(best.word) }
+// No move would score more than this one. If it's a reach, no push would score as much.
+spec fn is_best(trip: Trip, best: Move) -> Bool {
+  trip.allows(best) and every move: Move {
+    if trip.allows(move) {
+      if best is :reach(_, _) and move is not :reach(_, _) {
+        points(trip.preview(move).word) < points(trip.preview(best).word)
+      } else {
+        points(trip.preview(move).word) <= points(trip.preview(best).word)
+      }
     }
   }
+}
+
+fn best_moves(trip: Trip) -> List<Move> {
+  require not trip.is_over()
+  claim result.size > 0
+  claim every best in result { is_best(trip, best) }
+  claim every move: Move {
+    if is_best(trip, move) { result.has(move) }
+  }
+
+  pushes = highest_scoring(trip, all_pushes(trip.lap().size))
+  if not trip.has_reach(trip.side()) { return pushes }
+  reaches = highest_scoring(trip, all_reaches(trip.lap().size))
+  if points_for(trip, reaches[0]) > points_for(trip, pushes[0]) { reaches } else { pushes }
+}
+
+// A turn that scores as much as any can, or none if the trip is over. A push wins a tie.
+pub fn best_turn(trip: Trip) -> Turn? {
+  claim (result is none) == trip.is_over()
+  claim if result is some(best) { is_best(trip, best.move) and best == trip.preview(best.move) }
 
   if trip.is_over() { return none }
   trip.preview(best_moves(trip)[0])
@@ -92,20 +131,18 @@ pub fn choose(trip: Trip, mood: Mood, seed: Int) -> Move {
     }
   }
 
-  // No push that scores as much would suit its mood better.
+  // It never spends its reach where a push would do, and no move that's as good would suit its mood
+  // better.
+  claim is_best(trip, result)
   claim every rival: Move {
-    if trip.allows(rival) and points_for(trip, rival) == points_for(trip, result) {
-      appeal(trip, rival, mood) <= appeal(trip, result, mood)
-    }
+    if is_best(trip, rival) { appeal(trip, rival, mood) <= appeal(trip, result, mood) }
   }
 
   var candidates = best_moves(trip), rng = random.new(seed)
   rng.shuffle(edit candidates)
   chosen = candidates.max_by(move => appeal(trip, move, mood)) else panic("there's always a push")
   prove every rival: Move {
-    if trip.allows(rival) and points_for(trip, rival) == points_for(trip, chosen) {
-      candidates.has(rival)
-    }
+    if is_best(trip, rival) { candidates.has(rival) }
   }
 
   prove every rival in candidates { appeal(trip, rival, mood) <= appeal(trip, chosen, mood) }
@@ -120,10 +157,10 @@ fn appeal(trip: Trip, move: Move, mood: Mood) -> Int {
   }
 }
 
-// What each of the other sibling's pushes would score after this one.
+// What each of the other sibling's moves would score after this one.
 fn reply_points(trip: Trip, move: Move) -> List<Int> {
   var next = copy trip
   next.play(move)
   if next.is_over() { return [] }
-  all_pushes(next.lap().size).map(reply => points_for(next, reply))
+  all_moves(next).map(reply => points_for(next, reply))
 }

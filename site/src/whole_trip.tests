@@ -7,7 +7,7 @@ import ./dictionary { WordList }
 import ./driver { drawn, open_quietly, push, saved_game, scores }
 import ./recap
 import ./record { Record, Settings }
-import ./seat { Side, picture }
+import ./seat { Move, Side, picture }
 import ./trip { Stretch }
 
 // Index 0 is the left sibling, and 1 is the right.
@@ -17,15 +17,31 @@ data Model {
   row: Text,
   used: List<Text> = [],
   scores: List<Int> = [0, 0],
+  has_reaches: Bool,
+  reaches_left: List<Int> = [0, 0],
+  turns: Int = 0,
 }
 
 fn model_of(record: Record) -> Model {
-  Model { list: record.word_list, laps: [record.left, record.right], row: record.row }
+  var model = Model {
+    list: record.word_list,
+    laps: [record.left, record.right],
+    row: record.row,
+    has_reaches: record.has_reaches,
+  }
+
+  model.hand_out_reaches()
+  model
+}
+
+fn Model.hand_out_reaches(edit self) {
+  if @has_reaches and @turns + 1 is 1 | 7 | 13 | 19 | 25 { @reaches_left = [1, 1] }
 }
 
 fn Model.picture(self) -> Text { "{@laps[0]} {@row} {@laps[1]}" }
 
-fn Model.take_turn(edit self, who: Int, places: [Int], stretch: Stretch) {
+fn Model.take_turn(edit self, who: Int, move: Move, stretch: Stretch) {
+  places = move.places()
   var letters = "", kept = ""
   for place in places { letters += @laps[who][place..place + 1] }
 
@@ -34,7 +50,15 @@ fn Model.take_turn(edit self, who: Int, places: [Int], stretch: Stretch) {
   }
 
   @laps[who] = kept
-  @enter(who, letters)
+  if move is :reach(_, target) {
+    expect @reaches_left[who] == 1
+    @reaches_left[who] = 0
+    @laps[1 - who] += @row[target..target + 1]
+    @row = @row[..target] + letters + @row[target + 1..]
+  } else {
+    @enter(who, letters)
+  }
+
   if stretch is :bend(toward) {
     uphill = if toward == :right { 0 } else { 1 }
     giver = if @laps[uphill].size > 1 { uphill } else { 1 - uphill }
@@ -44,6 +68,8 @@ fn Model.take_turn(edit self, who: Int, places: [Int], stretch: Stretch) {
   }
 
   @score(who)
+  @turns += 1
+  @hand_out_reaches()
 }
 
 fn Model.enter(edit self, end: Int, letters: Str) {
@@ -65,53 +91,68 @@ fn Model.score(edit self, who: Int) {
   }
 }
 
-// The model after each push that this sibling could make.
-fn Model.futures(self, who: Int, stretch: Stretch) -> List<Model> {
-  var futures = List<Model>()
+fn Model.moves(self, who: Int) -> List<Move> {
+  var moves = List<Move>()
   for first in 0..@laps[who].size {
     for second in 0..@laps[who].size {
-      var trial = copy self
-      places: List<Int> = if first == second { [first] } else { [first, second] }
-      trial.take_turn(who, places, stretch)
-      futures.push(trial)
+      moves.push(if first == second { :one(first) } else { :two(first, second) })
     }
+
+    if @reaches_left[who] == 0 { continue }
+    for target in 0..9 { moves.push(:reach(first, target)) }
   }
 
-  futures
+  moves
 }
 
-// The highest score that any push would leave this sibling with.
+fn Model.after(self, who: Int, move: Move, stretch: Stretch) -> Model {
+  var trial = copy self
+  trial.take_turn(who, move, stretch)
+  trial
+}
+
+// The model after each move that this sibling could make.
+fn Model.futures(self, who: Int, stretch: Stretch) -> List<Model> {
+  @moves(who).map(move => @after(who, move, stretch))
+}
+
+// The moves that score the most, without the reaches if a push is among them.
+fn Model.best_moves(self, who: Int, stretch: Stretch) -> List<Move> {
+  best = @best_score(who, stretch)
+  moves = @moves(who).filter(move => @after(who, move, stretch).scores[who] == best)
+  pushes = moves.filter(move => move is not :reach(_, _))
+  if pushes.is_empty() { moves } else { pushes }
+}
+
+// The highest score that any move would leave this sibling with.
 fn Model.best_score(self, who: Int, stretch: Stretch) -> Int {
   @futures(who, stretch).map(future => future.scores[who]).max() else panic("a lap is never empty")
 }
 
-test "random pushes against the computer match the model, and it misses nothing" {
+test "random moves against the computer match the model, and it misses nothing" {
   set_time_limit(120s)
   seed = each(0..6)
   mood = Mood.all[seed % 3]
   word_list = WordList.all[each(0..WordList.all.size)]
-  record = Record { ..Record(Settings { destination: :seaside }, seed), word_list }
+  has_reaches = each(false, true)
+  record = Record { ..Record(Settings { destination: :seaside }, seed), word_list, has_reaches }
   var trip = record.replay() else panic("a new game is playable")
   var model = model_of(record), rng = random.new(seed)
   for turn, stretch in record.road {
     who = turn % 2
-    best = model.best_score(who, stretch)
-    pushes = computer.all_pushes(trip.lap().size)
-    chosen = if who == 0 {
-      pushes[rng.below(pushes.size)]
-    } else {
-      computer.choose(trip, mood, turn)
-    }
+    moves = model.moves(who)
+    expect Set.of(computer.all_moves(trip)) == Set.of(moves)
+    chosen = if who == 0 { moves[rng.below(moves.size)] } else { computer.choose(trip, mood, turn) }
+    expect who == 0 or model.best_moves(who, stretch).has(chosen)
 
     trip.play(chosen)
-    model.take_turn(who, chosen.places(), stretch)
+    model.take_turn(who, chosen, stretch)
     expect picture(trip.seat) == model.picture() and trip.used == model.used
     expect [trip.score(:left), trip.score(:right)] == model.scores
-    expect who == 0 or model.scores[1] == best
   }
 }
 
-// The points that each of the left sibling's pushes would score.
+// The points that each of the left sibling's moves would score.
 fn Model.openings(self, stretch: Stretch) -> List<Int> {
   @futures(0, stretch).map(future => future.scores[0] - @scores[0])
 }
@@ -119,20 +160,23 @@ fn Model.openings(self, stretch: Stretch) -> List<Int> {
 test "by the model, a sly computer leaves the least and a sweet one the most ways to score" {
   set_time_limit(120s)
   (mood, seed) = (each(Mood.sweet, :sly), each(0..2))
-  record = Record(Settings { destination: :pool }, seed)
+  record = Record {
+    ..Record(Settings { destination: :pool }, seed),
+    has_reaches: each(false, true),
+  }
+
   var trip = record.replay() else panic("a new game is playable")
   var model = model_of(record)
   for turn in 0..10 {
     before = copy model
     chosen = computer.choose(trip, if turn % 2 == 0 { :bored } else { mood }, turn)
     trip.play(chosen)
-    model.take_turn(turn % 2, chosen.places(), record.road[turn])
+    model.take_turn(turn % 2, chosen, record.road[turn])
     if turn % 2 == 0 { continue }
 
     left = model.openings(record.road[turn + 1])
-    for rival in before.futures(1, record.road[turn]) {
-      if rival.scores != model.scores { continue }
-      instead = rival.openings(record.road[turn + 1])
+    for rival in before.best_moves(1, record.road[turn]) {
+      instead = before.after(1, rival, record.road[turn]).openings(record.road[turn + 1])
       if mood == :sly {
         expect (left.max() else 0) <= (instead.max() else 0)
       } else {
@@ -154,9 +198,9 @@ test "by the model, the words that got away are all listed, and each really was 
   for turn, stretch in record.road {
     who = turn % 2
     (futures, best) = (model.futures(who, stretch), model.best_score(who, stretch))
-    chosen = rng.choice(computer.all_pushes(trip.lap().size)) else panic("a lap is never empty")
+    chosen = rng.choice(model.moves(who)) else panic("a lap is never empty")
     trip.play(chosen)
-    model.take_turn(who, chosen.places(), stretch)
+    model.take_turn(who, chosen, stretch)
     better.push(
       futures
         .filter(future => future.scores[who] == best and best > model.scores[who])
@@ -201,7 +245,7 @@ test "a first visit can be played to the end, and the page agrees with the model
     var model = model_of(record)
     for turn, made in record.moves {
       best = model.best_score(turn % 2, record.road[turn])
-      model.take_turn(turn % 2, made.places(), record.road[turn])
+      model.take_turn(turn % 2, made, record.road[turn])
       expect turn % 2 == 0 or model.scores[1] == best
     }
 
