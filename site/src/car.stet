@@ -4,6 +4,7 @@ import ./commentary
 import ./game
 import ./laps { Controls, Lap }
 import ./planner { Planner }
+import ./reach { RowPlaces }
 import ./route { BendSign }
 import ./scenery { RearWindow }
 import ./scores { ScoreTag }
@@ -38,6 +39,7 @@ pub view Car() {
     <div class="floor"></div>
     <p class="commentary" role="status">{@status}</p>
     <Planner/>
+    <RowPlaces/>
     <Tiles/>
     for side in Side.all { <Lap side={side}/> }
     <Controls/>

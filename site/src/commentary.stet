@@ -11,11 +11,14 @@ pub table name(side: Side) -> Str {
   :right => "Ned"
 }
 
+pub fn button_label(is_reach: Bool) -> Str { if is_reach { "Reach over" } else { "Push" } }
+
 pub fn last_turn(trip: Trip) -> Text {
   turn = trip.turns.last() else return "Land a word on the middle!"
+  who = if turn.move.is_reach() { "{name(turn.side)} reached over and" } else { name(turn.side) }
   match turn.word {
-    some(word) => "{name(turn.side)} scored {points(word)} for {word.text}."
-    none => "{name(turn.side)} made no new word."
+    some(word) => "{who} scored {points(word)} for {word.text}."
+    none => "{who} made no new word."
   }
 }
 
@@ -26,10 +29,11 @@ pub fn prompt(trip: Trip, is_computer: Bool) -> Text {
 }
 
 pub fn forecast(turn: Turn, list: WordList) -> Text {
-  if turn.word is some(word) { return "Push to score {points(word)} for {word.text}!" }
+  deed = button_label(turn.move.is_reach())
+  if turn.word is some(word) { return "{deed} to score {points(word)} for {word.text}!" }
   match longest_new_word(list, turn.seat.row, []) {
     some(used) => "{used.text} has already scored on this trip."
-    none => "That lands no word on the middle, but you can still push."
+    none => "That lands no word on the middle, but you can still {deed.lower_ascii()}."
   }
 }
 
@@ -41,7 +45,8 @@ pub fn hint(best: Turn) -> Text {
 }
 
 pub fn in_motion(turn: Turn, beat: Beat) -> Text {
-  if beat == :bending { "Hold on! Here's the bend." } else { "{name(turn.side)} pushes…" }
+  if beat == :bending { return "Hold on! Here's the bend." }
+  "{name(turn.side)} " + if turn.move.is_reach() { "reaches over…" } else { "pushes…" }
 }
 
 pub fn verdict(trip: Trip) -> Text {

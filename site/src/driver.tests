@@ -14,10 +14,11 @@ pub fn open_game(
   opponent: Opponent = :friend,
   destination: Destination = :grandma,
   word_list: WordList = newest,
+  has_reaches: Bool = false,
 ) -> BrowserTab {
   [left, row, right] = picture.split(' ').list() else panic("a seat has three parts")
   settings = Settings { opponent, destination }
-  open_quietly(json.encode(Record { settings, left, row, right, road, word_list }))
+  open_quietly(json.encode(Record { settings, left, row, right, road, word_list, has_reaches }))
 }
 
 // The sound is off, since only Chromium can play it and the simulated browser is much faster.
@@ -63,6 +64,27 @@ pub fn play(tab: BrowserTab, letters: Str) {
 pub fn push(tab: BrowserTab) {
   tab.click("Push")
   wait(1800ms)
+}
+
+// Opens a new trip of twelve turns, on a road that's straight after the first.
+pub fn open_trip(picture: Str, first: Stretch = :straight, opponent: Opponent = :friend) -> BrowserTab {
+  road = [first] + List.filled(11, Stretch.straight)
+  open_game(picture, road: road, opponent: opponent, destination: :pool, has_reaches: true)
+}
+
+// A place in the row, counting from 1.
+pub fn row_place(number: Int) -> Text { css(".place:nth-child({number})") }
+
+pub fn reach(tab: BrowserTab, letter: Str, number: Int) {
+  pick(tab, letter)
+  tab.click(row_place(number))
+  tab.click("Reach over")
+  wait(1800ms)
+}
+
+// The lines above the row.
+pub fn lines(tab: BrowserTab) -> List<Text> {
+  tab.texts(css(".planner .line")).map(line => line.replace(" ", ""))
 }
 
 pub fn status(tab: BrowserTab) -> Text { tab.texts(css(".commentary")).join("") }

@@ -44,6 +44,10 @@ pub live swerve: Side? = if @playback?.beat == :bending { @trip.bend() } else { 
 // The word that the last turn scored, for as long as it's lying where it landed.
 pub live fresh_word: Word? = if @playback is none { @trip.turns.last()?.word } else { none }
 
+// Whether a place in the row can be chosen for the tile that's picked.
+pub live can_aim = @can_pick and @picks.places().size == 1 and @trip.has_reach(@trip.side())
+pub live is_reaching = @picks.target() is not none
+
 // What the tiles that are picked would do.
 pub live planned: Turn? = match @picks.move {
   some(move) if @trip.allows(move) => @trip.preview(move)
@@ -85,6 +89,12 @@ pub fn drive_again() { _ = start(@settings) }
 pub fn toggle_pick(place: Int) {
   if not @can_pick { return }
   @picks.toggle(place)
+  sound.pick()
+}
+
+pub fn toggle_target(target: Int) {
+  if not @can_aim { return }
+  @picks.toggle_target(target)
   sound.pick()
 }
 

@@ -34,7 +34,7 @@ pub view Lap(side: Side) {
 }
 
 // After a click with the pointer, Enter should push. Someone who tabbed here keeps their place.
-fn ready_to_push(event: PointerEvent) {
+pub fn ready_to_push(event: PointerEvent) {
   if event.click_count > 0 { keyboard.focus_push() }
 }
 
@@ -57,10 +57,12 @@ view TurnButtons() {
     disabled={game.planned is none}
     on.click={game.play_picks()}
   >
-    "Push"
-    <Icon
-      name={if game.trip.side() == :left { icons.arrow_big_right } else { icons.arrow_big_left }}
-    />
+    {commentary.button_label(game.is_reaching)}
+    if not game.is_reaching {
+      <Icon
+        name={if game.trip.side() == :left { icons.arrow_big_right } else { icons.arrow_big_left }}
+      />
+    }
   </button>
   <button
     class="plain minor"

@@ -1,4 +1,5 @@
 // How the row would read after a push of one tile, or of two, with blanks for tiles not yet picked.
+// Once a reach is lined up, there's just the line for that.
 
 import ./picks { Picks }
 import ./scoring { Word }
@@ -21,6 +22,13 @@ pub fn outlooks(trip: Trip, picks: Picks) -> List<Outlook> {
     any line in result { line.is_chosen }
   }
 
+  if picks.move is some(move) and move.is_reach() {
+    if not trip.allows(move) { return [] }
+    turn = trip.preview(move)
+    row = turn.seat.row.map(tile => some(tile))
+    return [Outlook { count: 1, row, is_chosen: true, word: turn.word }]
+  }
+
   [1, 2].filter_map(count => outlook(trip, picks, count))
 }
 
@@ -29,7 +37,7 @@ spec fn shows(line: Outlook, turn: Turn) -> Bool {
 }
 
 fn outlook(trip: Trip, picks: Picks, count: Int) -> Outlook? {
-  proved require 1 <= count <= 2
+  proved require 1 <= count <= 2 and picks.move is not some(:reach(_, _))
   claim if picks.move is some(move) and move.places().size == count {
     if trip.allows(move) {
       result is some(line) and line.is_chosen and shows(line, trip.preview(move))
@@ -68,8 +76,8 @@ fn outlook(trip: Trip, picks: Picks, count: Int) -> Outlook? {
   }
 }
 
-// The tile that the coming bend would shake into the row. A push always comes first, so until one
-// is picked, the newest tile stands in for it.
+// The tile that the coming bend would shake into the row. A move always comes first, so until one
+// is picked, a push of the newest tile stands in for it.
 pub fn loose_tile(trip: Trip, picks: Picks) -> Tile? {
   toward = try trip.bend()
   move = picks.move else Move.one(trip.lap().size - 1)

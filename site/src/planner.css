@@ -17,6 +17,8 @@
   animation: appear 0.4s;
 }
 
+.inviting { color: var(--mustard); font-weight: 700; }
+
 .line {
   display: grid;
   grid-template: var(--line) / repeat(9, 1fr);

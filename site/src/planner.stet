@@ -5,11 +5,18 @@ import ./outlook { Outlook, outlooks }
 import ./seat { spell }
 
 pub view Planner() {
+  live is_inviting = game.can_aim and not game.is_reaching
+
   <div class="planner {game.trip.side().name}">
     if game.can_pick {
-      <p class="caption">
-        "How the row will read after one tile or two"
-        if game.trip.bend() is not none { ", and the bend" }
+      <p class="caption" class.inviting={@is_inviting}>
+        if @is_inviting {
+          "To reach over, tap a place in the row or type 1 to 9"
+        } else {
+          "How the row will read after "
+          if game.is_reaching { "the reach" } else { "one tile or two" }
+          if game.trip.bend() is not none { ", and the bend" }
+        }
       </p>
       for each in outlooks(game.trip, game.picks) { <Line outlook={each}/> }
     }
@@ -18,12 +25,13 @@ pub view Planner() {
 
 view Line(outlook: Outlook) {
   letters = outlook.row.map(cell => cell.map(tile => spell([tile])) else "?")
+  move = if game.is_reaching { "the reach" } else { outlook.count.with_noun("tile", "tiles") }
 
   <div
     class="line"
     class.chosen={outlook.is_chosen}
     role="img"
-    aria-label="With {outlook.count.with_noun("tile", "tiles")}: {letters.join("").replace("?", " blank ")}"
+    aria-label="With {move}: {letters.join("").replace("?", " blank ")}"
   >
     for place, cell in outlook.row key place {
       <span class.blank={cell is none} class.scores={outlook.word?.covers(place) else false}>

@@ -1,12 +1,8 @@
-import test_tabs { BrowserTab, css }
-import ./driver { letters_in, open_game, pick, push }
+import test_tabs { css }
+import ./driver { letters_in, lines, open_game, pick, push }
 import ./trip { Stretch }
 
 with test_tabs
-
-fn lines(tab: BrowserTab) -> List<Text> {
-  tab.texts(css(".planner .line")).map(line => line.replace(" ", ""))
-}
 
 test "the blanks fill in as tiles are picked, and a word is marked" {
   tab = open_game("TSQ ARTJKLMNO XY")

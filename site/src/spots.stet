@@ -4,6 +4,7 @@ import ./seat { Move, Seat, Side, Tile, row_size }
 import ./trip { Turn }
 
 // A place in the row can be off either end, for a tile that's about to go on or has just come off.
+// A tile that's held at one of the row's own places is above it, for a reach.
 pub type Spot =
   | row(place: Int)
   | lap(side: Side, place: Int)
@@ -50,12 +51,16 @@ pub fn at_rest(seat: Seat) -> List<Placed> {
   placed.sorted_by(each => each.id)
 }
 
-// The tiles of a push wait just off the end of the row.
+// The tiles of a push wait just off the end of the row, and a reach's waits above its place.
 pub fn lined_up(seat: Seat, side: Side, move: Move) -> List<Placed> {
   claim is_permutation(result.map(each => each.tile), seat.tiles())
 
   places = move.places()
-  first_row_place = if side == :left { -places.size } else { row_size }
+  first_row_place = match move {
+    :reach(_, target) => target
+    else => if side == :left { -places.size } else { row_size }
+  }
+
   var placed = at_rest(seat)
   for edit each in placed {
     :lap(owner, place) = each.spot else continue
@@ -77,6 +82,17 @@ fn shoved(seat: Seat, side: Side, move: Move) -> List<Placed> {
   placed
 }
 
+// The tile comes down on its place, and the one that lay there leaves for the other lap.
+fn knocked(seat: Seat, side: Side, move: Move, target: Int) -> List<Placed> {
+  var placed = lined_up(seat, side, move)
+  for edit each in placed {
+    if each.spot == :row(target) { each.spot = :lap(side.other, seat.lap(side.other).size) }
+    if each.spot is :held(_, _, _) { each.spot = :row(target) }
+  }
+
+  placed
+}
+
 pub fn during(before: Seat, turn: Turn, beat: Beat) -> List<Placed> {
   // No tile vanishes or is doubled, even for a moment.
   claim if is_permutation(turn.seat.tiles(), before.tiles()) {
@@ -85,7 +101,10 @@ pub fn during(before: Seat, turn: Turn, beat: Beat) -> List<Placed> {
 
   match beat {
     :lining_up => lined_up(before, turn.side, turn.move)
-    :shoving => shoved(before, turn.side, turn.move)
+    :shoving => match turn.move {
+      :reach(_, target) => knocked(before, turn.side, turn.move, target)
+      else => shoved(before, turn.side, turn.move)
+    }
     :dropping => at_rest(before.after(turn.side, turn.move))
     :bending => at_rest(turn.seat)
   }

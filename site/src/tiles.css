@@ -50,6 +50,15 @@
   }
 }
 
+/* A reach's tile hovers over its place, where the second line above the row would be. */
+.held.reaching {
+  --x: calc(var(--row-left) + var(--row-place) + 0.15);
+  --y: calc(var(--row-top) - 0.7);
+  --size: 0.7;
+
+  pointer-events: none;
+}
+
 .scored {
   background: linear-gradient(#ffe08a, var(--mustard));
   animation: hop 0.5s calc(var(--place) * 50ms);

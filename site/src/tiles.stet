@@ -2,7 +2,7 @@
 
 import ./game
 import ./outlook { loose_tile }
-import ./seat { spell }
+import ./seat { row_size, spell }
 import ./spots { Placed }
 
 live placed = if game.playback is some(now) {
@@ -37,6 +37,7 @@ view TileFace(placed: Placed) {
     class="tile"
     role="presentation"
     class.held={placed.spot is :held(_, _, _)}
+    class.reaching={placed.spot is :held(_, _, _) and 0 <= row_place < row_size}
     class.loose={@loose_id == placed.id}
     class.scored={area == "row" and (@lit_word?.covers(place) else false)}
     data-area={area}

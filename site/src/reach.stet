@@ -1,0 +1,27 @@
+// The places in the row that a sibling can reach over to.
+
+import ./game
+import ./laps { ready_to_push }
+import ./seat { spell }
+
+// These are clear, and lie over the row's tiles.
+pub view RowPlaces() {
+  if game.trip.has_reaches {
+    <div class="places" class.open={game.can_aim} role="group" aria-label="Places to reach over to">
+      for target, tile in game.trip.seat.row key target {
+        <button
+          class="plain place"
+          aria-label="Place {target + 1}, {spell([tile])}"
+          aria-pressed={game.picks.target() == target}
+          disabled={not game.can_pick}
+          on.click={
+            game.toggle_target(target)
+            ready_to_push(event)
+          }
+        >
+          <span class="number">{target + 1}</span>
+        </button>
+      }
+    </div>
+  }
+}
