@@ -3,15 +3,21 @@
 import browser
 import widgets/shortcuts { Command, Listener }
 import ./game
-import ./seat { Letter, Tile, spell }
+import ./seat { Letter, Tile, row_size, spell }
 
-type Key = letter(Letter) | take_back | swap
+type Key = letter(Letter) | target(Int) | take_back | swap
 
 var listener = Listener()
 
 live letter_commands = game.trip.lap().flat_map(tile => commands_for(tile))
 
-live commands = @letter_commands + [
+live target_commands = List.filled_by(row_size, target => Command {
+  id: Key.target(target),
+  label: "Reach for place {target + 1}",
+  keys: "{target + 1}",
+})
+
+live commands = @letter_commands + @target_commands + [
   Command { id: Key.take_back, label: "Put a tile back", keys: "backspace" },
   Command { id: Key.swap, label: "Swap the two tiles", keys: "left" },
   Command { id: Key.swap, label: "Swap the two tiles", keys: "right" },
@@ -36,11 +42,17 @@ pub fn press(event: KeyEvent) {
   key = @listener.press(event, @commands) else return
   match key {
     :letter(letter) => pick_letter(letter)
-    :take_back => if game.picks.places().last() is some(place) { game.toggle_pick(place) }
+    :target(target) => game.toggle_target(target)
+    :take_back => take_back()
     :swap => game.swap_picks()
   }
 
   focus_push()
+}
+
+fn take_back() {
+  if game.picks.target() is some(target) { return game.toggle_target(target) }
+  if game.picks.places().last() is some(place) { game.toggle_pick(place) }
 }
 
 // Picks another tile with this letter, or puts one back if they're all picked.

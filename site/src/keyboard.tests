@@ -1,6 +1,6 @@
 import test_tabs { BrowserTab, css, wait }
 import ./dictionary { alphabet }
-import ./driver { drawn, open_game, pick, saved_game, socket }
+import ./driver { drawn, lines, open_game, open_trip, pick, row_place, saved_game, scores, socket }
 
 with test_tabs
 
@@ -124,4 +124,51 @@ test "each letter of the game picks its tile in either case, but not as a browse
       tab.press("backspace")
     }
   }
+}
+
+test "a reach can be typed, and Backspace drops its place before its tile" {
+  tab = open_trip("HBCDGIP EROCLMNGB DGLMNPT")
+  press_all(tab, "i 6")
+  expect lines(tab) == ["EROCLINGB"] and tab.is_enabled("Reach over")
+  tab.press("backspace")
+  expect tab.texts(css(".held")) == ["I"] and tab.is_enabled("Push")
+  expect saved_game(tab).moves.is_empty()
+  press_all(tab, "6 enter")
+  wait(1s)
+  expect drawn(tab) == "HBCDGP EROCLINGB DGLMNPTM" and scores(tab) == ["5", "0"]
+}
+
+test "the places are 1 to 9 from the left, for either sibling" {
+  tab = open_trip("AB JKLMNOPQR XY")
+  for (letter, row) in [("A", "JKLMNOPQR"), ("X", "JKLMNOPQA")] {
+    press_all(tab, "{letter.lower_ascii()} 0")
+    expect tab.is_enabled("Push")
+    for number in 1..=9 {
+      tab.press("{number}")
+      expect lines(tab) == ["{row[..number - 1]}{letter}{row[number..]}"]
+    }
+
+    tab.press("enter")
+    wait(1s)
+  }
+
+  expect drawn(tab) == "BA JKLMNOPQX YR"
+}
+
+test "a browser's shortcut for changing tabs chooses no place" {
+  (chord, label) = each(("5", "Reach over"), ("ctrl+5", "Push"), ("alt+5", "Push"))
+  tab = open_trip("AB JKLMNOPQR XY")
+  press_all(tab, "a {chord}")
+  expect tab.is_enabled(label)
+}
+
+test "Enter reaches over after a click on a place, but chooses one that was got to by Tab" {
+  tab = open_trip("AB JKLMNOPQR XY")
+  pick(tab, "A")
+  tab.press_in(row_place(2), "enter")
+  expect lines(tab) == ["JALMNOPQR"] and tab.is_focused(row_place(2))
+  tab.click(row_place(3))
+  tab.press("enter")
+  wait(1s)
+  expect drawn(tab) == "B JKAMNOPQR XYL"
 }
