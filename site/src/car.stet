@@ -4,7 +4,7 @@ import ./commentary
 import ./game
 import ./laps { Controls, Lap }
 import ./planner { Planner }
-import ./reach { RowPlaces }
+import ./reach { ReachLabel, RowPlaces }
 import ./route { BendSign }
 import ./scenery { RearWindow }
 import ./scores { ScoreTag }
@@ -14,6 +14,8 @@ import ./tiles { Tiles }
 
 live status = if game.playback is some(now) {
   commentary.in_motion(now.turn, now.beat)
+} else if game.is_target_refused {
+  commentary.refusal(game.trip)
 } else if game.planned is some(turn) {
   commentary.forecast(turn, game.trip.word_list)
 } else if game.hint is some(best) {
@@ -33,6 +35,7 @@ pub view Car() {
     for side in Side.all {
       <Sibling side={side}/>
       <ScoreTag side={side}/>
+      <ReachLabel side={side}/>
     }
     <div class="cushion"></div>
     <div class="middle-seat"></div>

@@ -37,6 +37,22 @@ pub fn forecast(turn: Turn, list: WordList) -> Text {
   }
 }
 
+pub fn reach_label(trip: Trip, side: Side) -> Text {
+  if not trip.has_reaches { return "No reaches" }
+  if trip.has_reach(side) { return "Reach ready" }
+  if trip.next_reach() is some(number) { "Next reach: turn {number}" } else { "No more reaches" }
+}
+
+// Why a place in the row couldn't be chosen.
+pub fn refusal(trip: Trip) -> Text {
+  if not trip.has_reaches { return "This trip began without reaches. A new trip has them." }
+  if trip.has_reach(trip.side()) { return "To reach over, pick just one tile, and then its place." }
+  "{name(trip.side())}, you've used your reach. " + match trip.next_reach() {
+    some(number) => "The next comes on turn {number}."
+    none => "There are no more on this trip."
+  }
+}
+
 pub fn hint(best: Turn) -> Text {
   "Psst, {name(best.side)}: " + match best.word {
     some(word) => "you can make a word of {word.text.size} letters."

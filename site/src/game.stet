@@ -22,6 +22,9 @@ pub data Playback { before: Trip, turn: Turn, beat: Beat }
 
 pub var picks = Picks()
 
+// Whether the last thing that the player tried was a place in the row that they couldn't choose.
+pub var is_target_refused = false
+
 // The best that this turn allows, once the player has asked.
 pub var hint: Turn? = none
 pub var playback: Playback? = none
@@ -89,16 +92,21 @@ pub fn drive_again() { _ = start(@settings) }
 pub fn toggle_pick(place: Int) {
   if not @can_pick { return }
   @picks.toggle(place)
+  @is_target_refused = false
   sound.pick()
 }
 
 pub fn toggle_target(target: Int) {
+  @is_target_refused = @can_pick and not @can_aim
   if not @can_aim { return }
   @picks.toggle_target(target)
   sound.pick()
 }
 
-pub fn swap_picks() { @picks.swap() }
+pub fn swap_picks() {
+  @picks.swap()
+  @is_target_refused = false
+}
 
 pub fn play_picks() {
   if @planned is some(turn) { play(turn.move, [:shoving, :dropping]) }
@@ -106,8 +114,8 @@ pub fn play_picks() {
 
 pub fn ask_for_hint() {
   if not @can_pick { return }
+  clear_plans()
   @hint = computer.best_turn(@trip)
-  @picks = Picks()
 }
 
 pub fn reveal_hint() {
@@ -115,6 +123,7 @@ pub fn reveal_hint() {
 
   var next = copy @saved.value
   if next.spend_reveal() and save(next) { @picks = Picks(@hint?.move) }
+  @is_target_refused = false
 }
 
 task play_for_computer {
@@ -160,4 +169,5 @@ fn forget_turn() {
 fn clear_plans() {
   @picks = Picks()
   @hint = none
+  @is_target_refused = false
 }

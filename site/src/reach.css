@@ -1,3 +1,23 @@
+/* The label hangs under its sibling's score. */
+.reach {
+  --inset: calc(0.35 * var(--u));
+
+  position: absolute;
+  z-index: 4;
+  top: calc(1.48 * var(--u));
+  width: calc(2.45 * var(--u));
+  margin: 0;
+  padding-block: 0.15em;
+  border-radius: 0.7em;
+  background: var(--ink);
+  font: 600 max(11px, 0.2 * var(--u)) / 1.1 var(--font-sans);
+  text-align: center;
+}
+
+.reach.left { left: var(--inset); }
+.reach.right { right: var(--inset); }
+.ready { background: var(--mustard); color: var(--ink); }
+
 .places {
   position: absolute;
   z-index: 7;
@@ -27,4 +47,12 @@
   color: var(--ink);
   font: 800 max(11px, 0.2 * var(--u)) / 1.1 var(--font-heading);
   text-align: center;
+}
+
+@container (width < 700px) {
+  .reach { --inset: calc(0.2 * var(--u)); top: calc(1.45 * var(--u)); width: calc(2.8 * var(--u)); font-weight: 500; }
+}
+
+@media (orientation: landscape) and (width < 1000px) and (height < 500px) {
+  .reach { --inset: calc(0.08 * var(--u)); top: calc(1.07 * var(--u)); width: calc(2.82 * var(--u)); font-weight: 500; }
 }

@@ -1,10 +1,18 @@
-// The places in the row that a sibling can reach over to.
+// Who has their reach, and the places in the row that they can reach over to.
 
+import ./commentary
 import ./game
 import ./laps { ready_to_push }
-import ./seat { spell }
+import ./seat { Side, spell }
 
-// These are clear, and lie over the row's tiles.
+pub view ReachLabel(side: Side) {
+  <p class="reach {side.name}" class.ready={game.trip.has_reach(side)}>
+    {commentary.reach_label(game.trip, side)}
+  </p>
+}
+
+// These are clear, and lie over the row's tiles. They take a tap even when it can't line up a
+// reach, so that the news can say why.
 pub view RowPlaces() {
   if game.trip.has_reaches {
     <div class="places" class.open={game.can_aim} role="group" aria-label="Places to reach over to">

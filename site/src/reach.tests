@@ -1,9 +1,10 @@
 // Reaching over, as it's played on the page.
 
-import test_tabs { BrowserTab, becomes_true, css, role, wait }
+import test_tabs { BrowserTab, becomes_true, css, open_tab, role, wait }
 import ./computer { Mood }
 import ./driver {
-  drawn, lines, open_trip, pick, play, push, reach, row_place, saved_game, scores, status,
+  drawn, letters_in, lines, open_trip, pick, play, push, reach, reaches, row_place, saved_game,
+  scores, status,
 }
 
 with test_tabs
@@ -104,4 +105,117 @@ test "in each mood, the computer lines up a reach for a longer word, and plays i
   wait(3s)
   expect drawn(tab) == "BCDGHMT GCPLANEDB GLMNPTG"
   expect status(tab) == "Ned reached over and scored 6 for PLANED. Tess, pick one or two tiles."
+}
+
+// Tries to reach with the first tile of the lap, by a tap and by a key, and returns the news.
+fn refusal(tab: BrowserTab) -> Text {
+  tab.click(css(".lap.active button:first-child"))
+  before = (drawn(tab), lines(tab), saved_game(tab))
+  tab.click(row_place(5))
+  news = status(tab)
+  tab.press("4")
+  expect status(tab) == news and (drawn(tab), lines(tab), saved_game(tab)) == before
+  expect button(tab) == "Push" and tab.texts(css(".number")).is_empty()
+  tab.press("backspace")
+  expect status(tab) != news
+  news
+}
+
+fn push_oldest(tab: BrowserTab) {
+  tab.click(css(".lap.active button:first-child"))
+  push(tab)
+}
+
+test "each sibling has one reach in six turns, and the page says when the next comes" {
+  set_time_limit(120s)
+  tab = open_trip("BCDGHMN GCPLGNETB DGLMNPT")
+  expect reaches(tab) == ["Reach ready", "Reach ready"]
+  reach(tab, "B", 1)
+  expect scores(tab) == ["0", "0"] and reaches(tab) == ["Next reach: turn 7", "Reach ready"]
+  play(tab, "D")
+  expect tab.texts(css(".words.right li")) == ["NET 3"]
+  for round in ["cg", "dl"] {
+    for _ in 0..2 {
+      expect refusal(tab) == "Tess, you've used your reach. The next comes on turn 7."
+      expect reaches(tab) == ["Next reach: turn 7", "Reach ready"]
+      tab.reload()
+    }
+
+    for letter in round.chars {
+      tab.press("{letter}")
+      push(tab)
+    }
+  }
+
+  expect letters_in(tab, "row") == "CPLGNETBL" and reaches(tab) == ["Reach ready", "Reach ready"]
+  reach(tab, "G", 5)
+  expect tab.texts(css(".words.left li")).last() == "GET 3"
+  expect reaches(tab) == ["No more reaches", "Reach ready"]
+  reach(tab, "M", 1)
+  for who in ["Tess", "Ned", "Tess", "Ned"] {
+    expect reaches(tab) == ["No more reaches", "No more reaches"]
+    expect refusal(tab) == "{who}, you've used your reach. There are no more on this trip."
+    push_oldest(tab)
+  }
+}
+
+test "a reach that was never used is gone once the trip is over" {
+  tab = open_trip("ABC JKLMNOPQR XY")
+  for _ in 0..12 { push_oldest(tab) }
+
+  expect reaches(tab) == ["No more reaches", "No more reaches"]
+}
+
+test "a place that's tried with no tile picked, or two, changes nothing, and the news says how" {
+  tab = open_trip(cling)
+  pick(tab, each("", "BH"))
+  before = lines(tab)
+  tab.click(row_place(6))
+  expect status(tab) == "To reach over, pick just one tile, and then its place."
+  expect lines(tab) == before and button(tab) == "Push"
+}
+
+test "the news of a refused place gives way to whatever is done next" {
+  (next, news) = each(
+    ("Swap", "Push to score 3 for ROC!"),
+    ("Show it, 2 left", "Reach over to score 5 for CLING!"),
+    ("Push", "Tess pushes…"),
+  )
+  tab = open_trip(cling)
+  for label in ["Hint", "Show it, 3 left"] {
+    tab.click(row_place(1))
+    tab.click(label)
+    expect not status(tab).starts_with("To reach over")
+  }
+
+  pick(tab, "IBH")
+  tab.click(row_place(1))
+  tab.click(next)
+  expect status(tab) == news
+}
+
+test "a reload partway through a reach, or a second tab, doesn't give it back" {
+  tab = open_trip(planet)
+  other = open_tab("/")
+  for each_tab in [tab, other] {
+    pick(each_tab, "A")
+    each_tab.click(row_place(5))
+  }
+
+  tab.click("Reach over")
+  tab.reload()
+  expect reaches(tab) == ["Next reach: turn 7", "Reach ready"]
+  expect reaches(other) == reaches(tab) and other.is_disabled("Push")
+}
+
+test "a tab that hasn't heard of a reach can't play one over it, or undo it with a push" {
+  tab = open_trip(planet)
+  before = tab.stored(:local, "game")
+  reach(tab, "A", 5)
+  play(tab, "D")
+  after = tab.stored(:local, "game")
+  tab.store(:local, "game", before)
+  tab.store(:local, "game", after, is_heard: false)
+  if each(true, false) { reach(tab, "B", 1) } else { play(tab, "B") }
+  expect tab.stored(:local, "game") == after and reaches(tab)[0] == "Next reach: turn 7"
 }

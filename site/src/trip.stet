@@ -113,6 +113,17 @@ pub fn Trip.has_reach(self, side: Side) -> Bool {
     and not this_leg.any(turn => turn.side == side and turn.move.is_reach())
 }
 
+// The turn, counting from 1, on which both siblings next get a reach. It's none if they never do.
+pub fn Trip.next_reach(self) -> Int? {
+  claim every number: Int {
+    (result == number)
+      == (@has_reaches and number % 6 == 1 and @turns.size + 1 < number <= min(@turns.size + 7, @road.size))
+  }
+
+  next_leg = (@turns.size / turns_per_leg + 1) * turns_per_leg
+  if @has_reaches and next_leg < @road.size { next_leg + 1 } else { none }
+}
+
 pub fn Trip.allows(self, move: Move) -> Bool {
   spec lap = if @turns.size % 2 == 0 { @seat.left } else { @seat.right }
   spec is_affordable = move is not :reach(_, _) or @has_reach(@side())
