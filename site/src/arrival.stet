@@ -48,9 +48,12 @@ view Result(side: Side, misses: [Miss]) {
     </p>
     if not misses.is_empty() {
       <h4>"The ones that got away"</h4>
-      <p class="missed">
-        {misses.map(miss => "{miss.word} (turn\u{a0}{miss.turn_number})").join(", ")}
-      </p>
+      <p class="missed">{misses.map(miss => describe(miss)).join(", ")}</p>
     }
   </section>
+}
+
+fn describe(miss: Miss) -> Text {
+  how = if miss.needs_reach { ", by a reach" } else { "" }
+  "{miss.word} (turn\u{a0}{miss.turn_number}{how})"
 }

@@ -1,5 +1,5 @@
 import test_tabs { BrowserTab, css, wait }
-import ./driver { open_game, pick, play, saved_game }
+import ./driver { open_game, open_trip, pick, play, push, saved_game }
 import ./record { Settings }
 
 with test_tabs
@@ -88,4 +88,16 @@ test "a dialog that's opened at any moment of the last turn is left alone, and t
 
   wait(5s)
   expect tab.count(css("dialog")) == 0
+}
+
+test "a word that got away is marked if it needed a reach" {
+  tab = open_trip("HBCDGIP EROCLMNGB DGLMNPT")
+  play(tab, "BH")
+  for _ in 1..12 {
+    tab.click(css(".lap.active button:first-child"))
+    push(tab)
+  }
+
+  wait(2s)
+  expect tab.texts(css(".left .missed"))[0].starts_with("CLING (turn 1, by a reach)")
 }

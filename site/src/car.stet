@@ -19,7 +19,7 @@ live status = if game.playback is some(now) {
 } else if game.planned is some(turn) {
   commentary.forecast(turn, game.trip.word_list)
 } else if game.hint is some(best) {
-  commentary.hint(best)
+  commentary.hint(game.trip, best)
 } else {
   "{commentary.last_turn(game.trip)} {commentary.prompt(game.trip, game.is_computer_thinking)}"
 }

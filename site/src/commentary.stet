@@ -1,5 +1,6 @@
 // The sentences that say what has happened and what to do next.
 
+import ./computer
 import ./dictionary { WordList }
 import ./scoring { longest_new_word, points }
 import ./seat { Side }
@@ -53,9 +54,14 @@ pub fn refusal(trip: Trip) -> Text {
   }
 }
 
-pub fn hint(best: Turn) -> Text {
+pub fn hint(trip: Trip, best: Turn) -> Text {
   "Psst, {name(best.side)}: " + match best.word {
+    some(word) if best.move.is_reach() => match computer.best_push(trip).word {
+      some(pushed) => "a push makes a word of {pushed.text.size} letters, but a reach makes {word.text.size}."
+      none => "no push scores, but a reach makes a word of {word.text.size} letters."
+    }
     some(word) => "you can make a word of {word.text.size} letters."
+    none if trip.has_reaches => "no push scores this turn, so push anything."
     none => "there's no word this turn, so push anything."
   }
 }

@@ -110,6 +110,20 @@ fn best_moves(trip: Trip) -> List<Move> {
   if points_for(trip, reaches[0]) > points_for(trip, pushes[0]) { reaches } else { pushes }
 }
 
+// A push that scores as much as any push can.
+pub fn best_push(trip: Trip) -> Turn {
+  require not trip.is_over()
+  claim trip.allows(result.move) and not result.move.is_reach()
+  claim result == trip.preview(result.move)
+  claim every move: Move {
+    if trip.allows(move) and not move.is_reach() {
+      points(trip.preview(move).word) <= points(result.word)
+    }
+  }
+
+  trip.preview(highest_scoring(trip, all_pushes(trip.lap().size))[0])
+}
+
 // A turn that scores as much as any can, or none if the trip is over. A push wins a tie.
 pub fn best_turn(trip: Trip) -> Turn? {
   claim (result is none) == trip.is_over()

@@ -1,5 +1,7 @@
 import test_tabs { css, wait }
-import ./driver { open_game, pick, play, push, saved_game, scores, status }
+import ./driver {
+  lines, open_game, open_trip, pick, play, push, reach, reaches, saved_game, scores, status,
+}
 import ./trip { Stretch }
 
 with test_tabs
@@ -115,4 +117,46 @@ test "a double click on any of a turn's buttons spends no more than a single one
   }
 
   expect spent[1] == spent[0]
+}
+
+test "a hint gives the length of a reach's word too, if that's longer than any push's" {
+  (seat, news) = each(
+    ("ABCDGHM GCPLGNETB DGLMNPT", "no push scores, but a reach makes a word of 6 letters."),
+    ("HBCDGIP EROCLMNGB DGLMNPT", "a push makes a word of 4 letters, but a reach makes 5."),
+    ("XXX XXXXXXXXX XX", "no push scores this turn, so push anything."),
+  )
+  tab = open_trip(seat)
+  tab.click("Hint")
+  expect status(tab) == "Psst, Tess: {news}"
+}
+
+test "Show it lines up a reach that's better, and doesn't spend it" {
+  tab = open_trip("HBCDGIP EROCLMNGB DGLMNPT")
+  tab.click("Hint")
+  tab.click("Show it, 3 left")
+  expect lines(tab) == ["EROCLINGB"] and status(tab) == "Reach over to score 5 for CLING!"
+  expect tab.texts(css(".reaching")) == ["I"] and tab.is_visible("Show it, 2 left")
+  pick(tab, "I")
+  play(tab, "BH")
+  play(tab, "D")
+  expect tab.texts(css(".words.left li")) == ["HERO 4"]
+  expect reaches(tab) == ["Reach ready", "Reach ready"]
+}
+
+test "if a push and a reach tie, the hint is about the push" {
+  tab = open_trip("ABCDGHM GCPLGNETB GLMNPT")
+  reach(tab, "A", 5)
+  tab.click("Hint")
+  expect status(tab) == "Psst, Ned: you can make a word of 5 letters."
+  tab.click("Show it, 3 left")
+  expect status(tab) == "Push to score 5 for PLANE!"
+}
+
+test "a hint doesn't count a reach that has been spent" {
+  tab = open_trip("ABCDGHM GCPLGNETB DGLMNPT")
+  reach(tab, "B", 1)
+  reach(tab, "D", 1)
+  tab.click("Hint")
+  expect status(tab) == "Psst, Tess: no push scores this turn, so push anything."
+  expect tab.is_disabled("Show it, 3 left")
 }

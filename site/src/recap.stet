@@ -5,7 +5,7 @@ import ./scoring { points }
 import ./seat { Side }
 import ./trip { Trip }
 
-pub data Miss { turn_number: Int, side: Side, word: Text }
+pub data Miss { turn_number: Int, side: Side, word: Text, needs_reach: Bool = false }
 
 // The turns on which a longer word was there for the taking. A word is listed just once for each
 // sibling, and not at all if they went on to score it.
@@ -13,11 +13,18 @@ pub fn misses(finished: Trip) -> List<Miss> {
   var trip = Trip(finished.start, finished.road, finished.word_list, finished.has_reaches)
   var found = List<Miss>()
   for index, turn in finished.turns {
-    if computer.best_turn(trip)?.word is some(best) and points(best) > points(turn.word) {
+    if computer.best_turn(trip) is some(better)
+        and better.word is some(best)
+        and points(best) > points(turn.word) {
       is_listed = found.any(miss => miss.side == turn.side and miss.word == best.text)
       is_scored = finished.words(turn.side).any(word => word.text == best.text)
       if not is_listed and not is_scored {
-        found.push(Miss { turn_number: index + 1, side: turn.side, word: best.text })
+        found.push(Miss {
+          turn_number: index + 1,
+          side: turn.side,
+          word: best.text,
+          needs_reach: better.move.is_reach(),
+        })
       }
     }
 

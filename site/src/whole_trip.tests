@@ -189,21 +189,24 @@ test "by the model, a sly computer leaves the least and a sweet one the most way
 test "by the model, the words that got away are all listed, and each really was there" {
   set_time_limit(120s)
   seed = each(0..4)
-  record = Record(Settings { destination: :seaside }, seed)
+  has_reaches = each(false, true)
+  record = Record { ..Record(Settings { destination: :seaside }, seed), has_reaches }
   var trip = record.replay() else panic("a new game is playable")
   var model = model_of(record), rng = random.new(seed)
 
   // For each turn, the longest words on offer, if they beat what was pushed.
-  var better = List<List<Text>>()
+  var better = List<List<Text>>(), needed_reach = List<Bool>()
   for turn, stretch in record.road {
     who = turn % 2
-    (futures, best) = (model.futures(who, stretch), model.best_score(who, stretch))
+    best_moves = model.best_moves(who, stretch)
+    futures = best_moves.map(move => model.after(who, move, stretch))
+    needed_reach.push(best_moves.all(move => move is :reach(_, _)))
     chosen = rng.choice(model.moves(who)) else panic("a lap is never empty")
     trip.play(chosen)
     model.take_turn(who, chosen, stretch)
     better.push(
       futures
-        .filter(future => future.scores[who] == best and best > model.scores[who])
+        .filter(future => future.scores[who] > model.scores[who])
         .filter_map(future => future.used.last())
     )
   }
@@ -219,6 +222,7 @@ test "by the model, the words that got away are all listed, and each really was 
       [] => expect words.is_empty() or words.any(word => scored.has(word) or earlier.has(word))
       [miss] => {
         expect miss.side == side and words.has(miss.word)
+        expect miss.needs_reach == needed_reach[turn]
         expect not scored.has(miss.word) and not earlier.has(miss.word)
       }
       else => panic("a turn has one miss at most")
