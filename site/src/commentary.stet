@@ -12,7 +12,9 @@ pub table name(side: Side) -> Str {
   :right => "Ned"
 }
 
-pub fn button_label(is_reach: Bool) -> Str { if is_reach { "Reach over" } else { "Push" } }
+pub fn button_label(is_reach: Bool) -> Str {
+  if is_reach { "Reach over" } else { "Push" }
+}
 
 pub fn last_turn(trip: Trip) -> Text {
   turn = trip.turns.last() else return "Land a word on the middle!"
@@ -46,8 +48,14 @@ pub fn reach_label(trip: Trip, side: Side) -> Text {
 
 // Why a place in the row couldn't be chosen.
 pub fn refusal(trip: Trip) -> Text {
-  if not trip.has_reaches { return "This trip began without reaches. A new trip has them." }
-  if trip.has_reach(trip.side()) { return "To reach over, pick just one tile, and then its place." }
+  if not trip.has_reaches {
+    return "This trip began without reaches. A new trip has them."
+  }
+
+  if trip.has_reach(trip.side()) {
+    return "To reach over, pick just one tile, and then its place."
+  }
+
   "{name(trip.side())}, you've used your reach. " + match trip.next_reach() {
     some(number) => "The next comes on turn {number}."
     none => "There are no more on this trip."
@@ -57,7 +65,8 @@ pub fn refusal(trip: Trip) -> Text {
 pub fn hint(trip: Trip, best: Turn) -> Text {
   "Psst, {name(best.side)}: " + match best.word {
     some(word) if best.move.is_reach() => match computer.best_push(trip).word {
-      some(pushed) => "a push makes a word of {pushed.text.size} letters, but a reach makes {word.text.size}."
+      some(pushed) =>
+        "a push makes a word of {pushed.text.size} letters, but a reach makes {word.text.size}."
       none => "no push scores, but a reach makes a word of {word.text.size} letters."
     }
     some(word) => "you can make a word of {word.text.size} letters."

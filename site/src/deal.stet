@@ -44,18 +44,21 @@ pub spec fn is_fair_road(road: [Stretch], destination: Destination) -> Bool {
     and every leg in 0..road.size / 6 { is_fair_leg(road, 6 * leg) }
 }
 
-// Nobody has pushed yet. By the newest list, no word is lying on the middle, but the first push can
-// put one there.
+// Nobody has moved yet, and the trip has reaches. By the newest list, no word is lying on the
+// middle, but the first push can put one there.
 pub spec fn is_fresh_deal(trip: Trip) -> Bool {
   opaque
 
   trip.turns.is_empty()
     and trip.word_list == dictionary.newest
+    and trip.has_reaches
     and Seat.of(spell(trip.seat.left), spell(trip.seat.row), spell(trip.seat.right)) == trip.seat
     and trip.seat.left.size == 7
     and trip.seat.right.size == 7
     and longest_new_word(trip.word_list, trip.seat.row, []) is none
-    and any move: Move { trip.allows(move) and trip.preview(move).word is not none }
+    and any move: Move {
+      trip.allows(move) and not move.is_reach() and trip.preview(move).word is not none
+    }
 }
 
 // Some deals hardly allow a word, so this tries several and keeps the liveliest.
@@ -98,9 +101,9 @@ fn deal_with_opening(road: [Stretch], edit rng: Rng) -> Trip {
   claim result.road == road and is_fresh_deal(result)
 
   loop {
-    trip = Trip(deal(edit rng), road, dictionary.newest, has_reaches: false)
+    trip = Trip(deal(edit rng), road, dictionary.newest, has_reaches: true)
     if longest_new_word(trip.word_list, trip.seat.row, []) is not none { continue }
-    if computer.best_turn(trip)?.word is not none { return trip }
+    if computer.best_push(trip).word is not none { return trip }
   }
 }
 
@@ -127,9 +130,10 @@ fn deal(edit rng: Rng) -> Seat {
 
 fn shuffled(bag: Str, edit rng: Rng) -> List<u8> { rng.sample(bag.bytes, bag.size) }
 
-// Rehearses the opening of a trip, and counts the words of the sibling who does worse.
+// Rehearses the opening of a trip with pushes alone, and counts the words of the sibling who does
+// worse.
 fn liveliness(start: Trip) -> Int {
-  var trip = copy start
+  var trip = Trip(start.start, start.road, start.word_list, has_reaches: false)
   for turn in 0..2 * turns_per_leg { trip.play(computer.choose(trip, :bored, turn)) }
 
   min(trip.words(:left).size, trip.words(:right).size)

@@ -16,7 +16,7 @@ test "no word is dealt onto the middle, but the first push can make one" {
   seed = each(0..4)
   trip = new_trip(:pool, seed)
   expect longest_new_word(newest, trip.seat.row, []) is none
-  expect computer.best_turn(trip)?.word is not none
+  expect computer.best_push(trip).word is not none
 }
 
 fn bends(road: [Stretch], pusher: Side, toward: Side) -> Int {

@@ -14,7 +14,7 @@ pub fn open_game(
   opponent: Opponent = :friend,
   destination: Destination = :grandma,
   word_list: WordList = newest,
-  has_reaches: Bool = false,
+  has_reaches: Bool = true,
 ) -> BrowserTab {
   [left, row, right] = picture.split(' ').list() else panic("a seat has three parts")
   settings = Settings { opponent, destination }
@@ -67,9 +67,13 @@ pub fn push(tab: BrowserTab) {
 }
 
 // Opens a new trip of twelve turns, on a road that's straight after the first.
-pub fn open_trip(picture: Str, first: Stretch = :straight, opponent: Opponent = :friend) -> BrowserTab {
+pub fn open_trip(
+  picture: Str,
+  first: Stretch = :straight,
+  opponent: Opponent = :friend,
+) -> BrowserTab {
   road = [first] + List.filled(11, Stretch.straight)
-  open_game(picture, road: road, opponent: opponent, destination: :pool, has_reaches: true)
+  open_game(picture, road: road, opponent: opponent, destination: :pool)
 }
 
 // A place in the row, counting from 1.

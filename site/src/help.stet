@@ -21,13 +21,28 @@ pub view HelpDialog(on.close) {
         "Only the longest new word counts, and each word scores once a trip. "
         "If you leave another new word on the middle, your sibling can score it with their push."
       </li>
+      if game.trip.has_reaches {
+        <li>
+          <b>"Or reach over, once in every six turns. "</b>
+          "Pick one tile, and tap a place in the row to put it there. "
+          "Nothing slides, and the tile that lay there lands in your sibling's lap. "
+          "You get one reach for turns 1 to 6, one for 7 to 12, and so on. "
+          "It's spent even if it doesn't score, and you can't save it up."
+        </li>
+      }
       <li>
         <b>"Watch for bends. "</b>
-        "A bend slides everything one more place after your push, before the row is read. "
+        "A bend slides everything one more place after your move, before the row is read. "
         "The tile with the dotted ring slips out of a lap to fill the gap."
       </li>
       <li><b>"Be ahead when you arrive."</b></li>
     </ol>
+    if not game.trip.has_reaches {
+      <p class="muted">
+        "This trip began without reaches. On a new trip, once in every six turns, you can reach "
+        "over and put a tile on any place in the row."
+      </p>
+    }
     <p class="muted">
       "The tiles use only the letters {dictionary.alphabet}, and the game knows "
       "{game.trip.word_list.size().with_commas()} words. "
@@ -36,6 +51,9 @@ pub view HelpDialog(on.close) {
     <p class="muted wide-only">
       "You can type the letters. " <KeyCaps keys="enter"/> " pushes, " <KeyCaps keys="backspace"/>
       " puts one back, and " <KeyCaps keys="left"/> " swaps two."
+      if game.trip.has_reaches {
+        " " <KeyCaps keys="1"/> " to " <KeyCaps keys="9"/> " choose a place to reach over to."
+      }
     </p>
     <footer><button class="primary" on.click={on.close()}>"Got it"</button></footer>
   </dialog.Dialog>

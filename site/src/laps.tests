@@ -19,7 +19,7 @@ test "a hint gives the length of the best word, and then lines up its tiles" {
 }
 
 test "a hint says so when there's no word, and has nothing to show" {
-  tab = open_game("ABC JKLMNOPQR XY")
+  tab = open_game("ABC JKLMNOPQR XY", has_reaches: false)
   tab.click("Hint")
   expect status(tab) == "Psst, Tess: there's no word this turn, so push anything."
   expect tab.is_disabled("Show it, 3 left")
@@ -128,6 +128,7 @@ test "a hint gives the length of a reach's word too, if that's longer than any p
   tab = open_trip(seat)
   tab.click("Hint")
   expect status(tab) == "Psst, Tess: {news}"
+  expect tab.is_enabled("Show it, 3 left") == news.contains("a reach makes")
 }
 
 test "Show it lines up a reach that's better, and doesn't spend it" {

@@ -1,4 +1,5 @@
-// The tiles that a player has picked from their lap, and any place to reach for, but not yet played.
+// The tiles that a player has picked from their lap, and any place to reach for, but not yet
+// played.
 
 import ./seat { Move }
 

@@ -3,8 +3,8 @@
 import test_tabs { BrowserTab, becomes_true, css, open_tab, role, wait }
 import ./computer { Mood }
 import ./driver {
-  drawn, letters_in, lines, open_trip, pick, play, push, reach, reaches, row_place, saved_game,
-  scores, status,
+  drawn, letters_in, lines, open_quietly, open_trip, pick, play, push, reach, reaches, row_place,
+  saved_game, scores, status,
 }
 
 with test_tabs
@@ -218,4 +218,69 @@ test "a tab that hasn't heard of a reach can't play one over it, or undo it with
   tab.store(:local, "game", after, is_heard: false)
   if each(true, false) { reach(tab, "B", 1) } else { play(tab, "B") }
   expect tab.stored(:local, "game") == after and reaches(tab)[0] == "Next reach: turn 7"
+}
+
+test "the help explains reaching over" {
+  tab = open_trip(planet)
+  tab.click("How to play")
+  expect tab.has_text(
+    css("dialog"),
+    "Or reach over, once in every six turns. Pick one tile, and tap",
+  )
+}
+
+// This is how the page saved a trip before a sibling could reach over.
+fn open_old_trip(opponent: Str, left: Str, right: Str) -> BrowserTab {
+  saved = `{"settings":{"opponent":WHO,"destination":"pool"},`
+    + `"left":"LEFT","row":"GCPLGNETB","right":"RIGHT","road":[ROAD],`
+    + `"pushes":[],"revealed":[],"word_list":"second"}`
+  road = List.filled(12, `"straight"`).join(",")
+  open_quietly(
+    saved
+      .replace("WHO", opponent)
+      .replace("LEFT", left)
+      .replace("RIGHT", right)
+      .replace("ROAD", road)
+  )
+}
+
+test "a trip that began before reaches offers none" {
+  tab = open_old_trip(`"friend"`, "ABCDGHM", "DGLMNPT")
+  expect reaches(tab) == ["No reaches", "No reaches"] and tab.count(css(".place")) == 0
+  tab.click("Hint")
+  expect status(tab) == "Psst, Tess: there's no word this turn, so push anything."
+  pick(tab, "A")
+  expect tab.texts(css(".caption")) == ["How the row will read after one tile or two"]
+  tab.press("5")
+  expect button(tab) == "Push" and lines(tab) == ["AGCPLGNET", "A?GCPLGNE"]
+  expect status(tab) == "This trip began without reaches. A new trip has them."
+  tab.click("How to play")
+  expect tab.has_text(css("dialog"), "This trip began without reaches.")
+  expect not tab.has_text(css("dialog"), "Or reach over")
+}
+
+// Ned has the A, so a reach would score PLANET on his first turn.
+test "a trip that began before reaches has none to its end, and the next trip has them" {
+  set_time_limit(120s)
+  tab = open_old_trip(`{"computer":"bored"}`, "BCDGHM", "ADGLMNPT")
+  for _ in 0..6 {
+    expect reaches(tab) == ["No reaches", "No reaches"]
+    push_oldest(tab)
+    wait(3s)
+    tab.reload()
+  }
+
+  wait(2s)
+  expect saved_game(tab).moves.size == 12 and not saved_game(tab).moves.any(move => move.is_reach())
+  expect not tab.has_text(css("dialog"), "by a reach")
+  for label in each("Drive again", "See the seat,Again", "See the seat,New trip,Set off")
+      .split(',') {
+    tab.click(label)
+  }
+
+  expect reaches(tab) == ["Reach ready", "Reach ready"]
+}
+
+test "a first visit has reaches" {
+  expect reaches(open_quietly(none)) == ["Reach ready", "Reach ready"]
 }

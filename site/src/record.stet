@@ -49,7 +49,7 @@ pub spec fn Record.describes(self, trip: Trip) -> Bool {
 
 pub fn Record.new(settings: Settings, seed: Int) -> Record {
   claim result.settings == settings and result.moves.is_empty() and result.revealed.is_empty()
-  claim result.word_list == dictionary.newest
+  claim result.word_list == dictionary.newest and result.has_reaches
   claim deal.is_fair_road(result.road, settings.destination)
   claim result.replay() is some(trip) and deal.is_fresh_deal(trip)
 

@@ -117,7 +117,9 @@ pub fn Trip.has_reach(self, side: Side) -> Bool {
 pub fn Trip.next_reach(self) -> Int? {
   claim every number: Int {
     (result == number)
-      == (@has_reaches and number % 6 == 1 and @turns.size + 1 < number <= min(@turns.size + 7, @road.size))
+      == (@has_reaches
+        and number % 6 == 1
+        and @turns.size + 1 < number <= min(@turns.size + 7, @road.size))
   }
 
   next_leg = (@turns.size / turns_per_leg + 1) * turns_per_leg

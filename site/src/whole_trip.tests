@@ -4,7 +4,7 @@ import random
 import test_tabs { css, wait }
 import ./computer { Mood }
 import ./dictionary { WordList }
-import ./driver { drawn, open_quietly, push, saved_game, scores }
+import ./driver { drawn, open_quietly, saved_game, scores }
 import ./recap
 import ./record { Record, Settings }
 import ./seat { Move, Side, picture }
@@ -241,8 +241,8 @@ test "a first visit can be played to the end, and the page agrees with the model
       tab.click(css(".lap.active button:first-child"))
     }
 
-    push(tab)
-    wait(5s)
+    tab.click(css(".push"))
+    wait(6800ms)
     record = saved_game(tab)
     expect record.moves.size == 2 * round + 2
 

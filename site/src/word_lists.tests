@@ -34,7 +34,7 @@ fn words(tab: BrowserTab) -> List<Text> { tab.texts(css(".words li")) }
 test "on a new trip, Hint knows of HERO, and it scores" {
   tab = open_game("HBCDGIP EROCLMNGB DGLMNPT")
   tab.click("Hint")
-  expect status(tab) == "Psst, Tess: you can make a word of 4 letters."
+  expect status(tab) == "Psst, Tess: a push makes a word of 4 letters, but a reach makes 5."
   play(tab, "BH")
   expect letters_in(tab, "row") == "BHEROCLMN" and words(tab) == ["HERO 4"]
 }
@@ -147,7 +147,12 @@ test "on a new trip, the computer finds the new list's best word" {
 
 test "a word got away only if it's in the trip's own list" {
   list = each(WordList.first, :second)
-  tab = open_game("HBCDGIP EROCLMNGB DGLMNPT", road: [:straight], word_list: list)
+  tab = open_game(
+    "HBCDGIP EROCLMNGB DGLMNPT",
+    road: [:straight],
+    word_list: list,
+    has_reaches: false,
+  )
   play(tab, "C")
   wait(2s)
   expect tab.texts(css(".missed")).join("") == if list == :first { "" } else { "HERO (turn 1)" }
