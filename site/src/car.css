@@ -103,6 +103,7 @@
   }
 
   .car.crowded { --lap-rows: 4; }
+  .commentary.long { font-size: clamp(12px, 0.36 * var(--u), 14px); }
   .backrest { z-index: 1; border-radius: calc(0.3 * var(--u)); }
   .cushion, .floor, .middle-seat { z-index: 2; }
 }
@@ -127,4 +128,6 @@
     border-radius: calc(0.5 * var(--u)) calc(0.5 * var(--u)) 14px 14px;
     box-shadow: 0 0 0 3px var(--paint);
   }
+
+  .commentary.long { font-size: clamp(11px, 0.32 * var(--u), 14px); }
 }

@@ -40,7 +40,7 @@ pub view Car() {
     <div class="cushion"></div>
     <div class="middle-seat"></div>
     <div class="floor"></div>
-    <p class="commentary" role="status">{@status}</p>
+    <p class="commentary" class.long={@status.size > 60} role="status"><span>{@status}</span></p>
     <Planner/>
     <RowPlaces/>
     <Tiles/>

@@ -1,7 +1,7 @@
 // These measure the real layout, since the styles and not the code decide where a tile is drawn.
 
 import test_tabs { BoundingBox, css, wait }
-import ./driver { drawn, open_game, pick, socket }
+import ./driver { drawn, open_game, pick, row_place, socket }
 
 with test_tabs
 
@@ -70,4 +70,22 @@ test "wherever the window cuts off the car, picking and pushing never scroll the
 
   wait(1s)
   expect drawn(tab) == "AC BJKLMNOPQ XYR"
+}
+
+test "each place lies over its own tile, and a reach's tile hovers between the line and the row" {
+  set_time_limit(120s)
+  (width, height) = each((1280, 800), (320, 640), (667, 375))
+  tab = open_game("ABC JKLMNOPQR XY")
+  tab.resize(width, height)
+  pick(tab, "A")
+  tab.click(row_place(9))
+  wait(1s)
+  for index, place in tab.bounding_boxes(css(".place")) {
+    expect is_over(tab.bounding_box(css(".tile[data-area=row][data-place='{index}']")), place)
+  }
+
+  (hovering, under) =
+    (tab.bounding_box(css(".reaching")), tab.bounding_box(css(".tile", text: "R")))
+  expect under.x < center(hovering).0 < under.x + under.width and hovering.y < under.y
+  expect not hovering.overlaps(under) and not hovering.overlaps(tab.bounding_box(css(".chosen")))
 }

@@ -9,14 +9,15 @@
   margin: 0;
   padding-block: 0.15em;
   border-radius: 0.7em;
-  background: var(--ink);
-  font: 600 max(11px, 0.2 * var(--u)) / 1.1 var(--font-sans);
+  background: #d9d2c5;
+  color: var(--ink);
+  font: 500 max(11px, 0.2 * var(--u)) / 1.1 var(--font-sans);
   text-align: center;
 }
 
 .reach.left { left: var(--inset); }
 .reach.right { right: var(--inset); }
-.ready { background: var(--mustard); color: var(--ink); }
+.ready { background: var(--mustard); font-weight: 700; }
 
 .places {
   position: absolute;
@@ -50,9 +51,15 @@
 }
 
 @container (width < 700px) {
-  .reach { --inset: calc(0.2 * var(--u)); top: calc(1.45 * var(--u)); width: calc(2.8 * var(--u)); font-weight: 500; }
+  .reach {
+    --inset: calc(0.2 * var(--u));
+
+    top: calc(1.45 * var(--u));
+    width: calc(2.8 * var(--u));
+    font-size: max(10px, 0.29 * var(--u));
+  }
 }
 
 @media (orientation: landscape) and (width < 1000px) and (height < 500px) {
-  .reach { --inset: calc(0.08 * var(--u)); top: calc(1.07 * var(--u)); width: calc(2.82 * var(--u)); font-weight: 500; }
+  .reach { --inset: calc(0.08 * var(--u)); top: calc(1.07 * var(--u)); width: calc(2.82 * var(--u)); }
 }

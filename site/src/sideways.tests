@@ -1,7 +1,13 @@
 // A phone that's held sideways shows all that a turn needs, with no scrolling.
 
+import json
 import test_tabs { BoundingBox, BrowserTab, css, wait }
-import ./driver { letters_in, open_game, pick, push, scores, socket }
+import ./driver {
+  drawn, letters_in, lines, open_game, open_quietly, open_trip, pick, push, reaches, row_place,
+  scores, socket, status,
+}
+import ./record { Record, Settings }
+import ./trip { Stretch }
 
 with test_tabs
 
@@ -16,6 +22,8 @@ const parts: List<Text> = [
   ".minor:last-child",
   ".tag.left",
   ".tag.right",
+  ".reach.left",
+  ".reach.right",
   ".commentary",
 ]
 
@@ -125,6 +133,72 @@ test "on any phone held sideways, a tile is easy to tap, however the laps are sh
       )
     }
   }
+}
+
+// Each of these has to have room for its words, which would otherwise spill out of it.
+fn expect_words_fit(tab: BrowserTab) {
+  expect is_within(tab.bounding_box(css(".commentary span")), tab.bounding_box(css(".commentary")))
+  expect tab.bounding_box(css(".caption")).height < tab.bounding_box(css(".caption + .line")).height
+  for target in ["html", ".push", ".reach.left", ".reach.right"] {
+    expect not tab.overflows_horizontally(css(target))
+  }
+}
+
+test "a reach can be played by tapping on a small phone, either way up, with no scrolling" {
+  set_time_limit(120s)
+  (width, height) = each((320, 640), (667, 375))
+  tab = open_trip("HBCDGIP EROCLMNGB DGLMNPT")
+  tab.resize(width, height)
+  wait(1s)
+  car = tab.bounding_box(css(".car"))
+  for (target, line) in [
+    (socket("left", "I"), "IEROCLMNG"),
+    (row_place(6), "EROCLINGB"),
+    (row_place(6), "IEROCLMNG"),
+    (row_place(6), "EROCLINGB"),
+  ] {
+    tab.tap(target)
+    wait(1s)
+    expect lines(tab)[0] == line and out_of_view(tab, parts, window(width, height)) == []
+  }
+
+  tab.tap("Reach over")
+  wait(2s)
+  expect drawn(tab) == "HBCDGP EROCLINGB DGLMNPTM" and scores(tab) == ["5", "0"]
+  expect out_of_view(tab, parts, window(width, height)) == []
+  expect tab.bounding_box(css(".car")) == car
+}
+
+// This has the longest news and labels: a word of nine letters, and a reach that comes on turn 13.
+test "in any window, each stage of a reach fits with nothing overlapping" {
+  set_time_limit(240s)
+  (width, height) = each((568, 320), (667, 375), (932, 430), (320, 640), (750, 700), (1280, 800))
+  tab = open_quietly(json.encode(Record {
+    settings: Settings { opponent: :friend },
+    left: "BCDRT",
+    row: "ESPORINGB",
+    right: "BBBA",
+    road: List.filled(6, Stretch.straight) + List.filled(12, Stretch.bend(:right)),
+    moves: List.filled(6, :one(0)),
+    has_reaches: true,
+  }))
+
+  tab.resize(width, height)
+  for step in ["Hint", "Show it, 3 left", row_place(9), row_place(9), row_place(3), "Reach over"] {
+    tab.click(step)
+    wait(if step == "Reach over" { 2400ms } else { 600ms })
+    expect_words_fit(tab)
+
+    // Upright, the route and the header share a margin, and the bubble only clears the sign's
+    // words.
+    others: List<Text> = [".sign p", ".bubble"]
+    targets = parts + others.filter(target => tab.count(css(target)) > 0)
+    expect out_of_view(tab, targets, window(width, height)) == []
+    expect overlapping(tab, targets) == []
+  }
+
+  expect status(tab) == "Tess reached over and scored 9 for RESTORING. Ned, pick one or two tiles."
+  expect reaches(tab)[0] == "Next reach: turn 13"
 }
 
 test "an upright phone and a wide screen keep their title and scenery, even in a short window" {
