@@ -104,10 +104,39 @@ fn best_moves(trip: Trip) -> List<Move> {
     if is_best(trip, move) { result.has(move) }
   }
 
-  pushes = highest_scoring(trip, all_pushes(trip.lap().size))
-  if not trip.has_reach(trip.side()) { return pushes }
-  reaches = highest_scoring(trip, all_reaches(trip.lap().size))
-  if points_for(trip, reaches[0]) > points_for(trip, pushes[0]) { reaches } else { pushes }
+  moves = all_moves(trip)
+  highest = highest_scoring(trip, moves)
+  spec most = points_for(trip, highest[0])
+  prove trip.allows(highest[0])
+  prove every best in highest { trip.allows(best) and points_for(trip, best) == most }
+  prove every move: Move {
+    if trip.allows(move) { moves.has(move) and points_for(trip, move) <= most }
+  }
+
+  prove every move: Move {
+    if trip.allows(move) and points_for(trip, move) == most { highest.has(move) }
+  }
+
+  pushes = highest.filter(move => not move.is_reach())
+  prove every move: Move {
+    if trip.allows(move) and not move.is_reach() and points_for(trip, move) == most {
+      pushes.has(move)
+    }
+  }
+
+  prove every push in pushes {
+    trip.allows(push) and not push.is_reach() and points_for(trip, push) == most
+  }
+
+  prove every move: Move {
+    if is_best(trip, move) { points_for(trip, move) == most }
+  }
+
+  prove if pushes.size > 0 {
+    trip.allows(pushes[0]) and not pushes[0].is_reach() and points_for(trip, pushes[0]) == most
+  }
+
+  if pushes.is_empty() { highest } else { pushes }
 }
 
 // A push that scores as much as any push can.
