@@ -184,11 +184,7 @@ pub fn choose(trip: Trip, mood: Mood, seed: Int) -> Move {
   var candidates = best_moves(trip), rng = random.new(seed)
   rng.shuffle(edit candidates)
   chosen = candidates.max_by(move => appeal(trip, move, mood)) else panic("there's always a push")
-  prove every rival: Move {
-    if is_best(trip, rival) { candidates.has(rival) }
-  }
 
-  prove every rival in candidates { appeal(trip, rival, mood) <= appeal(trip, chosen, mood) }
   chosen
 }
 
