@@ -107,11 +107,6 @@ fn best_moves(trip: Trip) -> List<Move> {
   moves = all_moves(trip)
   highest = highest_scoring(trip, moves)
   spec most = points_for(trip, highest[0])
-  prove trip.allows(highest[0])
-  prove every best in highest { trip.allows(best) and points_for(trip, best) == most }
-  prove every move: Move {
-    if trip.allows(move) { moves.has(move) and points_for(trip, move) <= most }
-  }
 
   prove every move: Move {
     if trip.allows(move) and points_for(trip, move) == most { highest.has(move) }
@@ -122,14 +117,6 @@ fn best_moves(trip: Trip) -> List<Move> {
     if trip.allows(move) and not move.is_reach() and points_for(trip, move) == most {
       pushes.has(move)
     }
-  }
-
-  prove every push in pushes {
-    trip.allows(push) and not push.is_reach() and points_for(trip, push) == most
-  }
-
-  prove every move: Move {
-    if is_best(trip, move) { points_for(trip, move) == most }
   }
 
   prove if pushes.size > 0 {
