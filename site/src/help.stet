@@ -15,12 +15,6 @@ pub view HelpDialog(on.close) {
         <b>"Push one or two tiles in from your side. "</b>
         "The row slides along, and whatever falls off the far end lands in your sibling's lap."
       </li>
-      <li>
-        <b>"Land a word on the middle. "</b>
-        "It needs three letters or more, reads left to right, and scores a point a letter. "
-        "Only the longest new word counts, and each word scores once a trip. "
-        "If you leave another new word on the middle, your sibling can score it with their push."
-      </li>
       if game.trip.has_reaches {
         <li>
           <b>"Or reach over, once in every six turns. "</b>
@@ -30,6 +24,12 @@ pub view HelpDialog(on.close) {
           "It's spent even if it doesn't score, and you can't save it up."
         </li>
       }
+      <li>
+        <b>"Land a word on the middle. "</b>
+        "It needs three letters or more, reads left to right, and scores a point a letter. "
+        "Only the longest new word counts, and each word scores once a trip. "
+        "If you leave another new word on the middle, your sibling can score it with their push."
+      </li>
       <li>
         <b>"Watch for bends. "</b>
         "A bend slides everything one more place after your move, before the row is read. "
