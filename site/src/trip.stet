@@ -31,7 +31,7 @@ pub type Trip {
   }
   // Nobody reaches over twice in the same six turns, or at all in a trip without reaches.
   claim every later, turn in @turns {
-    if turn.move.is_reach() {
+    if turn.move is :reach(_, _) {
       @has_reaches and every earlier in 0..later {
         not is_reach_by(@turns[earlier], turn.side) or earlier / 6 != later / 6
       }
