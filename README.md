@@ -42,10 +42,10 @@ Where the brief is silent, the page decides:
 - A word has three letters or more, reads from left to right, and scores a point a letter.
 - A word is new if neither sibling has scored it on this trip. If the longest word has been used,
   the longest unused one scores. Of two that are equally long, the one further left scores.
-- A word that was already over the middle scores for whoever pushes next, if it still covers the
+- A word that was already over the middle scores for whoever moves next, if it still covers the
   middle and is the longest new word. So after Tess's START, Ned may get TART.
-- A bend slides the row one place after that turn's push. The row is read once, after both, and the
-  word goes to whoever pushed. So a word that the bend carries off the middle doesn't score.
+- A bend slides the row one place after that turn's move. The row is read once, after both, and the
+  word goes to whoever moved. So a word that the bend carries off the middle doesn't score.
 - Every bend is on the route from the start, and each sibling gets one in every six turns: 1 to 6,
   7 to 12, and so on. The first two turns have none.
 - In a bend, the end tile drops into the lap on that side. The gap is filled by the oldest tile of
@@ -90,7 +90,7 @@ Where the brief is silent, the page decides:
   the sibling has would score more, it gives that length too. **Show it** lines up the better move,
   or the push on a tie, and spends no reach.
 - The words that got away count a reach only if the sibling had one on that turn, and mark the words
-  that needed it.
+  that needed it. A turn still adds only its best word, so a reach's can take the place of a push's.
 - A first visit, **New trip** and **Drive again** have reaches. The deal takes no account of them,
   so a first push can still make a word.
 - A trip that began before reaches has none, to its end. Its labels and its help say so, and its row
@@ -113,50 +113,58 @@ every seat, road, seed and word list.
 - The row always has nine tiles, and a trip always has just the tiles that it started with.
 - A push may be any one tile of the lap, or any two in either order. It puts them in at the pusher's
   end, in order, and moves the rest along. The tiles that fall off go to the other sibling.
+- A reach may put any tile of the lap on any of the nine places. The tile that lay there joins the
+  other sibling's lap, and the rest of the row stays where it is.
 - A bend moves the row one place. Its end tile drops into the lap on that side, and the gap is
   filled by the oldest tile of the lap that the rules name. It never takes anyone's last tile.
-- A lap keeps its order through every push and bend, and new tiles join its end. So its first tile
-  is its oldest.
+- A lap keeps its order through every push, reach and bend, and new tiles join its end. So its first
+  tile is its oldest.
 
 **Turns and scores** (`scoring.stet`, `trip.stet`)
 
 - A trip starts from the seat, road and list that it was given, with no score. Tess goes first, the
-  siblings take turns until the road ends, and the seat changes only by their pushes and its bends.
-  No turn changes its list.
+  siblings take turns until the road ends, and the seat changes only by their moves and its bends.
+  No turn changes its list, or whether it has reaches.
 - The sibling whose turn it is always has a tile to push.
+- Nobody reaches over twice in the same six turns, or at all in a trip without reaches. In a trip
+  with them, a sibling who hasn't yet reached in these six turns may.
+- The turn that's named for the next reach is the first of the next six, if the trip gets that far.
 - A word that scores is in the trip's list, has three letters or more, covers the middle and is new.
   No longer word qualifies, nor an equally long one further left, and a turn scores nothing only if
   no word does.
 - No word scores twice in a trip.
-- A word adds a point a letter to the pusher's score, and nothing to the other's. The leader is the
+- A word adds a point a letter to the mover's score, and nothing to the other's. The leader is the
   sibling with more points.
 
 **The computer and hints** (`computer.stet`, `record.stet`)
 
-- In every mood, the computer's push is an allowed one, and no allowed push would score more by the
-  trip's list, with the turn's bend counted. The same goes for the push that a hint is about.
-- Of the pushes that score as much, it takes one that its mood rates highest. The ratings themselves
-  are only tested.
+- In every mood, the computer's move is an allowed one, and no allowed push or reach would score
+  more by the trip's list, with the turn's bend counted. If it's a reach, no push would score as
+  much. The same goes for the move that a hint is about.
+- No push would score more than the one that a hint compares a reach with.
+- Of the moves that those rules leave, it takes one that its mood rates highest. The ratings
+  themselves are only tested.
 - On any turn, counting a **Show it** uses up one of that sibling's three, unless the turn is
   already paid for. It's refused just when they've had three, and never costs the other sibling.
   That the page counts each one is only tested.
 
 **New and saved games** (`deal.stet`, `record.stet`)
 
-- A new game has the chosen settings, the newest list, seven tiles in each lap, and 12, 18 or 30
-  turns to match its destination. Each sibling gets one bend in every six turns, and the first two
-  turns are straight.
+- A new game has the chosen settings, the newest list, reaches, seven tiles in each lap, and 12, 18
+  or 30 turns to match its destination. Each sibling gets one bend in every six turns, and the first
+  two turns are straight.
 - No word of that list lies on its middle, and the first push can make one. The dealer checks that
   on every deal, and deals again if it has to. That it ever finds such a deal is only tested.
-- A saved game replays to a trip with just its own letters, road, list and pushes, or is refused. A
-  game that was played by the rules is never refused, and comes back the same, through its JSON too.
-  That a list's words never change, and that a game which names no list gets the first, are only
-  tested.
+- A saved game replays to a trip with just its own letters, road, list and moves, and with reaches
+  only if it says so, or is refused. So one with a reach that wasn't allowed is refused. A game that
+  was played by the rules is never refused, and comes back the same, through its JSON too. That a
+  list's words never change, that a game which names no list gets the first, and that one which
+  doesn't mention reaches has none, are only tested.
 
 **What the page is given to draw** (`outlook.stet`, `spots.stet`)
 
-- The line above the row for the picked tiles has just the row and the word that their push would
-  give. A line with blanks promises no word.
+- The line above the row for the picked tiles has just the row and the word that their push or
+  reach would give. A line with blanks promises no word.
 - Every tile has one spot at every beat of a turn. At rest, that's its place in its lap or the row.
 
 ### Where the proofs stop
@@ -169,15 +177,19 @@ every seat, road, seed and word list.
 
 ## What's checked as it runs
 
-A saved game is replayed when it's read, and one with an impossible seat or push, or an unknown
+A saved game is replayed when it's read, and one with an impossible seat or move, or an unknown
 list, gives way to a new deal. That deal isn't saved until someone plays. Nothing checks that a game
 which was edited by hand has a fair deal, a fair road or a true count of **Show it**.
 
-A push, a **Show it** or a new trip is dropped if another tab has changed the game since this one
+A move, a **Show it** or a new trip is dropped if another tab has changed the game since this one
 last heard. A browser that's killed can still lose its last minute of turns.
 
 A tab that's still running the page from before lists had names knows only the first list. If a
 newer trip is played in that tab without reloading it, the trip goes over to the first list.
+
+A tab that's still running a page from before reaches knows nothing of them. If a newer trip is
+played in that tab before anyone has reached, the trip loses its reaches. Once someone has, that tab
+can't read the trip, and playing there replaces it. Reloading the tab first avoids both.
 
 ## What's only tested
 
@@ -186,10 +198,14 @@ newer trip is played in that tab without reloading it, the trip goes over to the
   list has been checked against a dictionary.
 - That games saved before lists had names keep their words, scores and winner, and that each part of
   the page goes by the trip's list.
-- What each mood prefers, and that the mood chosen in the dialog is the one that plays.
-- Which letters are dealt, and that the bends vary in place and go the same ways for both siblings.
-- The closing list of words that got away, the lines with blanks, the ring on the loose tile, and
-  where tiles are while they move.
+- What each mood prefers, that it counts your reach, and that the mood chosen in the dialog is the
+  one that plays.
+- Which letters are dealt, that reaches haven't changed the deal of four seeds, and that the bends
+  vary in place and go the same ways for both siblings.
+- The closing list of words that got away and its marks for a reach, the lines with blanks, the ring
+  on the loose tile, and where tiles are while they move.
+- Lining up a reach and dropping it, by tapping and by typing, and what the labels, the news and
+  **Hint** say about reaches. That a reload or a second tab gives no reach back.
 - That the page plays by the rules and draws what they say. Page tests read back the tiles, the
   scores, the route and the count of **Show it**, and whole games are compared with a separate model
   of the rules.
@@ -199,7 +215,8 @@ newer trip is played in that tab without reloading it, the trip goes over to the
 - The layout, at four widths from 320 to 1280 pixels. In a short window, picking never scrolls the
   page, and each dialog opens at its top.
 - That a turn fits five sizes of phone held sideways, with nothing overlapping, however the tiles
-  are shared. At 667 by 375 and up, a tile's button is at least 44 pixels square.
+  are shared. At 667 by 375 and up, a lap's buttons are at least 44 pixels square.
+- That each stage of a reach fits six sizes of window, from 320 by 640 to 1280 by 800.
 - That the Sound button silences the notes.
 
 The page has been tried only in Chromium. The sounds run without an error, but nobody has listened
