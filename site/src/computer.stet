@@ -63,6 +63,7 @@ pub fn all_moves(trip: Trip) -> List<Move> {
 
 fn points_for(trip: Trip, move: Move) -> Int {
   require trip.allows(move)
+  claim result == points(trip.preview(move).word)
 
   points(trip.preview(move).word)
 }
@@ -88,9 +89,9 @@ spec fn is_best(trip: Trip, best: Move) -> Bool {
   trip.allows(best) and every move: Move {
     if trip.allows(move) {
       if best is :reach(_, _) and move is not :reach(_, _) {
-        points(trip.preview(move).word) < points(trip.preview(best).word)
+        points_for(trip, move) < points_for(trip, best)
       } else {
-        points(trip.preview(move).word) <= points(trip.preview(best).word)
+        points_for(trip, move) <= points_for(trip, best)
       }
     }
   }
@@ -104,25 +105,20 @@ fn best_moves(trip: Trip) -> List<Move> {
     if is_best(trip, move) { result.has(move) }
   }
 
-  moves = all_moves(trip)
-  highest = highest_scoring(trip, moves)
+  highest = highest_scoring(trip, all_moves(trip))
   spec most = points_for(trip, highest[0])
-
   prove every move: Move {
-    if trip.allows(move) and points_for(trip, move) == most { highest.has(move) }
+    if trip.allows(move) {
+      points_for(trip, move) <= most and highest.has(move) == (points_for(trip, move) == most)
+    }
   }
 
   pushes = highest.filter(move => not move.is_reach())
   prove every move: Move {
-    if trip.allows(move) and not move.is_reach() and points_for(trip, move) == most {
-      pushes.has(move)
-    }
+    pushes.has(move) == (highest.has(move) and not move.is_reach())
   }
 
-  prove if pushes.size > 0 {
-    trip.allows(pushes[0]) and not pushes[0].is_reach() and points_for(trip, pushes[0]) == most
-  }
-
+  prove pushes.is_empty() or pushes.has(pushes[0])
   if pushes.is_empty() { highest } else { pushes }
 }
 
@@ -156,9 +152,7 @@ pub fn choose(trip: Trip, mood: Mood, seed: Int) -> Move {
 
   // The computer never overlooks a word, or settles for a shorter one.
   claim every move: Move {
-    if trip.allows(move) {
-      points(trip.preview(move).word) <= points(trip.preview(result).word)
-    }
+    if trip.allows(move) { points_for(trip, move) <= points_for(trip, result) }
   }
 
   // It never spends its reach where a push would do, and no move that's as good would suit its mood
@@ -170,9 +164,7 @@ pub fn choose(trip: Trip, mood: Mood, seed: Int) -> Move {
 
   var candidates = best_moves(trip), rng = random.new(seed)
   rng.shuffle(edit candidates)
-  chosen = candidates.max_by(move => appeal(trip, move, mood)) else panic("there's always a push")
-
-  chosen
+  candidates.max_by(move => appeal(trip, move, mood)) else panic("there's always a push")
 }
 
 fn appeal(trip: Trip, move: Move, mood: Mood) -> Int {
