@@ -12,6 +12,9 @@ sibling. The game is saved in the browser, so it carries on after a reload.
 Once in every six turns you can **reach over** instead. Pick one tile, tap a place in the row or type
 its number, and press **Reach over** or Enter.
 
+A family can add its own words, under **Our words** in **How to play**. They count from the next
+trip.
+
 The page is HTML and SVG, written in Stet. **Stet's pages are experimental.** The commands need Node
 22.15 or later, and some of the tests need Chromium.
 
@@ -33,6 +36,8 @@ A word there means one in the trip's own list. The owner has added these:
 4. A change to the word list never changes the words, scores or winner of a trip that has begun.
 5. Nobody reaches over twice in the same six turns, or at all in a trip that began without reaches.
 6. A tile that a reach knocks out goes to the other sibling, and rule 3 covers reaches too.
+7. Wherever an added word counts, it counts alike for both siblings, the computer and the hints.
+8. An added word stays in Our words until someone removes it, and a refusal changes nothing.
 
 Where the brief is silent, the page decides:
 
@@ -61,10 +66,10 @@ Where the brief is silent, the page decides:
 - A phone held sideways shows a whole turn with no scrolling: the row, the lines above it, both
   laps, the buttons, both scores, both reaches, the news and any bend. The title and the scenery
   make way. That's any window that's wider than it's high, and under 1000 by 500 pixels.
-- The tiles use sixteen letters, and a new trip knows 17,469 words. No list is complete. This one
-  was written by hand and isn't a whole dictionary, so the page shows whether a word counts before
-  you push. British and American spellings both count, and names, abbreviations, slurs and crude
-  words aren't added.
+- The tiles use sixteen letters, and a new trip knows 17,469 words, and the family's own. No list is
+  complete. This one was written by hand and isn't a whole dictionary, so the page shows whether a
+  word counts before you push. British and American spellings both count, and names, abbreviations,
+  slurs and crude words aren't built in.
 - A trip keeps the list that it began with, to its end. That goes for its scores, the lines above
   the row, hints, the computer, the words that got away and the count in the help. A first visit,
   **New trip** and **Drive again** deal and play by the newest list.
@@ -96,6 +101,23 @@ Where the brief is silent, the page decides:
 - A trip that began before reaches has none, to its end. Its labels and its help say so, and its row
   can't be tapped.
 - A saved game with a reach that wasn't allowed can't be read.
+
+### Our words
+
+- Type a word, and press **Add** or Enter. Capitals, and spaces around the word, don't matter. The
+  words are listed in capitals, in alphabetical order, each with a button that removes it. Typing
+  there never picks a tile or plays a move.
+- A word is refused if it has anything but the tiles' sixteen letters, has fewer than 3 or more than
+  9, is in the newest built-in list, has been added already, or would be the 31st. The refusal names
+  the first of those that applies, and leaves the text in the box.
+- An added word counts like any other, in just that spelling: in the scores, the lines above the
+  row, **Hint**, **Show it**, the computer's moves, the words that got away, the help's count and
+  the deal.
+- **Adding or removing a word takes effect on the next trip,** because of rule 4. A trip's list is
+  the built-in one and Our words as they were when it was dealt, even if nobody has moved yet. Our
+  words says so while the two differ.
+- The words are kept in this browser, apart from the game. So they outlast a reload, a new trip, and
+  a saved game that can't be read.
 
 ## Changing the words
 
