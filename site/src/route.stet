@@ -72,7 +72,7 @@ pub view BendSign() {
   if game.trip.bend() is some(toward) {
     <div class="sign" key={game.trip.turns.size}>
       <span class="diamond"><Arrow toward={toward}/></span>
-      <p><b>"Bend after this push"</b> <span>" Everything slides {toward.name}"</span></p>
+      <p><b>"Bend after this move"</b> <span>" Everything slides {toward.name}"</span></p>
     </div>
   }
 }

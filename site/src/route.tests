@@ -13,9 +13,9 @@ test "every bend is on the route from the start, and has a sign on its turn" {
   expect tab.is_visible(role(:img, "Turn 3: a bend slides everything right after Tess's push"))
   expect tab.count(css(".route .bend")) == 2 and tab.count(css(".sign")) == 0
   play(tab, "A")
-  expect tab.texts(css(".sign")) == ["Bend after this push Everything slides left"]
+  expect tab.texts(css(".sign")) == ["Bend after this move Everything slides left"]
   play(tab, "X")
-  expect tab.texts(css(".sign")) == ["Bend after this push Everything slides right"]
+  expect tab.texts(css(".sign")) == ["Bend after this move Everything slides right"]
 }
 
 test "the route counts the turns up to the arrival" {
