@@ -17,7 +17,7 @@ live status = if game.playback is some(now) {
 } else if game.is_target_refused {
   commentary.refusal(game.trip)
 } else if game.planned is some(turn) {
-  commentary.forecast(turn, game.trip.word_list)
+  commentary.forecast(turn, game.trip.vocabulary)
 } else if game.hint is some(best) {
   commentary.hint(game.trip, best)
 } else {

@@ -1,7 +1,7 @@
 // The sentences that say what has happened and what to do next.
 
 import ./computer
-import ./dictionary { WordList }
+import ./dictionary { Vocabulary }
 import ./scoring { longest_new_word, points }
 import ./seat { Side }
 import ./spots { Beat }
@@ -31,10 +31,10 @@ pub fn prompt(trip: Trip, is_computer: Bool) -> Text {
   if is_computer { "{who} is thinking…" } else { "{who}, pick one or two tiles." }
 }
 
-pub fn forecast(turn: Turn, list: WordList) -> Text {
+pub fn forecast(turn: Turn, known: Vocabulary) -> Text {
   deed = button_label(turn.move.is_reach())
   if turn.word is some(word) { return "{deed} to score {points(word)} for {word.text}!" }
-  match longest_new_word(list, turn.seat.row, []) {
+  match longest_new_word(known, turn.seat.row, []) {
     some(used) => "{used.text} has already scored on this trip."
     none => "That lands no word on the middle, but you can still {deed.lower_ascii()}."
   }

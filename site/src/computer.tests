@@ -1,6 +1,5 @@
-import ./dictionary { newest }
 import ./seat { seat_of, spell }
-import ./trip { straight_trip }
+import ./trip { built_in, straight_trip }
 
 fn word_chosen(trip: Trip, mood: Mood, seed: Int) -> Text? {
   trip.preview(choose(trip, mood, seed)).word?.text
@@ -11,7 +10,7 @@ test "in any mood, the computer takes the longest word" (mood: Mood, seed: u8) {
 }
 
 test "the computer finds a word that needs the bend" (mood: Mood, seed: u8) {
-  trip = Trip(seat_of("XXC ATXXXXXXX XX"), [:bend(:right)], newest, has_reaches: false)
+  trip = Trip(seat_of("XXC ATXXXXXXX XX"), [:bend(:right)], built_in, has_reaches: false)
   expect word_chosen(trip, mood, seed) == "CAT"
 }
 

@@ -2,7 +2,7 @@
 
 import random { Rng }
 import ./computer
-import ./dictionary
+import ./dictionary { Vocabulary }
 import ./scoring { longest_new_word }
 import ./seat { Move, Seat, spell }
 import ./trip { Stretch, Trip, side_at, turns_per_leg }
@@ -44,34 +44,35 @@ pub spec fn is_fair_road(road: [Stretch], destination: Destination) -> Bool {
     and every leg in 0..road.size / 6 { is_fair_leg(road, 6 * leg) }
 }
 
-// Nobody has moved yet, and the trip has reaches. By the newest list, no word is lying on the
-// middle, but the first push can put one there.
-pub spec fn is_fresh_deal(trip: Trip) -> Bool {
+// Nobody has moved yet, and the trip has reaches. By the newest list and our words, no word is
+// lying on the middle, but the first push can put one there.
+pub spec fn is_fresh_deal(trip: Trip, our_words: [Text]) -> Bool {
   opaque
 
   trip.turns.is_empty()
-    and trip.word_list == dictionary.newest
+    and trip.vocabulary.list == dictionary.newest
+    and trip.vocabulary.our_words == our_words
     and trip.has_reaches
     and Seat.of(spell(trip.seat.left), spell(trip.seat.row), spell(trip.seat.right)) == trip.seat
     and trip.seat.left.size == 7
     and trip.seat.right.size == 7
-    and longest_new_word(trip.word_list, trip.seat.row, []) is none
+    and longest_new_word(trip.vocabulary, trip.seat.row, []) is none
     and any move: Move {
       trip.allows(move) and not move.is_reach() and trip.preview(move).word is not none
     }
 }
 
 // Some deals hardly allow a word, so this tries several and keeps the liveliest.
-pub fn new_trip(destination: Destination, seed: Int) -> Trip {
+pub fn new_trip(destination: Destination, seed: Int, our_words: [Text] = []) -> Trip {
   claim is_fair_road(result.road, destination)
-  claim is_fresh_deal(result)
+  claim is_fresh_deal(result, our_words)
 
   var rng = random.new(seed)
   road = lay_road(destination, edit rng)
-  trips = List.filled_by(deals_to_try, _ => deal_with_opening(road, edit rng))
+  trips = List.filled_by(deals_to_try, _ => deal_with_opening(road, our_words, edit rng))
 
   // Whichever deal is kept, it's a fresh one on this road.
-  prove every trip in trips { trip.road == road and is_fresh_deal(trip) }
+  prove every trip in trips { trip.road == road and is_fresh_deal(trip, our_words) }
   trips.max_by(trip => liveliness(trip)) else panic("there's always a deal")
 }
 
@@ -97,12 +98,13 @@ fn lay_road(destination: Destination, edit rng: Rng) -> List<Stretch> {
 }
 
 // Deals until the first push has a word to make, and none is there already.
-fn deal_with_opening(road: [Stretch], edit rng: Rng) -> Trip {
-  claim result.road == road and is_fresh_deal(result)
+fn deal_with_opening(road: [Stretch], our_words: [Text], edit rng: Rng) -> Trip {
+  claim result.road == road and is_fresh_deal(result, our_words)
 
+  vocabulary = Vocabulary { list: dictionary.newest, our_words }
   loop {
-    trip = Trip(deal(edit rng), road, dictionary.newest, has_reaches: true)
-    if longest_new_word(trip.word_list, trip.seat.row, []) is not none { continue }
+    trip = Trip(deal(edit rng), road, vocabulary, has_reaches: true)
+    if longest_new_word(trip.vocabulary, trip.seat.row, []) is not none { continue }
     if computer.best_push(trip).word is not none { return trip }
   }
 }
@@ -133,7 +135,7 @@ fn shuffled(bag: Str, edit rng: Rng) -> List<u8> { rng.sample(bag.bytes, bag.siz
 // Rehearses the opening of a trip with pushes alone, and counts the words of the sibling who does
 // worse.
 fn liveliness(start: Trip) -> Int {
-  var trip = Trip(start.start, start.road, start.word_list, has_reaches: false)
+  var trip = Trip(start.start, start.road, start.vocabulary, has_reaches: false)
   for turn in 0..2 * turns_per_leg { trip.play(computer.choose(trip, :bored, turn)) }
 
   min(trip.words(:left).size, trip.words(:right).size)

@@ -15,8 +15,15 @@ test "the bags hold the letters that the word list was made for" {
 test "no word is dealt onto the middle, but the first push can make one" {
   seed = each(0..4)
   trip = new_trip(:pool, seed)
-  expect longest_new_word(newest, trip.seat.row, []) is none
+  expect longest_new_word(Vocabulary { list: newest }, trip.seat.row, []) is none
   expect computer.best_push(trip).word is not none
+}
+
+test "a deal keeps the family's words off the middle too" {
+  seed = each(0..4)
+  middle = Text(spell(new_trip(:pool, seed).seat.row[3..6]))
+  trip = new_trip(:pool, seed, our_words: [middle])
+  expect trip.vocabulary.has(middle) and not spell(trip.seat.row[2..7]).contains(middle)
 }
 
 fn bends(road: [Stretch], pusher: Side, toward: Side) -> Int {
@@ -83,7 +90,7 @@ test "a new trip is livelier than a deal that's taken as it comes" {
     trip = new_trip(:pool, seed)
     var rng = random.new(seed)
     chosen += liveliness(trip)
-    as_it_comes += liveliness(deal_with_opening(trip.road, edit rng))
+    as_it_comes += liveliness(deal_with_opening(trip.road, [], edit rng))
   }
 
   expect chosen > as_it_comes

@@ -1,4 +1,4 @@
-// The built-in words. A list has only those that this set's sixteen letters can spell.
+// The words that count. A built-in list has only those that this set's sixteen letters can spell.
 
 pub const alphabet = "ABCDEGHILMNOPRST"
 
@@ -36,3 +36,12 @@ pub fn WordList.size(self) -> Int {
     :second => first_words.size - removed_words.size + added_words.size
   }
 }
+
+// All the words that a trip knows: a built-in list, and those that the family had added when it was
+// dealt.
+pub data Vocabulary { list: WordList, our_words: List<Text> = [] }
+
+pub fn Vocabulary.has(self, text: Str) -> Bool { @list.has(text) or @our_words.has(text) }
+
+// A later list may take in a word that a family has added, and it's still just one word.
+pub fn Vocabulary.size(self) -> Int { @list.size() + @our_words.count(word => not @list.has(word)) }

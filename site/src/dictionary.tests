@@ -54,6 +54,11 @@ test "each word of a list is found, and a near miss is found only if it's listed
   }
 }
 
+test "an added word is counted once, even if the list has it too" {
+  expect Vocabulary { list: :second, our_words: ["HERO", "NED"] }.size() == 17_470
+  expect Vocabulary { list: :first, our_words: ["HERO", "NED"] }.size() == 7_980
+}
+
 test "every word has three to nine letters that a tile can have" {
   for word in WordList.all.flat_map(list => listed(list)) {
     expect 3 <= word.size <= 9 and word.bytes.all(letter => alphabet.has(letter))

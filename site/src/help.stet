@@ -45,7 +45,7 @@ pub view HelpDialog(on.close) {
     }
     <p class="muted">
       "The tiles use only the letters {dictionary.alphabet}, and the game knows "
-      "{game.trip.word_list.size().with_commas()} words. "
+      "{game.trip.vocabulary.size().with_commas()} words. "
       "You see whether a word counts before you push."
     </p>
     <p class="muted wide-only">

@@ -10,7 +10,7 @@ pub data Miss { turn_number: Int, side: Side, word: Text, needs_reach: Bool = fa
 // The turns on which a longer word was there for the taking. A word is listed just once for each
 // sibling, and not at all if they went on to score it.
 pub fn misses(finished: Trip) -> List<Miss> {
-  var trip = Trip(finished.start, finished.road, finished.word_list, finished.has_reaches)
+  var trip = Trip(finished.start, finished.road, finished.vocabulary, finished.has_reaches)
   var found = List<Miss>()
   for index, turn in finished.turns {
     if computer.best_turn(trip) is some(better)

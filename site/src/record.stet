@@ -1,11 +1,11 @@
-// A game as it's saved: the deal, the road, the word list and the moves so far. Everything else is
-// worked out by playing those again, so a saved game can't hold a score that the rules wouldn't
-// give.
+// A game as it's saved: the deal, the road, the words that count and the moves so far. Everything
+// else is worked out by playing those again, so a saved game can't hold a score that the rules
+// wouldn't give.
 
 import json { Json }
 import ./computer { Mood }
 import ./deal { Destination }
-import ./dictionary { WordList }
+import ./dictionary { Vocabulary, WordList }
 import ./seat { Move, Seat, Side, spell }
 import ./trip { Stretch, Trip, same_moves_same_turns, side_at }
 
@@ -33,35 +33,39 @@ pub data Record {
   word_list: WordList = :first,
   // A game that doesn't say began before a sibling could reach over.
   has_reaches: Bool = false,
+  // The family's words as they were at the deal, so that a later change to them rescores nothing.
+  our_words: List<Text> = [],
 }
 
 Record is Json { moves as "pushes" }
 
-// Whether this is a trip of just the record's seat, road, word list, reaches and moves.
+// Whether this is a trip of just the record's seat, road, words, reaches and moves.
 pub spec fn Record.describes(self, trip: Trip) -> Bool {
   Seat.of(@left, @row, @right) == trip.start
     and trip.road == @road
-    and trip.word_list == @word_list
+    and trip.vocabulary == Vocabulary { list: @word_list, our_words: @our_words }
     and trip.has_reaches == @has_reaches
     and trip.turns.size == @moves.size
     and every number, turn in trip.turns { turn.move == @moves[number] }
 }
 
-pub fn Record.new(settings: Settings, seed: Int) -> Record {
+pub fn Record.new(settings: Settings, seed: Int, our_words: [Text] = []) -> Record {
   claim result.settings == settings and result.moves.is_empty() and result.revealed.is_empty()
-  claim result.word_list == dictionary.newest and result.has_reaches
+  claim result.word_list == dictionary.newest and result.our_words == our_words
+  claim result.has_reaches
   claim deal.is_fair_road(result.road, settings.destination)
-  claim result.replay() is some(trip) and deal.is_fresh_deal(trip)
+  claim result.replay() is some(trip) and deal.is_fresh_deal(trip, our_words)
 
-  dealt = deal.new_trip(settings.destination, seed)
+  dealt = deal.new_trip(settings.destination, seed, our_words: our_words)
   Record {
     settings,
     left: spell(dealt.seat.left),
     row: spell(dealt.seat.row),
     right: spell(dealt.seat.right),
     road: dealt.road,
-    word_list: dealt.word_list,
+    word_list: dealt.vocabulary.list,
     has_reaches: dealt.has_reaches,
+    our_words: dealt.vocabulary.our_words,
   }
 }
 
@@ -79,10 +83,11 @@ pub fn Record.replay(self) -> Trip? {
   start = try Seat.of(@left, @row, @right)
   if start.left.is_empty() or @road.is_empty() { return none }
 
-  var trip = Trip(start, @road, @word_list, @has_reaches)
+  vocabulary = Vocabulary { list: @word_list, our_words: @our_words }
+  var trip = Trip(start, @road, vocabulary, @has_reaches)
   for number, move in @moves {
     invariant Seat.of(@left, @row, @right) == trip.start and trip.road == @road
-    invariant trip.word_list == @word_list and trip.has_reaches == @has_reaches
+    invariant trip.vocabulary == vocabulary and trip.has_reaches == @has_reaches
     invariant trip.turns.size == number
     invariant every earlier, turn in trip.turns { turn.move == @moves[earlier] }
 

@@ -9,6 +9,14 @@ test "a saved game comes back with its score" {
   expect read_record(saved)?.replay()?.score(:left) == 5
 }
 
+test "a saved game is scored by the added words that it was saved with" {
+  saved = `{"settings":{"opponent":"friend","destination":"pool"},`
+    + `"left":"GR","row":"AMPSBCDHL","right":"DG","road":["straight"],`
+    + `"pushes":[{"two":[0,1]}],"word_list":"second","our_words":["GRAMPS"]}`
+  expect read_record(saved)?.replay()?.used == ["GRAMPS"]
+  expect read_record(saved.replace("GRAMPS", "NED"))?.replay()?.used == ["RAMPS"]
+}
+
 test "a record that breaks the rules isn't read" {
   broken = [
     Record { ..sample(), row: "TART" },
@@ -30,7 +38,9 @@ test "a game that's already in someone's browser comes back turn for turn" {
   trip = record.replay() else panic("it's a playable game")
   expect record.settings == Settings { opponent: :computer(:sly), destination: :pool }
   expect trip.turns.map(turn => picture(turn.seat)) == ["B CAJKLMNOP XYQR", "BCA JKLMNOPYX QR"]
-  expect trip.bend() == :right and trip.word_list == :first and not trip.has_reaches
+  expect trip.bend() == :right
+    and trip.vocabulary == Vocabulary { list: :first }
+    and not trip.has_reaches
   expect Side.all.map(side => record.reveals_left(side)) == [2, 3]
 }
 

@@ -1,6 +1,6 @@
 // Reads the row to find the word that scores.
 
-import ./dictionary { WordList }
+import ./dictionary { Vocabulary }
 import ./seat { Tile, middle, row_size, spell }
 
 const shortest_word = 3
@@ -19,30 +19,30 @@ pub fn points(word: Word?) -> Int {
 }
 
 // Whether the letters from `start` up to `end` are a word that may score.
-pub spec fn may_score(list: WordList, row: [Tile], used: [Text], start: Int, end: Int) -> Bool {
+pub spec fn may_score(known: Vocabulary, row: [Tile], used: [Text], start: Int, end: Int) -> Bool {
   0 <= start <= 4 < end <= row.size
     and end - start >= 3
-    and list.has(spell(row[start..end]))
+    and known.has(spell(row[start..end]))
     and not used.has(spell(row[start..end]))
 }
 
 // Of two that are equally long, this gives the one that starts further left.
-pub fn longest_new_word(list: WordList, row: [Tile], used: [Text]) -> Word? {
+pub fn longest_new_word(known: Vocabulary, row: [Tile], used: [Text]) -> Word? {
   require row.size == row_size
   claim if result is some(word) {
-    may_score(list, row, used, word.start, word.end())
+    may_score(known, row, used, word.start, word.end())
       and word.text == spell(row[word.start..word.end()])
   }
 
   claim every start in 0..9 {
     every end in 0..=9 {
-      if may_score(list, row, used, start, end) { end - start <= points(result) }
+      if may_score(known, row, used, start, end) { end - start <= points(result) }
     }
   }
 
   claim if result is some(word) {
     every start in 0..word.start {
-      not may_score(list, row, used, start, start + word.text.size)
+      not may_score(known, row, used, start, start + word.text.size)
     }
   }
 
@@ -50,7 +50,7 @@ pub fn longest_new_word(list: WordList, row: [Tile], used: [Text]) -> Word? {
   for start in 0..=middle {
     for end in max(middle + 1, start + shortest_word)..=row_size {
       text = spell(row[start..end])
-      if text.size > points(best) and list.has(text) and not used.has(text) {
+      if text.size > points(best) and known.has(text) and not used.has(text) {
         best = Word { text, start }
       }
     }

@@ -1,6 +1,6 @@
 // A whole game: whose turn it is, what a turn does, and who has scored what.
 
-import ./dictionary { WordList }
+import ./dictionary { Vocabulary }
 import ./scoring { Word, longest_new_word, may_score, points }
 import ./seat { Move, Seat, Side, Tile, spell }
 
@@ -14,7 +14,7 @@ pub type Stretch = straight | bend(toward: Side)
 pub data Turn { side: Side, move: Move, seat: Seat, word: Word? }
 
 pub type Trip {
-  pub readonly word_list: WordList,
+  pub readonly vocabulary: Vocabulary,
   pub readonly has_reaches: Bool,
   pub readonly start: Seat,
   pub readonly road: List<Stretch>,
@@ -45,11 +45,11 @@ pub type Trip {
   claim every number, turn in @turns {
     follows(seat_before(@start, @turns, number), number, @road[number], turn)
   }
-  // Each turn's word was read by the trip's own list, from the row that it left and the words
+  // Each turn's word was read by the trip's vocabulary, from the row that it left and the words
   // scored before it.
   claim every number, turn in @turns {
     turn.word == longest_new_word(
-      @word_list,
+      @vocabulary,
       turn.seat.row,
       @turns[..number].filter_map(each => each.word?.text),
     )
@@ -83,16 +83,16 @@ pub fn side_at(turn: Int) -> Side {
 pub fn Trip.new(
   take start: Seat,
   take road: List<Stretch>,
-  word_list: WordList,
+  vocabulary: Vocabulary,
   has_reaches: Bool,
 ) -> Trip {
   require start.left.size > 0
   claim result.start == start and result.seat == start and result.road == road
-  claim result.word_list == word_list and result.has_reaches == has_reaches
+  claim result.vocabulary == vocabulary and result.has_reaches == has_reaches
   claim result.turns.is_empty() and result.used.is_empty()
   claim every side: Side { result.score(side) == 0 }
 
-  Trip { word_list, has_reaches, start, road, seat: start, turns: [], used: [] }
+  Trip { vocabulary, has_reaches, start, road, seat: start, turns: [], used: [] }
 }
 
 pub fn Trip.side(self) -> Side { side_at(@turns.size) }
@@ -155,25 +155,25 @@ pub fn Trip.preview(self, move: Move) -> Turn {
   }
 
   claim if result.word is some(word) {
-    may_score(@word_list, row, @used, word.start, word.end())
+    may_score(@vocabulary, row, @used, word.start, word.end())
       and word.text == spell(row[word.start..word.end()])
   }
 
   claim every start in 0..9 {
     every end in 0..=9 {
-      if may_score(@word_list, row, @used, start, end) { end - start <= points(result.word) }
+      if may_score(@vocabulary, row, @used, start, end) { end - start <= points(result.word) }
     }
   }
 
   claim if result.word is some(word) {
     every start in 0..word.start {
-      not may_score(@word_list, row, @used, start, start + word.text.size)
+      not may_score(@vocabulary, row, @used, start, start + word.text.size)
     }
   }
 
   var seat = @seat.after(@side(), move)
   if @bend() is some(toward) { seat = seat.slid(toward) }
-  Turn { side: @side(), move, seat, word: longest_new_word(@word_list, seat.row, @used) }
+  Turn { side: @side(), move, seat, word: longest_new_word(@vocabulary, seat.row, @used) }
 }
 
 pub fn Trip.play(edit self, move: Move) {
@@ -182,7 +182,7 @@ pub fn Trip.play(edit self, move: Move) {
   claim @turns == old @turns + [turn] and @seat == turn.seat
   claim @score(turn.side) == old @score(turn.side) + points(turn.word)
   claim @score(turn.side.other) == old @score(turn.side.other)
-  claim @start == old @start and @road == old @road and @word_list == old @word_list
+  claim @start == old @start and @road == old @road and @vocabulary == old @vocabulary
   claim @has_reaches == old @has_reaches
 
   played = @preview(move)
@@ -216,7 +216,7 @@ pub fn Trip.leader(self) -> Side? {
 pub proof fn same_moves_same_turns(one: Trip, other: Trip, count: Int) {
   claim if one.start == other.start
       and one.road == other.road
-      and one.word_list == other.word_list
+      and one.vocabulary == other.vocabulary
       and 0 <= count <= min(one.turns.size, other.turns.size)
       and every number in 0..count { one.turns[number].move == other.turns[number].move } {
     one.turns[..count] == other.turns[..count]

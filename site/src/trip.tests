@@ -1,8 +1,10 @@
-import ./dictionary { newest }
+import ./dictionary { Vocabulary, newest }
 import ./seat { picture, seat_of }
 
+pub const built_in = Vocabulary { list: newest }
+
 pub fn straight_trip(start: Str, turns: Int, has_reaches: Bool = false) -> Trip {
-  Trip(seat_of(start), List.filled(turns, Stretch.straight), newest, has_reaches)
+  Trip(seat_of(start), List.filled(turns, Stretch.straight), built_in, has_reaches)
 }
 
 test "siblings take turns, and a word scores for whoever made it" {
@@ -26,7 +28,7 @@ test "a word scores once a trip, whoever brings it back" {
 test "a word that the bend carries onto the middle scores for the sibling who pushed" {
   expect straight_trip("WXYC ATXXXXXXX XX", 1).preview(:two(2, 3)).word is none
 
-  var trip = Trip(seat_of("WXYC ATXXXXXXX XX"), [:bend(:right)], newest, has_reaches: false)
+  var trip = Trip(seat_of("WXYC ATXXXXXXX XX"), [:bend(:right)], built_in, has_reaches: false)
   trip.play(:two(2, 3))
   expect picture(trip.seat) == "X WYCATXXXX XXXXX"
   expect trip.words(:left) == [Word { text: "CAT", start: 2 }]
@@ -34,7 +36,7 @@ test "a word that the bend carries onto the middle scores for the sibling who pu
 
 test "a word that the bend carries off the middle doesn't score" {
   expect straight_trip("XXX XXXCATXXX XX", 1).preview(:one(0)).word?.text == "CAT"
-  expect Trip(seat_of("XXX XXXCATXXX XX"), [:bend(:right)], newest, has_reaches: false)
+  expect Trip(seat_of("XXX XXXCATXXX XX"), [:bend(:right)], built_in, has_reaches: false)
       .preview(:one(0)).word
     is none
 }
@@ -63,7 +65,7 @@ test "a bend follows a reach, even one with a last tile" {
     ("ABCDGHM GCPLGNETB DGLMNPT", "CDGHM BGCPLANET DGLMNPTGB"),
     ("A GCPLGNETB DGLMNPT", " DGCPLANET GLMNPTGB"),
   )
-  var trip = Trip(seat_of(before), [:bend(:right)], newest, has_reaches: true)
+  var trip = Trip(seat_of(before), [:bend(:right)], built_in, has_reaches: true)
   trip.play(:reach(0, 4))
   expect picture(trip.seat) == after and trip.used == ["PLANET"] and trip.score(:left) == 6
 }

@@ -8,11 +8,12 @@ import ./driver { drawn, open_quietly, saved_game, scores }
 import ./recap
 import ./record { Record, Settings }
 import ./seat { Move, Side, picture }
-import ./trip { Stretch }
+import ./trip { Stretch, Trip }
 
 // Index 0 is the left sibling, and 1 is the right.
 data Model {
   list: WordList,
+  our_words: List<Text>,
   laps: List<Text>,
   row: Text,
   used: List<Text> = [],
@@ -25,6 +26,7 @@ data Model {
 fn model_of(record: Record) -> Model {
   var model = Model {
     list: record.word_list,
+    our_words: record.our_words,
     laps: [record.left, record.right],
     row: record.row,
     has_reaches: record.has_reaches,
@@ -82,7 +84,8 @@ fn Model.score(edit self, who: Int) {
   for size in reverse 3..=9 {
     for start in 0..=9 - size {
       word = Text(@row[start..start + size])
-      if start <= 4 < start + size and @list.has(word) and not @used.has(word) {
+      is_known = @list.has(word) or @our_words.has(word)
+      if start <= 4 < start + size and is_known and not @used.has(word) {
         @scores[who] += size
         @used.push(word)
         return
@@ -136,6 +139,26 @@ test "random moves against the computer match the model, and it misses nothing" 
   word_list = WordList.all[each(0..WordList.all.size)]
   has_reaches = each(false, true)
   record = Record { ..Record(Settings { destination: :seaside }, seed), word_list, has_reaches }
+  _ = play_beside_model(record, mood, seed)
+}
+
+test "with thirty words added, the moves still match the model, and some of those words score" {
+  set_time_limit(120s)
+  seed = each(0..6)
+  dealt = Record(Settings { destination: :seaside }, seed)
+
+  // Pieces of the row are likely to turn up again as it slides.
+  pieces = [3, 4, 5, 6, 7, 8, 9].flat_map(size => {
+    List.filled_by(10 - size, start => Text(dealt.row[start..start + size]))
+  })
+
+  our_words = pieces + ["NED", "TESS"]
+  trip = play_beside_model(Record { ..dealt, our_words }, Mood.all[seed % 3], seed)
+  expect trip.used.any(word => not dealt.word_list.has(word))
+}
+
+// Tess moves at random, and Ned is the computer.
+fn play_beside_model(record: Record, mood: Mood, seed: Int) -> Trip {
   var trip = record.replay() else panic("a new game is playable")
   var model = model_of(record), rng = random.new(seed)
   for turn, stretch in record.road {
@@ -150,6 +173,8 @@ test "random moves against the computer match the model, and it misses nothing" 
     expect picture(trip.seat) == model.picture() and trip.used == model.used
     expect [trip.score(:left), trip.score(:right)] == model.scores
   }
+
+  trip
 }
 
 // The points that each of the left sibling's moves would score.
