@@ -3,7 +3,7 @@
 import ./dictionary { Vocabulary }
 import ./seat { Tile, middle, row_size, spell }
 
-const shortest_word = 3
+pub const shortest_word = 3
 
 // A word, and the place in the row where it starts.
 pub data Word { text: Text, start: Int }
