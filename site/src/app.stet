@@ -1,6 +1,7 @@
 import icons { Icon }
 import widgets/tooltips
 import ./arrival { Arrival }
+import ./family
 import ./game
 import ./sound { BrowserSpeaker, Speaker }
 import ./help { HelpDialog }
@@ -13,7 +14,7 @@ import ./scores { WordLists }
 with Speaker = BrowserSpeaker {}
 
 // Nothing goes around the check for a change from another tab.
-claim never uses Storage.set except [game.save, sound.toggle_mute]
+claim never uses Storage.set except [game.save, family.add, family.remove, sound.toggle_mute]
 
 type Popup = help | new_trip
 

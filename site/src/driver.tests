@@ -94,3 +94,13 @@ pub fn lines(tab: BrowserTab) -> List<Text> {
 pub fn reaches(tab: BrowserTab) -> List<Text> { tab.texts(css(".reach")) }
 pub fn status(tab: BrowserTab) -> Text { tab.texts(css(".commentary")).join("") }
 pub fn scores(tab: BrowserTab) -> List<Text> { tab.texts(css(".score")) }
+
+// Types each word into the help, which has to be open, and presses Enter.
+pub fn add_words(tab: BrowserTab, words: [Text]) {
+  for word in words {
+    tab.type("Word to add", word)
+    tab.press_in("Word to add", "enter")
+  }
+}
+
+pub fn listed_words(tab: BrowserTab) -> List<Text> { tab.texts(css(".our-words li")) }

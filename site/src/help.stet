@@ -5,6 +5,7 @@ import widgets/shortcuts { KeyCaps }
 import ./dictionary
 import ./game
 import ./seat { middle, row_size }
+import ./word_editor { WordEditor }
 
 pub view HelpDialog(on.close) {
   <dialog.Dialog aria-label="How to play" on.close={on.close()}>
@@ -55,6 +56,7 @@ pub view HelpDialog(on.close) {
         " " <KeyCaps keys="1"/> " to " <KeyCaps keys="9"/> " choose a place to reach over to."
       }
     </p>
+    <WordEditor/>
     <footer><button class="primary" on.click={on.close()}>"Got it"</button></footer>
   </dialog.Dialog>
 }

@@ -21,7 +21,7 @@ pub type OurWords { pub readonly words: List<Text> }
     every earlier in 0..later { @words[earlier] < @words[later] }
   }
 
-OurWords is Json
+pub OurWords is Json
 
 fn fits_tiles(word: Str) -> Bool {
   3 <= word.size <= 9 and word.bytes.all(letter => alphabet.has(letter))
