@@ -2,6 +2,7 @@
 
 import storage
 import ./computer
+import ./family
 import ./picks { Picks }
 import ./record { Record, Settings, read_record }
 import ./seat { Move, Side }
@@ -12,7 +13,7 @@ import ./trip { Trip, Turn }
 
 const thinking_time = 1400ms
 
-var first_game = Record(Settings {}, new_seed())
+var first_game = Record(Settings {}, new_seed(), our_words: family.words)
 
 live saved =
   storage.slot("game", @first_game, from_text: read_record, on.outside_change: forget_turn())
@@ -84,7 +85,7 @@ fn save(next: Record) -> Bool {
 // Returns false if this tab was behind, since the player couldn't see which trip they'd end.
 pub fn start(chosen: Settings) -> Bool {
   forget_turn()
-  save(Record(chosen, new_seed()))
+  save(Record(chosen, new_seed(), our_words: family.newest_words()))
 }
 
 pub fn drive_again() { _ = start(@settings) }

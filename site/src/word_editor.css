@@ -21,3 +21,4 @@ li {
 }
 
 li button { width: 44px; height: 44px; }
+.pending { margin: 10px 0 0; font-weight: 600; }

@@ -3,6 +3,7 @@
 import icons { Icon }
 import ./dictionary
 import ./family
+import ./game
 import ./our_words { Refusal, most_words }
 import ./scoring { shortest_word }
 import ./seat { row_size }
@@ -34,7 +35,8 @@ pub view WordEditor() {
   <section class="our-words" aria-labelledby="our-words" tabindex="-1">
     <h3 id="our-words">"Our words"</h3>
     <p class="muted">
-      "Add up to {most_words} words that the game doesn't know, such as your names."
+      "Add up to {most_words} words that the game doesn't know, such as your names. "
+      "A change counts from the next trip."
     </p>
     <form on.submit={add()}>
       <input
@@ -61,6 +63,11 @@ pub view WordEditor() {
           </li>
         }
       </ul>
+    }
+    if game.trip.vocabulary.our_words != family.words {
+      <p class="pending">
+        "This trip keeps the words that it began with. Press New trip to use these."
+      </p>
     }
   </section>
 }

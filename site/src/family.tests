@@ -1,0 +1,206 @@
+// A family's words in play. Each trip has those that were there when it was dealt.
+
+import json
+import test_tabs { BrowserTab, css, wait }
+import ./computer { Mood }
+import ./driver {
+  add_words, drawn, letters_in, listed_words, open_game, open_quietly, pick, play, push, reach,
+  saved_game, scores, status,
+}
+import ./record { Opponent, Record, Settings }
+import ./trip { Stretch }
+
+with test_tabs
+
+const gramps_seat = "BDGHLNR AMPSBCDHL DGLMNPT"
+
+fn add_in_help(tab: BrowserTab, words: [Text]) {
+  tab.click("How to play")
+  add_words(tab, words)
+  tab.click("Got it")
+}
+
+fn remove_in_help(tab: BrowserTab, word: Str) {
+  tab.click("How to play")
+  tab.click("Remove {word}")
+  tab.click("Got it")
+}
+
+fn set_off(tab: BrowserTab) {
+  tab.click("New trip")
+  tab.click("Set off")
+}
+
+// Puts this seat and a straight road in place of those that the page dealt, and leaves the words.
+fn redeal(tab: BrowserTab, picture: Str, opponent: Opponent = :friend) {
+  [left, row, right] = picture.split(' ').list() else panic("a seat has three parts")
+  settings = Settings { opponent, destination: :pool }
+  road = List.filled(12, Stretch.straight)
+  tab.store(:local, "game", json.encode(Record {
+    ..saved_game(tab),
+    settings,
+    left,
+    row,
+    right,
+    road,
+  }))
+}
+
+fn open_with(words: [Text], picture: Str, opponent: Opponent = :friend) -> BrowserTab {
+  tab = open_game("ABC JKLMNOPQR XY")
+  add_in_help(tab, words)
+  set_off(tab)
+  redeal(tab, picture, opponent: opponent)
+  tab
+}
+
+fn scored(tab: BrowserTab) -> List<Text> { tab.texts(css(".words li")) }
+
+fn expect_help(tab: BrowserTab, count: Str, listed: [Text]) {
+  tab.click("How to play")
+  expect tab.has_text(css("dialog"), "the game knows {count} words") and listed_words(tab) == listed
+  tab.click("Got it")
+}
+
+test "with no words added, GR scores for RAMPS" {
+  tab = open_with([], gramps_seat)
+  tab.click("Hint")
+  expect status(tab) == "Psst, Tess: you can make a word of 5 letters."
+  play(tab, "GR")
+  expect scores(tab) == ["5", "0"] and scored(tab) == ["RAMPS 5"]
+}
+
+test "an added word is hinted, shown and marked, and scores once" {
+  tab = open_with(["GRAMPS"], gramps_seat)
+  tab.click("Hint")
+  expect status(tab) == "Psst, Tess: you can make a word of 6 letters."
+  wait(1s)
+  tab.click("Show it, 3 left")
+  expect tab.texts(css(".socket[aria-pressed=true]")) == ["G", "R"]
+  expect tab.texts(css(".planner .scores")).join("") == "GRAMPS"
+  push(tab)
+  expect scores(tab) == ["6", "0"] and drawn(tab) == "BDHLN GRAMPSBCD DGLMNPTHL"
+  play(tab, "D")
+  expect scored(tab) == ["GRAMPS 6", "RAMPS 5"]
+  tab.reload()
+  expect scores(tab) == ["6", "5"]
+}
+
+test "the computer reaches for an added word, in every mood" {
+  mood = Mood.all[each(0..3)]
+  tab = open_with(["GRAMPS"], "BCDHLMN CGRTMPSBD DGLANPT", opponent: :computer(mood))
+  play(tab, "B")
+  wait(5s)
+  expect scores(tab) == ["0", "6"] and scored(tab) == ["GRAMPS 6"]
+  expect drawn(tab) == "CDHLMNT BCGRAMPSB DGLNPTD"
+}
+
+test "with no words added, the same reach scores for RAMPS" {
+  tab = open_with([], "BCDHLMN CGRTMPSBD DGLANPT")
+  play(tab, "B")
+  reach(tab, "A", 5)
+  expect scores(tab) == ["0", "5"] and scored(tab) == ["RAMPS 5"]
+}
+
+test "an added word can get away" {
+  tab = open_with(["GRAMPS"], gramps_seat)
+  play(tab, "D")
+  expect scored(tab) == ["DAMPS 5"]
+  for _ in 1..12 {
+    tab.click(css(".lap.active button:first-child"))
+    push(tab)
+  }
+
+  wait(2s)
+  expect tab.texts(css(".result.left .missed"))[0].starts_with("GRAMPS (turn 1)")
+}
+
+test "only the spelling that was added counts" {
+  has_plural = each(false, true)
+  tab = open_with(
+    if has_plural { ["DOSA", "DOSAS"] } else { ["DOSA"] },
+    "BDGHLNO SASBCDHLM DGLMNPT",
+  )
+  play(tab, "DO")
+  expect letters_in(tab, "row") == "DOSASBCDH"
+  expect scored(tab).join("") == if has_plural { "DOSAS 5" } else { "" }
+}
+
+test "an added word that has scored is called out before it's pushed again" {
+  tab = open_with(["NED"], "ABC ZZZNEDZZZ XY")
+  play(tab, "A")
+  pick(tab, "X")
+  expect status(tab) == "NED has already scored on this trip."
+}
+
+test "the help counts a new trip's added words, and a removed one is unknown again" {
+  tab = open_game("ABC JKLMNOPQR XY")
+  add_in_help(tab, [" tess ", "Gramps", "NED"])
+  tab.reload()
+  expect_help(tab, "17,469", ["GRAMPS", "NED", "TESS"])
+  set_off(tab)
+  expect_help(tab, "17,472", ["GRAMPS", "NED", "TESS"])
+  remove_in_help(tab, "GRAMPS")
+  set_off(tab)
+  expect_help(tab, "17,471", ["NED", "TESS"])
+  redeal(tab, gramps_seat)
+  play(tab, "GR")
+  expect scored(tab) == ["RAMPS 5"]
+}
+
+test "Drive again has the words that were added on the last trip" {
+  tab = open_game("ABC JKLMNOPQR XY", road: [:straight], word_list: :first)
+  add_in_help(tab, ["NED"])
+  play(tab, "A")
+  wait(2s)
+  tab.click("Drive again")
+  expect_help(tab, "17,470", ["NED"])
+}
+
+test "adding a word changes nothing in the trip under way, before its first move or after" {
+  tab = open_with([], gramps_seat)
+  is_added_first = each(true, false)
+  if is_added_first { add_in_help(tab, ["GRAMPS"]) }
+  play(tab, "GR")
+  if not is_added_first { add_in_help(tab, ["GRAMPS"]) }
+  tab.reload()
+  expect scored(tab) == ["RAMPS 5"]
+  expect_help(tab, "17,469", ["GRAMPS"])
+}
+
+test "a removed word keeps its points, and counts to the end of the trip" {
+  tab = open_with(["GRAMPS"], gramps_seat)
+  is_removed_first = each(true, false)
+  if is_removed_first { remove_in_help(tab, "GRAMPS") }
+  play(tab, "GR")
+  if not is_removed_first { remove_in_help(tab, "GRAMPS") }
+  tab.reload()
+  expect scored(tab) == ["GRAMPS 6"]
+  expect_help(tab, "17,470", [])
+}
+
+test "Our words says that a change waits for a new trip, for just as long as it does" {
+  pending = "This trip keeps the words that it began with. Press New trip to use these."
+  tab = open_with(["NED"], gramps_seat)
+  tab.click("How to play")
+  expect not tab.is_visible(pending)
+  tab.click("Remove NED")
+  expect tab.is_visible(pending)
+  add_words(tab, ["NED"])
+  expect not tab.is_visible(pending)
+}
+
+test "the words outlast a game that's lost or can't be read, and the deal in its place has them" {
+  tab = open_with(["NED"], gramps_seat)
+  text: Str? = each("from a newer version", none)
+  tab.store(:local, "game", text, is_heard: false)
+  tab.reload()
+  expect_help(tab, "17,470", ["NED"])
+}
+
+test "a tab that's behind sets off with the newest words" {
+  tab = open_quietly(none)
+  tab.store(:unsent, "our_words", `{"words":["NED"]}`, is_heard: false)
+  set_off(tab)
+  expect saved_game(tab).our_words == ["NED"]
+}
