@@ -49,7 +49,10 @@ pub view WordEditor() {
         spellcheck="false"
         value={edit @typed}
       />
-      <button>"Add"</button>
+      // A double click mustn't go on to refuse the box that it has just emptied.
+      <button on.click={if event.click_count > 1 { event.prevent_default() }}>
+        "Add"
+      </button>
     </form>
     <p id="our-words-news" class="news" class.danger={@is_refused} role="status">{@news}</p>
     if not family.words.is_empty() {

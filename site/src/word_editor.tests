@@ -1,8 +1,9 @@
 // Adding and removing words in the help.
 
-import test_tabs { BrowserTab, css, wait }
+import json
+import test_tabs { BrowserTab, css, open_tab, wait }
 import ./driver { add_words, listed_words, open_game, pick, saved_game }
-import ./our_words { thirty_words }
+import ./our_words { thirty_words, words_of }
 
 with test_tabs
 
@@ -75,4 +76,63 @@ test "keys in Our words never pick a tile or play a move, even once the focused 
   tab.click("Got it")
   expect tab.texts(css(".socket[aria-pressed=true]")) == ["C"] and tab.is_enabled("Push")
   expect saved_game(tab).moves.is_empty()
+}
+
+test "a double click adds or removes just one word" {
+  tab = open_help()
+  add_words(tab, ["NED", "PAM"])
+  tab.type("Word to add", "TESS")
+  tab.double_click("Add")
+  expect news(tab) == "Added TESS."
+  tab.double_click("Remove NED")
+  expect listed_words(tab) == ["PAM", "TESS"]
+}
+
+test "two tabs share the words, and neither undoes the other's change" {
+  tab = open_help()
+  other = open_tab("/")
+  other.click("How to play")
+  tab.type("Word to add", "DOSA")
+  add_words(other, ["NED", "TESS"])
+  tab.click("Add")
+  other.click("Remove NED")
+  expect listed_words(tab) == ["DOSA", "TESS"] and listed_words(other) == ["DOSA", "TESS"]
+}
+
+test "a tab that's behind keeps the words that it hasn't heard of, and counts them" {
+  tab = open_help()
+  add_words(tab, ["NED"])
+  (unheard, typed, listed): (List<Text>, Text?, List<Text>) = each(
+    (["NED", "TESS"], "DOSA", ["DOSA", "NED", "TESS"]),
+    (["NED", "TESS"], none, ["TESS"]),
+    (thirty_words(), "DOSA", thirty_words()),
+  )
+  tab.store(:unsent, "our_words", json.encode(words_of(unheard)), is_heard: false)
+  if typed is some(word) { add_words(tab, [word]) } else { tab.click("Remove NED") }
+  expect listed_words(tab) == listed
+}
+
+test "when nothing can be saved, the page says so, and keeps a word until there's room" {
+  tab = open_help()
+  tab.set_storage_full(true)
+  add_words(tab, ["NED"])
+  expect tab.is_visible("Your changes couldn't be saved on this device.")
+  for label in ["Got it", "New trip", "Set off", "How to play"] { tab.click(label) }
+
+  expect listed_words(tab) == ["NED"] and tab.has_text(css("dialog"), "knows 17,470 words")
+  tab.set_storage_full(false)
+  add_words(tab, ["TESS"])
+  tab.reload()
+  tab.click("How to play")
+  expect listed_words(tab) == ["NED", "TESS"]
+}
+
+test "saved words that can't be read are left alone by a refusal, and set aside by a new word" {
+  tab = open_help()
+  tab.store(:unsent, "our_words", "from a newer version")
+  add_words(tab, ["MO"])
+  expect tab.stored(:unsent, "our_words") == "from a newer version"
+  add_words(tab, ["NED"])
+  expect listed_words(tab) == ["NED"]
+  expect tab.stored(:unsent, "our_words.unread") == "from a newer version"
 }
