@@ -1,7 +1,7 @@
 // Helpers that set up a game in a tab, and read back what the page draws.
 
 import json
-import test_tabs { BrowserTab, css, open_blank_tab, wait }
+import test_tabs { BoundingBox, BrowserTab, css, open_blank_tab, wait }
 import ./deal { Destination }
 import ./dictionary { WordList, newest }
 import ./record { Opponent, Record, Settings, read_record }
@@ -104,3 +104,15 @@ pub fn add_words(tab: BrowserTab, words: [Text]) {
 }
 
 pub fn listed_words(tab: BrowserTab) -> List<Text> { tab.texts(css(".our-words li")) }
+
+pub fn is_within(inner: BoundingBox, outer: BoundingBox) -> Bool {
+  inner.width > 0.0
+    and inner.x >= outer.x
+    and inner.y >= outer.y
+    and inner.x + inner.width <= outer.x + outer.width
+    and inner.y + inner.height <= outer.y + outer.height
+}
+
+pub fn window(width: Int, height: Int) -> BoundingBox {
+  BoundingBox { x: 0.0, y: 0.0, width: F64(width), height: F64(height) }
+}

@@ -3,8 +3,8 @@
 import json
 import test_tabs { BoundingBox, BrowserTab, css, wait }
 import ./driver {
-  drawn, letters_in, lines, open_game, open_quietly, open_trip, pick, push, reaches, row_place,
-  scores, socket, status,
+  drawn, is_within, letters_in, lines, open_game, open_quietly, open_trip, pick, push, reaches, row_place,
+  scores, socket, status, window,
 }
 import ./record { Record, Settings }
 import ./trip { Stretch }
@@ -26,18 +26,6 @@ const parts: List<Text> = [
   ".reach.right",
   ".commentary",
 ]
-
-fn is_within(inner: BoundingBox, outer: BoundingBox) -> Bool {
-  inner.width > 0.0
-    and inner.x >= outer.x
-    and inner.y >= outer.y
-    and inner.x + inner.width <= outer.x + outer.width
-    and inner.y + inner.height <= outer.y + outer.height
-}
-
-fn window(width: Int, height: Int) -> BoundingBox {
-  BoundingBox { x: 0.0, y: 0.0, width: F64(width), height: F64(height) }
-}
 
 fn out_of_view(tab: BrowserTab, targets: [Text], area: BoundingBox) -> List<Text> {
   targets.filter(target => not is_within(tab.bounding_box(css(target)), area))

@@ -6,7 +6,7 @@ p { margin: 4px 0 8px; font-size: 0.85rem; }
 form { display: flex; flex-direction: row; gap: 8px; margin: 0; }
 input { flex: 1; min-width: 0; min-height: 44px; font-size: max(16px, 1rem); }
 form button { min-width: 64px; min-height: 44px; }
-.news { min-height: 1lh; margin-block: 6px; }
+.news { min-height: 1lh; margin-block: 6px; scroll-margin-block: 8px; }
 
 ul { display: flex; flex-wrap: wrap; gap: 6px; margin: 0; padding: 0; list-style: none; }
 

@@ -14,6 +14,8 @@ pub view WordEditor() {
   var is_refused = false
 
   fn add() {
+    // On a phone, the box may be the last thing in view.
+    Window.scroll_into_view("our-words-news")
     word = family.add(@typed) catch refusal {
       @news = explain(refusal)
       @is_refused = true

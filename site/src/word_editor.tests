@@ -2,7 +2,7 @@
 
 import json
 import test_tabs { BrowserTab, css, open_tab, wait }
-import ./driver { add_words, listed_words, open_game, pick, saved_game }
+import ./driver { add_words, is_within, listed_words, open_game, pick, saved_game, window }
 import ./our_words { thirty_words, words_of }
 
 with test_tabs
@@ -135,4 +135,53 @@ test "saved words that can't be read are left alone by a refusal, and set aside 
   add_words(tab, ["NED"])
   expect listed_words(tab) == ["NED"]
   expect tab.stored(:unsent, "our_words.unread") == "from a newer version"
+}
+
+fn is_in_dialog(tab: BrowserTab, target: Str) -> Bool {
+  is_within(tab.bounding_box(target), tab.bounding_box(css("dialog")))
+}
+
+test "on a phone held either way, thirty long words can each be read and removed" {
+  set_time_limit(240s)
+  (width, height) = each((320, 640), (667, 375))
+  tab = open_game("ABC JKLMNOPQR XY")
+  tab.store(:unsent, "our_words", json.encode(words_of(thirty_words())))
+  tab.resize(width, height)
+  tab.tap("How to play")
+  wait(1s)
+  expect is_within(tab.bounding_box(css("dialog")), window(width, height))
+  for part in ["html", "dialog", ".our-words"] { expect not tab.overflows_horizontally(css(part)) }
+
+  for word in thirty_words() {
+    tab.focus("Remove {word}")
+    (letters, button) =
+      (tab.bounding_box(css("li span", text: word)), tab.bounding_box("Remove {word}"))
+    expect is_in_dialog(tab, css("li span", text: word)) and not letters.overlaps(button)
+    expect button.width >= 44.0 and button.height >= 44.0
+    tab.tap("Remove {word}")
+    wait(1s)
+  }
+
+  expect listed_words(tab) == []
+  tab.tap("Got it")
+  expect tab.count(css("dialog")) == 0
+}
+
+test "on a phone, a refusal comes into view with the box, and the help closes over a full list" {
+  set_time_limit(120s)
+  (width, height) = each((320, 640), (667, 375))
+  tab = open_game("ABC JKLMNOPQR XY")
+  tab.store(:unsent, "our_words", json.encode(words_of(thirty_words())))
+  tab.resize(width, height)
+  tab.tap("How to play")
+  wait(1s)
+
+  // This leaves the box at the dialog's bottom edge, as it is just above a phone's keyboard.
+  (box, dialog) = (tab.bounding_box("Word to add"), tab.bounding_box(css("dialog")))
+  tab.scroll_by(css("dialog"), 0.0, box.y + box.height + 4.0 - dialog.y - dialog.height)
+  add_words(tab, ["BHAJI"])
+  wait(1s)
+  expect is_in_dialog(tab, css(".news")) and is_in_dialog(tab, "Word to add")
+  tab.tap("Got it")
+  expect tab.count(css("dialog")) == 0
 }
