@@ -3,7 +3,7 @@
 
 import random
 import ./scoring { points }
-import ./seat { Move, row_size }
+import ./seat { Move, row_size, spell }
 import ./trip { Trip, Turn }
 
 pub table Mood | label: Str | habit: Str {
@@ -165,6 +165,27 @@ pub fn choose(trip: Trip, mood: Mood, seed: Int) -> Move {
   var candidates = best_moves(trip), rng = random.new(seed)
   rng.shuffle(edit candidates)
   candidates.max_by(move => appeal(trip, move, mood)) else panic("there's always a push")
+}
+
+// If a move would lay a new added word over the middle, then whoever's turn it is, that move, the
+// computer's and the hint's each score at least as much as the word.
+pub proof fn an_added_word_counts_for_all(
+  trip: Trip,
+  move: Move,
+  start: Int,
+  end: Int,
+  mood: Mood,
+  seed: Int,
+) {
+  require trip.allows(move) and 0 <= start <= 4 < end <= 9 and end - start >= 3
+
+  spec word = spell(trip.preview(move).seat.row[start..end])
+  claim if trip.vocabulary.our_words.has(word) and not trip.used.has(word) {
+    points(trip.preview(move).word) >= end - start
+      and points(trip.preview(choose(trip, mood, seed)).word) >= end - start
+      and best_turn(trip) is some(hinted)
+      and points(hinted.word) >= end - start
+  }
 }
 
 fn appeal(trip: Trip, move: Move, mood: Mood) -> Int {

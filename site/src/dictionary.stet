@@ -45,3 +45,8 @@ pub fn Vocabulary.has(self, text: Str) -> Bool { @list.has(text) or @our_words.h
 
 // A later list may take in a word that a family has added, and it's still just one word.
 pub fn Vocabulary.size(self) -> Int { @list.size() + @our_words.count(word => not @list.has(word)) }
+
+// A word that's neither built in nor added never counts, however like an added one it is.
+pub proof fn only_listed_words_count(known: Vocabulary, text: Text) {
+  claim if known.our_words.all(word => word != text) { known.has(text) == known.list.has(text) }
+}

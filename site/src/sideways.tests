@@ -3,8 +3,8 @@
 import json
 import test_tabs { BoundingBox, BrowserTab, css, wait }
 import ./driver {
-  drawn, is_within, letters_in, lines, open_game, open_quietly, open_trip, pick, push, reaches, row_place,
-  scores, socket, status, window,
+  drawn, is_within, letters_in, lines, open_game, open_quietly, open_trip, pick, push, reaches,
+  row_place, scores, socket, status, window,
 }
 import ./record { Record, Settings }
 import ./trip { Stretch }
