@@ -31,7 +31,7 @@ These three are from [the brief](SPEC.md):
 2. Only the longest new word covering the middle scores, once per trip.
 3. The computer never overlooks a word that it can make on its current turn.
 
-A word there means one in the trip's own list. The owner has added these:
+A word there means one in the trip's own list, which includes its added words. The owner has added these:
 
 4. A change to the word list never changes the words, scores or winner of a trip that has begun.
 5. Nobody reaches over twice in the same six turns, or at all in a trip that began without reaches.
@@ -123,12 +123,13 @@ Where the brief is silent, the page decides:
 
 The lists are in site/src/words. Saved games are scored from them, so never edit one that has been
 released. Add a case to `WordList` in `dictionary.stet`, make it `newest`, give it its counts and
-checksum in `dictionary.tests`, and run `stet accept`.
+checksum in `dictionary.tests`, and run `stet accept`. If it takes in a word that a family has added,
+that stays in Our words, and is counted once.
 
 ## What's proved
 
 The rules are in files of site/src that have no vars or views. These claims about them hold for
-every seat, road, seed and word list.
+every seat, road, seed and word list, with any added words.
 
 **Tiles** (`seat.stet`)
 
@@ -170,18 +171,31 @@ every seat, road, seed and word list.
   already paid for. It's refused just when they've had three, and never costs the other sibling.
   That the page counts each one is only tested.
 
+**Our words** (`our_words.stet`, `dictionary.stet`, `computer.stet`)
+
+- Our words has 30 words at most, in alphabetical order, with none twice. Each has 3 to 9 of the
+  tiles' letters.
+- A word is accepted just when it has such letters, is neither in the newest list nor added already,
+  and there's room. A refusal changes nothing. Trimming the text, putting it in capitals, and which
+  trouble a refusal names, are only tested.
+- Adding or removing a word changes no other word. Keeping them in the browser is only tested.
+- If a move would lay one of the trip's added words over the middle, and it's new, then that move,
+  the computer's and the hint's each score at least its length, whoever's turn it is. Adding a word
+  makes no other spelling count.
+
 **New and saved games** (`deal.stet`, `record.stet`)
 
-- A new game has the chosen settings, the newest list, reaches, seven tiles in each lap, and 12, 18
-  or 30 turns to match its destination. Each sibling gets one bend in every six turns, and the first
-  two turns are straight.
-- No word of that list lies on its middle, and the first push can make one. The dealer checks that
-  on every deal, and deals again if it has to. That it ever finds such a deal is only tested.
-- A saved game replays to a trip with just its own letters, road, list and moves, and with reaches
-  only if it says so, or is refused. So one with a reach that wasn't allowed is refused. A game that
-  was played by the rules is never refused, and comes back the same, through its JSON too. That a
-  list's words never change, that a game which names no list gets the first, and that one which
-  doesn't mention reaches has none, are only tested.
+- A new game has the chosen settings, the newest list, the added words that it's given, reaches,
+  seven tiles in each lap, and 12, 18 or 30 turns to match its destination. Each sibling gets one
+  bend in every six turns, and the first two turns are straight. That the page gives it Our words is
+  only tested.
+- No word, built in or added, lies on its middle, and the first push can make one. The dealer checks
+  that on every deal, and deals again if it has to. That it ever finds such a deal is only tested.
+- A saved game replays to a trip with just its own letters, road, list, added words and moves, and
+  with reaches only if it says so, or is refused. So one with a reach that wasn't allowed is
+  refused. A game that was played by the rules is never refused, and comes back the same, through
+  its JSON too. That a list's words never change, that a game which names no list gets the first,
+  and that one which doesn't mention reaches or added words has none, are only tested.
 
 **What the page is given to draw** (`outlook.stet`, `spots.stet`)
 
@@ -193,18 +207,25 @@ every seat, road, seed and word list.
 
 - They take for granted that each call returns, so they don't rule out a panic or an endless loop.
   The claim that a played game is never refused takes the same for granted of a trip's own claims.
-- They take the word lists, and looking a word up in one, as given.
-- None covers `game.stet`, which joins the rules to the page and its storage, or any view or style.
-  The compiler does check that only its `save` and the Sound button write to storage.
+- They take the built-in lists, and looking a word up in one, as given.
+- None covers `game.stet` or `family.stet`, which join the rules to the page and its storage, or any
+  view or style. The compiler does check that only the game's `save`, adding or removing a word, and
+  the Sound button write to storage.
 
 ## What's checked as it runs
 
 A saved game is replayed when it's read, and one with an impossible seat or move, or an unknown
 list, gives way to a new deal. That deal isn't saved until someone plays. Nothing checks that a game
-which was edited by hand has a fair deal, a fair road or a true count of **Show it**.
+which was edited by hand has a fair deal, a fair road, a true count of **Show it**, or added words
+that Our words would accept.
 
 A move, a **Show it** or a new trip is dropped if another tab has changed the game since this one
 last heard. A browser that's killed can still lose its last minute of turns.
+
+A word is added to, or removed from, the newest saved words, so a tab that's behind undoes nothing.
+A browser has no lock on them, so of two tabs' changes within a few milliseconds, one can be lost.
+If storage is full, the page says so, and a new word is saved with the next change that fits. Saved
+words that can't be read count as none, and are set aside when a word is added.
 
 A tab that's still running the page from before lists had names knows only the first list. If a
 newer trip is played in that tab without reloading it, the trip goes over to the first list.
@@ -213,6 +234,9 @@ A tab that's still running a page from before reaches knows nothing of them. If 
 played in that tab before anyone has reached, the trip loses its reaches. Once someone has, that tab
 can't read the trip, and playing there replaces it. Reloading the tab first avoids both.
 
+A tab that's still running a page from before Our words leaves them alone, but knows none of them.
+If a newer trip is played in that tab, the trip loses its added words and is scored without them.
+
 ## What's only tested
 
 - Each word list: its letters, its count at each length, a checksum, and that each word is found.
@@ -220,6 +244,10 @@ can't read the trip, and playing there replaces it. Reloading the tab first avoi
   list has been checked against a dictionary.
 - That games saved before lists had names keep their words, scores and winner, and that each part of
   the page goes by the trip's list.
+- That each part of the page goes by the trip's added words, and that a change to Our words leaves
+  the trip under way alone.
+- Adding, removing and each refusal's words, and that keys there never pick or play. That the words
+  outlast a reload, a new trip, a lost game, and a tab that's behind.
 - What each mood prefers, that it counts your reach, and that the mood chosen in the dialog is the
   one that plays.
 - Which letters are dealt, that reaches haven't changed the deal of four seeds, and that the bends
@@ -239,6 +267,8 @@ can't read the trip, and playing there replaces it. Reloading the tab first avoi
 - That a turn fits five sizes of phone held sideways, with nothing overlapping, however the tiles
   are shared. At 667 by 375 and up, a lap's buttons are at least 44 pixels square.
 - That each stage of a reach fits six sizes of window, from 320 by 640 to 1280 by 800.
+- That thirty words of nine letters can be read and removed at 320 by 640 and 667 by 375, with
+  buttons 44 pixels square, and that a refusal comes into view.
 - That the Sound button silences the notes.
 
 The page has been tried only in Chromium. The sounds run without an error, but nobody has listened
@@ -250,6 +280,9 @@ The page uses Stet's look, icons, dialog, tooltips and shortcuts. It leaves thes
 
 - **toasts**, since the news of each turn belongs in the line on the seat, where the player is
   looking.
+- **combobox's MultiSelect**, for Our words, since it takes a word at a comma or on leaving the box,
+  and Backspace in the empty box removes one. Here only **Add** or Enter adds a word, a refused one
+  stays in the box, and only its own button removes one.
 - **extra/sortable**, since tiles are picked and not put in order, and have to glide between a lap
   and the row.
 - **The shortcuts' sheet and palette**, since a command for each letter would swamp them.
