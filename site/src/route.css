@@ -94,7 +94,7 @@
   .strip { padding-top: 13px; }
   .little-car { top: 0; width: 26px; }
 
-  .sign { top: calc(0.08 * var(--u)); padding-block: calc(0.07 * var(--u)); }
+  .sign { top: calc(0.08 * var(--u)); width: max-content; padding-block: calc(0.07 * var(--u)); }
   .sign p > * { display: inline; }
   .diamond { width: calc(0.46 * var(--u)); height: calc(0.46 * var(--u)); border: 0; font-size: calc(0.3 * var(--u)); }
 }
