@@ -31,7 +31,8 @@ These three are from [the brief](SPEC.md):
 2. Only the longest new word covering the middle scores, once per trip.
 3. The computer never overlooks a word that it can make on its current turn.
 
-A word there means one in the trip's own list, which includes its added words. The owner has added these:
+A word there means one in the trip's own list, which includes its added words. The owner has added
+these:
 
 4. A change to the word list never changes the words, scores or winner of a trip that has begun.
 5. Nobody reaches over twice in the same six turns, or at all in a trip that began without reaches.
@@ -123,8 +124,8 @@ Where the brief is silent, the page decides:
 
 The lists are in site/src/words. Saved games are scored from them, so never edit one that has been
 released. Add a case to `WordList` in `dictionary.stet`, make it `newest`, give it its counts and
-checksum in `dictionary.tests`, and run `stet accept`. If it takes in a word that a family has added,
-that stays in Our words, and is counted once.
+checksum in `dictionary.tests`, and run `stet accept`. If it takes in a word that a family has
+added, that stays in Our words, and is counted once.
 
 ## What's proved
 
