@@ -129,8 +129,8 @@ added, that stays in Our words, and is counted once.
 
 ## What's proved
 
-The rules are in files of site/src that have no vars or views. These claims about them hold for
-every seat, road, seed and word list, with any added words.
+These hold for every seat, road and word list, with any added words. They're about the rules, in the
+files of site/src that are named here. That the page follows those rules is only tested.
 
 **Tiles** (`seat.stet`)
 
@@ -148,11 +148,12 @@ every seat, road, seed and word list, with any added words.
 
 - A trip starts from the seat, road and list that it was given, with no score. Tess goes first, the
   siblings take turns until the road ends, and the seat changes only by their moves and its bends.
-  No turn changes its list, or whether it has reaches.
+- No turn changes a trip's list, or whether it has reaches. The rest of rule 4 is only tested: that
+  a change to Our words, or a newer built-in list, leaves a trip that has begun alone.
 - The sibling whose turn it is always has a tile to push.
 - Nobody reaches over twice in the same six turns, or at all in a trip without reaches. In a trip
   with them, a sibling who hasn't yet reached in these six turns may.
-- The turn that's named for the next reach is the first of the next six, if the trip gets that far.
+- The next reach is said to come on turn 7, 13, 19 or 25, whichever is next, if the trip gets there.
 - A word that scores is in the trip's list, has three letters or more, covers the middle and is new.
   No longer word qualifies, nor an equally long one further left, and a turn scores nothing only if
   no word does.
@@ -162,15 +163,13 @@ every seat, road, seed and word list, with any added words.
 
 **The computer and hints** (`computer.stet`, `record.stet`)
 
-- In every mood, the computer's move is an allowed one, and no allowed push or reach would score
-  more by the trip's list, with the turn's bend counted. If it's a reach, no push would score as
-  much. The same goes for the move that a hint is about.
-- No push would score more than the one that a hint compares a reach with.
-- Of the moves that those rules leave, it takes one that its mood rates highest. The ratings
-  themselves are only tested.
-- On any turn, counting a **Show it** uses up one of that sibling's three, unless the turn is
-  already paid for. It's refused just when they've had three, and never costs the other sibling.
-  That the page counts each one is only tested.
+- In every mood, the computer makes an allowed move that scores as much as any could, with the
+  turn's bend counted. It reaches only if that scores more than every push.
+- Among such moves, it takes one that its mood rates highest. The ratings are only tested.
+- A hint's move also scores as much as any could, and is a reach only if that beats every push. The
+  push that it's compared with is the best one.
+- **Show it** uses up one of that sibling's three, and never one of the other's. A fourth is
+  refused, but showing the same turn's word again is free.
 
 **Our words** (`our_words.stet`, `dictionary.stet`, `computer.stet`)
 
@@ -179,39 +178,42 @@ every seat, road, seed and word list, with any added words.
 - A word is accepted just when it has such letters, is neither in the newest list nor added already,
   and there's room. A refusal changes nothing. Trimming the text, putting it in capitals, and which
   trouble a refusal names, are only tested.
-- Adding or removing a word changes no other word. Keeping them in the browser is only tested.
-- If a move would lay one of the trip's added words over the middle, and it's new, then that move,
-  the computer's and the hint's each score at least its length, whoever's turn it is. Adding a word
-  makes no other spelling count.
+- Adding or removing a word changes no other word. The rest of rule 8, that the browser keeps them,
+  is only tested.
+- A trip's added words count for both siblings. A move that leaves a new one over the middle, after
+  any bend, scores at least its length. Neither the computer nor a hint settles for less.
+- Adding a word makes no other spelling count.
 
 **New and saved games** (`deal.stet`, `record.stet`)
 
 - A new game has the chosen settings, the newest list, the added words that it's given, reaches,
   seven tiles in each lap, and 12, 18 or 30 turns to match its destination. Each sibling gets one
-  bend in every six turns, and the first two turns are straight. That the page gives it Our words is
-  only tested.
+  bend in every six turns, and the first two turns are straight.
 - No word, built in or added, lies on its middle, and the first push can make one. The dealer checks
   that on every deal, and deals again if it has to. That it ever finds such a deal is only tested.
-- A saved game replays to a trip with just its own letters, road, list, added words and moves, and
-  with reaches only if it says so, or is refused. So one with a reach that wasn't allowed is
-  refused. A game that was played by the rules is never refused, and comes back the same, through
-  its JSON too. That a list's words never change, that a game which names no list gets the first,
-  and that one which doesn't mention reaches or added words has none, are only tested.
+- A game that was played by the rules can always be read back from the text that it's saved as. It
+  has the same tiles, road, list, added words, reaches and moves, and so the same scores.
+- A saved game with a move that wasn't allowed, such as a second reach in six turns, is refused.
+- Reading an older page's game is only tested: it gets the first list if it names none, and has no
+  reaches or added words if it doesn't mention them.
 
 **What the page is given to draw** (`outlook.stet`, `spots.stet`)
 
-- The line above the row for the picked tiles has just the row and the word that their push or
-  reach would give. A line with blanks promises no word.
-- Every tile has one spot at every beat of a turn. At rest, that's its place in its lap or the row.
+- Once tiles are picked, their line above the row has just the letters and the word that the move
+  would give. A line with blanks promises no word.
+- No tile vanishes or is doubled while a turn plays out. At rest, each is at its place in its lap or
+  the row.
 
 ### Where the proofs stop
 
-- They take for granted that each call returns, so they don't rule out a panic or an endless loop.
-  The claim that a played game is never refused takes the same for granted of a trip's own claims.
+- They don't rule out a panic or an endless loop.
 - They take the built-in lists, and looking a word up in one, as given.
-- None covers `game.stet` or `family.stet`, which join the rules to the page and its storage, or any
-  view or style. The compiler does check that only the game's `save`, adding or removing a word, and
-  the Sound button write to storage.
+- They don't cover the page. So it's only tested that a tap or a key makes the move that was meant,
+  that each **Show it** is counted, that a new trip is given Our words, and that anything is saved.
+  The compiler does check that only saving the game, adding or removing a word, and the Sound button
+  write to storage.
+- They don't cover what the page draws or says. That includes the lengths in a hint's sentence, the
+  winner's name and the words that got away.
 
 ## What's checked as it runs
 
