@@ -1,5 +1,5 @@
-import test_tabs { BrowserTab, css, wait }
-import ./driver { open_game, open_trip, pick, play, push, saved_game }
+import test_tabs { BrowserTab, becomes_true, css, wait }
+import ./driver { open_game, open_trip, pick, play, push, saved_game, scores }
 import ./record { Settings }
 
 with test_tabs
@@ -100,4 +100,60 @@ test "a word that got away is marked if it needed a reach" {
 
   wait(2s)
   expect tab.texts(css(".left .missed"))[0].starts_with("CLING (turn 1, by a reach)")
+}
+
+// Each sibling pushes their oldest tile for twelve turns. This returns as Push is tapped for the
+// last time.
+fn drive_to_the_end(width: Int, height: Int) -> BrowserTab {
+  tab = open_trip("BDGHLNR AMPSBCDHL DGLMNPT")
+  tab.resize(width, height)
+  for turn in 1..=12 {
+    tab.click(css(".lap.active button:first-child"))
+    if turn < 12 { push(tab) }
+  }
+
+  tab.tap("Push")
+  tab
+}
+
+fn headings(tab: BrowserTab) -> List<Text> { tab.texts(css("dialog h2")) }
+
+test "a second tap where Push was opens the result, and Result opens it as often as is wanted" {
+  set_time_limit(120s)
+  tab = drive_to_the_end(390, 844)
+  where_push_was = tab.bounding_box("Push")
+  wait(1s)
+  expect tab.bounding_box(css(".push")) == where_push_was and headings(tab) == []
+  tab.tap(css(".push"))
+  expect headings(tab) == ["Tess wins, 14 to 0."]
+  for is_reloaded in [false, false, true] {
+    wait(600ms)
+    tab.tap("See the seat")
+    always(() => headings(tab) == [], () => wait(2s))
+    if is_reloaded { tab.reload() }
+    tab.tap("Result")
+    expect headings(tab) == ["Tess wins, 14 to 0."]
+  }
+}
+
+test "on a small phone, Drive again does nothing until the result has been open for a second" {
+  set_time_limit(120s)
+  tab = drive_to_the_end(320, 640)
+  expect becomes_true(3s, () => headings(tab) == ["Tess wins, 14 to 0."])
+  wait(700ms)
+  tab.tap("Drive again")
+  expect headings(tab) == ["Tess wins, 14 to 0."] and saved_game(tab).moves.size == 12
+  wait(1300ms)
+  tab.tap("Drive again")
+  expect headings(tab) == [] and tab.is_visible("Turn 1 of 12")
+}
+
+test "held sideways, a tap on See the seat and one on the button behind it leave the trip alone" {
+  set_time_limit(120s)
+  tab = drive_to_the_end(667, 375)
+  wait(4s)
+  tab.tap("See the seat")
+  wait(600ms)
+  tab.tap(css(".push"))
+  expect scores(tab) == ["14", "0"] and headings(tab) == ["Tess wins, 14 to 0."]
 }
