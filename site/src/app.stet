@@ -16,6 +16,9 @@ with Speaker = BrowserSpeaker {}
 // Nothing goes around the check for a change from another tab.
 claim never uses Storage.set except [game.save, family.add, family.remove, sound.toggle_mute]
 
+// A trip is replaced only from the result's Drive again, or New trip's Set off.
+claim never uses game.start except [Arrival, NewTripDialog]
+
 type Popup = help | new_trip
 
 var popup: Popup? = none

@@ -157,3 +157,32 @@ test "held sideways, a tap on See the seat and one on the button behind it leave
   tab.tap(css(".push"))
   expect scores(tab) == ["14", "0"] and headings(tab) == ["Tess wins, 14 to 0."]
 }
+
+type Slip = button(u8) | enter | escape | linger | reload
+
+// Nobody has had time to choose Drive again if it wasn't there a second ago.
+test "whatever else is pressed, and whenever, a finished trip stays" (slips: [Slip; 10]) {
+  set_time_limit(120s)
+  tab = open_game("ABC JKLDOGMNP XY", road: [:straight])
+  pick(tab, "A")
+  tab.click("Push")
+  wait(900ms)
+  finished = saved_game(tab)
+  var steps_in_view = 0
+  for slip in slips {
+    steps_in_view = if tab.is_visible("Drive again") { steps_in_view + 1 } else { 0 }
+    scope = if headings(tab).is_empty() { ".controls" } else { "dialog" }
+    buttons = tab.texts(css("{scope} button:enabled"))
+      .filter(label => label != "Drive again" or steps_in_view == 1)
+    match slip {
+      :button(choice) => tab.click(buttons[Int(choice) % buttons.size])
+      :enter => if scope == ".controls" { tab.press("enter") }
+      :escape => tab.press("escape")
+      :linger => wait(150ms)
+      :reload => tab.reload()
+    }
+
+    wait(600ms)
+    expect saved_game(tab) == finished
+  }
+}
