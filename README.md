@@ -39,6 +39,7 @@ these:
 6. A tile that a reach knocks out goes to the other sibling, and rule 3 covers reaches too.
 7. Wherever an added word counts, it counts alike for both siblings, the computer and the hints.
 8. An added word stays in Our words until someone removes it, and a refusal changes nothing.
+9. A finished trip stays until someone chooses **Drive again** or **Set off**.
 
 Where the brief is silent, the page decides:
 
@@ -62,6 +63,9 @@ Where the brief is silent, the page decides:
   ahead. Sweet and sly count your reach, if you'll have one.
 - Each sibling has **Show it** three times a trip. Showing the same turn's word again costs nothing,
   and a double click on **Hint** is just a hint.
+- The result opens by itself a moment after the last move. **Result** takes the place of **Push**,
+  and opens it at any time. **Drive again** does nothing in the first second after each opening,
+  since on a small phone it appears where **Push** was.
 - A saved game that was edited by hand only has to be playable.
 - The computer moves only in a tab that can be seen.
 - A phone held sideways shows a whole turn with no scrolling: the row, the lines above it, both
@@ -211,7 +215,7 @@ files of site/src that are named here. That the page follows those rules is only
 - They don't cover the page. So it's only tested that a tap or a key makes the move that was meant,
   that each **Show it** is counted, that a new trip is given Our words, and that anything is saved.
   The compiler does check that only saving the game, adding or removing a word, and the Sound button
-  write to storage.
+  write to storage, and that only the result and **New trip** can start another trip.
 - They don't cover what the page draws or says. That includes the lengths in a hint's sentence, the
   winner's name and the words that got away.
 
@@ -264,6 +268,7 @@ If a newer trip is played in that tab, the trip loses its added words and is sco
   of the rules.
 - Saving from the first deal on, reloading, full storage, and tabs that play at once, are hidden or
   have fallen behind.
+- That stray taps and keys leave a finished trip alone, and that **Drive again** waits its second.
 - Playing by the keyboard, and that Tab reaches every tooltip.
 - The layout, at four widths from 320 to 1280 pixels. In a short window, picking never scrolls the
   page, and each dialog opens at its top.

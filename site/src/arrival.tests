@@ -1,3 +1,4 @@
+import random
 import test_tabs { BrowserTab, becomes_true, css, wait }
 import ./driver { open_game, open_trip, pick, play, push, saved_game, scores }
 import ./record { Settings }
@@ -28,15 +29,15 @@ test "level scores are a tie" {
   expect tab.count(css(".winner")) == 0
 }
 
-test "another trip can start from the result, or from the seat behind it" {
+test "another trip can start from the result, even after a look at the seat behind it" {
   tab = finish("ABC JKLMNOPQR XY", "A", "X")
   if each(false, true) {
     tab.click("See the seat")
-    tab.click("Again")
-  } else {
-    tab.click("Drive again")
+    tab.click("Result")
+    wait(1s)
   }
 
+  tab.click("Drive again")
   expect tab.is_visible("Turn 1 of 18") and tab.count(css("dialog")) == 0
 }
 
@@ -52,11 +53,11 @@ test "another trip has the same opponent and destination" {
   expect tab.is_visible("Are we there yet? Yes! We're at the pool.")
   if each(false, true) {
     tab.click("See the seat")
-    tab.click("Again")
-  } else {
-    tab.click("Drive again")
+    tab.click("Result")
+    wait(1s)
   }
 
+  tab.click("Drive again")
   expect saved_game(tab).moves.is_empty()
   expect saved_game(tab).settings == Settings { opponent: :computer(:sly), destination: :pool }
 }
@@ -136,6 +137,27 @@ test "a second tap where Push was opens the result, and Result opens it as often
   }
 }
 
+test "the result opens by itself at the end of each trip, unless it has been seen already" {
+  tab = open_game("ABC JKLMNOPQR XY", road: [:straight], destination: :pool)
+  pick(tab, "A")
+  tab.click("Push")
+  wait(900ms)
+  tab.click("Result")
+  tab.press("escape")
+  always(() => headings(tab) == [], () => wait(5s))
+
+  tab.click("New trip")
+  tab.click("Set off")
+  for _ in 0..12 {
+    tab.click(css(".lap.active button:first-child"))
+    push(tab)
+  }
+
+  expect headings(tab) == []
+  wait(2s)
+  expect headings(tab).size == 1
+}
+
 test "on a small phone, Drive again does nothing until the result has been open for a second" {
   set_time_limit(120s)
   tab = drive_to_the_end(320, 640)
@@ -158,24 +180,24 @@ test "held sideways, a tap on See the seat and one on the button behind it leave
   expect scores(tab) == ["14", "0"] and headings(tab) == ["Tess wins, 14 to 0."]
 }
 
-type Slip = button(u8) | enter | escape | linger | reload
+type Slip = button | enter | escape | linger | reload
 
 // Nobody has had time to choose Drive again if it wasn't there a second ago.
-test "whatever else is pressed, and whenever, a finished trip stays" (slips: [Slip; 10]) {
+test "whatever else is pressed, and whenever, a finished trip stays" {
   set_time_limit(120s)
   tab = open_game("ABC JKLDOGMNP XY", road: [:straight])
   pick(tab, "A")
   tab.click("Push")
   wait(900ms)
   finished = saved_game(tab)
-  var steps_in_view = 0
-  for slip in slips {
+  var rng = random.new(each(0..6)), steps_in_view = 0
+  for _ in 0..40 {
     steps_in_view = if tab.is_visible("Drive again") { steps_in_view + 1 } else { 0 }
     scope = if headings(tab).is_empty() { ".controls" } else { "dialog" }
     buttons = tab.texts(css("{scope} button:enabled"))
       .filter(label => label != "Drive again" or steps_in_view == 1)
-    match slip {
-      :button(choice) => tab.click(buttons[Int(choice) % buttons.size])
+    match Slip.all[rng.below(Slip.all.size)] {
+      :button => tab.click(buttons[rng.below(buttons.size)])
       :enter => if scope == ".controls" { tab.press("enter") }
       :escape => tab.press("escape")
       :linger => wait(150ms)

@@ -1,6 +1,7 @@
 // The trays on the siblings' laps, and the buttons between them.
 
 import icons { Icon }
+import ./arrival
 import ./commentary { name }
 import ./game
 import ./keyboard
@@ -41,7 +42,7 @@ pub fn ready_to_push(event: PointerEvent) {
 pub view Controls() {
   <div class="controls {game.trip.side().name}">
     if game.trip.is_over() {
-      <button class="plain push scoring" on.click={game.drive_again()}>"Again"</button>
+      <button class="plain push scoring" on.click={arrival.open_result()}>"Result"</button>
     } else {
       <TurnButtons/>
       <HintButton/>

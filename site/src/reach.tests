@@ -273,8 +273,12 @@ test "a trip that began before reaches has none to its end, and the next trip ha
   wait(2s)
   expect saved_game(tab).moves.size == 12 and not saved_game(tab).moves.any(move => move.is_reach())
   expect not tab.has_text(css("dialog"), "by a reach")
-  for label in each("Drive again", "See the seat,Again", "See the seat,New trip,Set off")
-      .split(',') {
+  for label in each(
+    "Drive again",
+    "See the seat,Result,Drive again",
+    "See the seat,New trip,Set off",
+  ).split(',') {
+    wait(1s)
     tab.click(label)
   }
 

@@ -123,8 +123,12 @@ test "the trip after an old one has the newest list, however it's begun" {
     pushes: `{"one":0},{"one":0},{"one":0},{"one":0}`,
   )
   wait(2s)
-  for label in each("Drive again", "See the seat,Again", "See the seat,New trip,Set off")
-      .split(',') {
+  for label in each(
+    "Drive again",
+    "See the seat,Result,Drive again",
+    "See the seat,New trip,Set off",
+  ).split(',') {
+    wait(1s)
     tab.click(label)
   }
 
