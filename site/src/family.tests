@@ -13,6 +13,7 @@ import ./trip { Stretch }
 with test_tabs
 
 const gramps_seat = "BDGHLNR AMPSBCDHL DGLMNPT"
+const couldnt_save = "Your changes couldn't be saved on this device."
 
 fn add_in_help(tab: BrowserTab, words: [Text]) {
   tab.click("How to play")
@@ -24,6 +25,13 @@ fn remove_in_help(tab: BrowserTab, word: Str) {
   tab.click("How to play")
   tab.click("Remove {word}")
   tab.click("Got it")
+}
+
+fn words_in_help(tab: BrowserTab) -> List<Text> {
+  tab.click("How to play")
+  listed = listed_words(tab)
+  tab.click("Got it")
+  listed
 }
 
 fn set_off(tab: BrowserTab) {
@@ -203,4 +211,28 @@ test "a tab that's behind sets off with the newest words" {
   tab.store(:unsent, "our_words", `{"words":["NED"]}`, is_heard: false)
   set_off(tab)
   expect saved_game(tab).our_words == ["NED"]
+}
+
+test "a word that was added while storage was full is saved with the next move or new trip" {
+  tab = open_with([], gramps_seat)
+  tab.set_storage_full(true)
+  add_in_help(tab, ["GRANDMAMA"])
+  expect tab.is_visible(couldnt_save)
+  tab.set_storage_full(false)
+  is_move = each(true, false)
+  if is_move { play(tab, "GR") } else { set_off(tab) }
+  expect not tab.is_visible(couldnt_save)
+  tab.reload()
+  expect scores(tab) == [if is_move { "5" } else { "0" }, "0"]
+  expect words_in_help(tab) == ["GRANDMAMA"]
+}
+
+test "a word that was removed while storage was full stays out once a move is saved" {
+  tab = open_with(["NED", "TESS"], gramps_seat)
+  tab.set_storage_full(true)
+  remove_in_help(tab, "NED")
+  tab.set_storage_full(false)
+  play(tab, "GR")
+  tab.reload()
+  expect words_in_help(tab) == ["TESS"]
 }
