@@ -1,12 +1,14 @@
 // A family's words in play. Each trip has those that were there when it was dealt.
 
 import json
-import test_tabs { BrowserTab, css, wait }
+import random
+import test_tabs { BrowserTab, css, open_tab, wait }
 import ./computer { Mood }
 import ./driver {
   add_words, drawn, letters_in, listed_words, open_game, open_quietly, pick, play, push, reach,
   saved_game, scores, status,
 }
+import ./our_words { OurWords }
 import ./record { Opponent, Record, Settings }
 import ./trip { Stretch }
 
@@ -32,6 +34,10 @@ fn words_in_help(tab: BrowserTab) -> List<Text> {
   listed = listed_words(tab)
   tab.click("Got it")
   listed
+}
+
+fn saved_words(tab: BrowserTab) -> List<Text> {
+  json.try_decode<OurWords>(tab.stored(:unsent, "our_words") else "")?.words else []
 }
 
 fn set_off(tab: BrowserTab) {
@@ -235,4 +241,44 @@ test "a word that was removed while storage was full stays out once a move is sa
   play(tab, "GR")
   tab.reload()
   expect words_in_help(tab) == ["TESS"]
+}
+
+type Deed = change_word | move | set_off | fill_or_clear_storage
+
+// Each tab has words of its own, since one can't see what the other couldn't save.
+test "whenever either tab saves the game, every change to Our words so far is saved too" {
+  set_time_limit(120s)
+  tabs = [open_game(gramps_seat, road: List.filled(30, Stretch.straight)), open_tab("/")]
+  names = [["DOSA", "NED"], ["GRAMPS", "TESS"]]
+  var rng = random.new(each(0..10)), wanted = Set<Text>(), is_full = false
+  for _ in 0..16 {
+    which = rng.below(2)
+    tab = tabs[which]
+    game_before = tab.stored(:local, "game")
+    match Deed.all[[0, 0, 0, 1, 1, 2, 3, 3][rng.below(8)]] {
+      :change_word => {
+        word = names[which][rng.below(2)]
+        if wanted.has(word) {
+          remove_in_help(tab, word)
+          _ = wanted.swap_remove(word)
+        } else {
+          add_in_help(tab, [word])
+          wanted.add(word)
+        }
+      }
+      :move => {
+        tab.click(css(".lap.active button:first-child"))
+        push(tab)
+      }
+      :set_off => set_off(tab)
+      :fill_or_clear_storage => {
+        is_full = not is_full
+        for each in tabs { each.set_storage_full(is_full) }
+      }
+    }
+
+    if tab.stored(:local, "game") != game_before {
+      expect saved_words(tab) == wanted.keys().sorted()
+    }
+  }
 }
