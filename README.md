@@ -38,7 +38,8 @@ these:
 5. Nobody reaches over twice in the same six turns, or at all in a trip that began without reaches.
 6. A tile that a reach knocks out goes to the other sibling, and rule 3 covers reaches too.
 7. Wherever an added word counts, it counts alike for both siblings, the computer and the hints.
-8. An added word stays in Our words until someone removes it, and a refusal changes nothing.
+8. An added word stays in Our words until someone removes it, and a removed one stays out. A refusal
+   changes nothing.
 9. A finished trip stays until someone chooses **Drive again** or **Set off**.
 
 Where the brief is silent, the page decides:
@@ -123,6 +124,9 @@ Where the brief is silent, the page decides:
   words says so while the two differ.
 - The words are kept in this browser, apart from the game. So they outlast a reload, a new trip, and
   a saved game that can't be read.
+- If storage is full, the page says so, and the change waits in that tab. It's saved, if it fits,
+  whenever a move, a new trip or another change is saved in any tab. It goes on top of what other
+  tabs have changed meanwhile, and waits on if together they'd make more than 30 words.
 
 ## Changing the words
 
@@ -184,6 +188,9 @@ files of site/src that are named here. That the page follows those rules is only
   trouble a refusal names, are only tested.
 - Adding or removing a word changes no other word. The rest of rule 8, that the browser keeps them,
   is only tested.
+- When changes that couldn't be saved are laid over another tab's words, each changed word is in or
+  out as it was left, and every other is as that tab has it. That they're held back only if there
+  would be more than 30 is only tested.
 - A trip's added words count for both siblings. A move that leaves a new one over the middle, after
   any bend, scores at least its length. Neither the computer nor a hint settles for less.
 - Adding a word makes no other spelling count.
@@ -214,8 +221,8 @@ files of site/src that are named here. That the page follows those rules is only
 - They take the built-in lists, and looking a word up in one, as given.
 - They don't cover the page. So it's only tested that a tap or a key makes the move that was meant,
   that each **Show it** is counted, that a new trip is given Our words, and that anything is saved.
-  The compiler does check that only saving the game, adding or removing a word, and the Sound button
-  write to storage, and that only the result and **New trip** can start another trip.
+  The compiler does check that only saving the game, saving Our words and the Sound button write to
+  storage, and that only the result and **New trip** can start another trip.
 - They don't cover what the page draws or says. That includes the lengths in a hint's sentence, the
   winner's name and the words that got away.
 
@@ -231,8 +238,7 @@ last heard. A browser that's killed can still lose its last minute of turns.
 
 A word is added to, or removed from, the newest saved words, so a tab that's behind undoes nothing.
 A browser has no lock on them, so of two tabs' changes within a few milliseconds, one can be lost.
-If storage is full, the page says so, and a new word is saved with the next change that fits. Saved
-words that can't be read count as none, and are set aside when a word is added.
+Saved words that can't be read count as none, and are set aside when a word is added.
 
 A tab that's still running the page from before lists had names knows only the first list. If a
 newer trip is played in that tab without reloading it, the trip goes over to the first list.
@@ -254,7 +260,8 @@ If a newer trip is played in that tab, the trip loses its added words and is sco
 - That each part of the page goes by the trip's added words, and that a change to Our words leaves
   the trip under way alone.
 - Adding, removing and each refusal's words, and that keys there never pick or play. That the words
-  outlast a reload, a new trip, a lost game, and a tab that's behind.
+  outlast a reload, a new trip, a lost game, and a tab that's behind. That a change made while
+  storage is full is saved with the next move or trip, in either of two tabs.
 - What each mood prefers, that it counts your reach, and that the mood chosen in the dialog is the
   one that plays.
 - Which letters are dealt, that reaches haven't changed the deal of four seeds, and that the bends

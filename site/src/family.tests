@@ -8,7 +8,7 @@ import ./driver {
   add_words, drawn, letters_in, listed_words, open_game, open_quietly, pick, play, push, reach,
   saved_game, scores, status,
 }
-import ./our_words { OurWords }
+import ./our_words { OurWords, thirty_words, words_of }
 import ./record { Opponent, Record, Settings }
 import ./trip { Stretch }
 
@@ -277,8 +277,59 @@ test "whenever either tab saves the game, every change to Our words so far is sa
       }
     }
 
+    wait(1s)
     if tab.stored(:local, "game") != game_before {
       expect saved_words(tab) == wanted.keys().sorted()
     }
   }
+}
+
+test "a tab that's behind saves its word with its next move or trip, and undoes no other change" {
+  tab = open_with(["NED"], gramps_seat)
+  tab.set_storage_full(true)
+  add_in_help(tab, ["GRANDMAMA"])
+  tab.set_storage_full(false)
+  tab.store(:unsent, "our_words", `{"words":["TESS"]}`, is_heard: false)
+  is_move = each(true, false)
+  if is_move { play(tab, "GR") } else { set_off(tab) }
+  expect saved_words(tab) == ["GRANDMAMA", "TESS"] and not tab.is_visible(couldnt_save)
+  expect saved_game(tab).our_words == if is_move { ["NED"] } else { saved_words(tab) }
+}
+
+test "a word that was saved late stays out once another tab has removed it" {
+  tab = open_with([], gramps_seat)
+  tab.set_storage_full(true)
+  add_in_help(tab, ["GRANDMAMA"])
+  tab.set_storage_full(false)
+  play(tab, "GR")
+  remove_in_help(open_tab("/"), "GRANDMAMA")
+  play(tab, "D")
+  expect saved_words(tab) == [] and words_in_help(tab) == []
+}
+
+test "a change that was taken back while storage was full doesn't undo another tab's later one" {
+  tab = open_with(["NED"], gramps_seat)
+  tab.set_storage_full(true)
+  add_in_help(tab, ["DOSA", "TESS"])
+  remove_in_help(tab, "TESS")
+  remove_in_help(tab, "NED")
+  add_in_help(tab, ["NED"])
+  tab.set_storage_full(false)
+  tab.store(:unsent, "our_words", `{"words":["TESS"]}`)
+  wait(1s)
+  expect saved_words(tab) == ["DOSA", "TESS"] and words_in_help(tab) == ["DOSA", "TESS"]
+}
+
+test "a word that another tab has left no room for stays listed, and is saved once one is removed" {
+  tab = open_with(["NED"], gramps_seat)
+  tab.set_storage_full(true)
+  add_in_help(tab, ["GRANDMAMA"])
+  tab.set_storage_full(false)
+  theirs = thirty_words()[1..] + ["NED"]
+  tab.store(:unsent, "our_words", json.encode(words_of(theirs)))
+  play(tab, "GR")
+  expect saved_words(tab) == theirs and tab.is_visible(couldnt_save)
+  expect words_in_help(tab) == ["GRANDMAMA", "NED"]
+  remove_in_help(tab, "NED")
+  expect saved_words(tab) == ["GRANDMAMA"] + thirty_words()[1..]
 }

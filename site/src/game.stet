@@ -75,11 +75,14 @@ fn new_seed() -> Int { Random.below(1_000_000_000) }
 // the change was meant for a game that's gone, so this tab catches up instead, and gets false.
 fn save(next: Record) -> Bool {
   expected = @saved.value
-  @saved.change(it => {
+  is_current = @saved.change(it => {
     if it != expected { return false }
     it = next
     true
   })
+
+  family.save_changes()
+  is_current
 }
 
 // Returns false if this tab was behind, since the player couldn't see which trip they'd end.

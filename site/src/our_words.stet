@@ -67,3 +67,25 @@ pub fn OurWords.remove(edit self, word: Str) {
 
   @words.retain(other => other != word)
 }
+
+// These words, with the changes that turned `before` into `after`. It's none if that's too many.
+pub fn OurWords.with_changes(self, before: OurWords, after: OurWords) -> OurWords? {
+  claim if result is some(merged) {
+    every word: Text {
+      is_changed = before.words.has(word) != after.words.has(word)
+      merged.words.has(word) == if is_changed { after.words.has(word) } else { @words.has(word) }
+    }
+  }
+
+  var merged = OurWords {
+    words: @words.filter(word => after.words.has(word) or not before.words.has(word)),
+  }
+
+  for word in after.words {
+    if before.words.has(word) or merged.words.has(word) { continue }
+    if merged.words.size == most_words { return none }
+    merged.words.insert(merged.words.partition_point(other => other < word), word)
+  }
+
+  merged
+}

@@ -64,3 +64,14 @@ test "whatever is typed is added or refused" (typed: Text) {
 test "saved words are still read once one of them is built in" {
   expect json.try_decode<OurWords>(`{"words":["HERO","NED"]}`)?.words == ["HERO", "NED"]
 }
+
+test "changes are laid over another tab's words, unless that would make more than thirty" {
+  (before, after) = (words_of(["NED", "PAM"]), words_of(["DOSA", "PAM"]))
+  expect words_of(["NED", "TESS"]).with_changes(before, after)?.words == ["DOSA", "TESS"]
+  expect after.with_changes(before, after) == after
+
+  others = thirty_words()[1..]
+  expect words_of(others + ["NED"]).with_changes(before, after)?.words == ["DOSA"] + others
+  expect words_of(others + ["DOSA"]).with_changes(before, after)?.words == ["DOSA"] + others
+  expect words_of(others + ["TESS"]).with_changes(before, after) is none
+}
