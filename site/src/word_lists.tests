@@ -1,9 +1,10 @@
 // A new trip has the newest word list, and a trip keeps the list that it began with, to its end.
 
 import test_tabs { BrowserTab, css, wait }
+import ./computer { Mood }
 import ./dictionary { WordList }
 import ./driver {
-  saved_game, letters_in, open_game, open_quietly, pick, play, push, scores, status,
+  saved_game, letters_in, open_game, open_quietly, open_trip, pick, play, push, scores, status,
 }
 
 with test_tabs
@@ -160,4 +161,25 @@ test "a word got away only if it's in the trip's own list" {
   play(tab, "C")
   wait(2s)
   expect tab.texts(css(".missed")).join("") == if list == :first { "" } else { "HERO (turn 1)" }
+}
+
+test "on a new trip, GASMAN's plural is GASMEN, and THREATEN is a word" {
+  (seat, letters, word) = each(
+    ("BDGHLNR ASMANSBCD DGLMNPT", "G", "GASMAN"),
+    ("BDGHLNR ASMENBCDH DGLMNPT", "G", "GASMEN"),
+    ("BDGHLNT REATENBCD DGLMNPT", "TH", "THREATEN"),
+  )
+  tab = open_trip(seat)
+  tab.click("Hint")
+  expect status(tab) == "Psst, Tess: you can make a word of {word.size} letters."
+  play(tab, letters)
+  expect words(tab) == ["{word} {word.size}"] and scores(tab) == ["{word.size}", "0"]
+}
+
+test "on a new trip, the computer doesn't play GASMANS in any mood" {
+  tab = open_trip("BDHLMNR CGASMANDB DGLSNPT", opponent: :computer(Mood.all[each(0..3)]))
+  play(tab, "B")
+  wait(5s)
+  expect words(tab) == ["GASMAN 6", "STAND 5"] and scores(tab) == ["6", "5"]
+  expect letters_in(tab, "row") == "BCGASTAND"
 }
