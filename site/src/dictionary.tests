@@ -172,6 +172,14 @@ test "a silent E is dropped before -ING, and a plural is spelled as it's said" {
     == ["MANS"]
 }
 
+test "every kind of man has -MEN for its plural, and not -MANS" {
+  not_men = split("CAIMAN OTTOMAN SHAMAN TALISMAN")
+  men = listed(newest)
+    .filter(word => word.size > 3 and word.ends_with("MAN") and not not_men.has(word))
+  expect men.has("POSTMAN")
+  expect men.filter(man => newest.has("{man}S") or not newest.has("{man[..man.size - 3]}MEN")) == []
+}
+
 test "a verb that has -ED has -S and -ING too, if they fit" {
   not_verbs = split(
     "ANTLERED BIGOTED BRINDLED CAPED CHEESED CLICHED DISEASED EAGLED EARED HATTED HELMETED "
