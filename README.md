@@ -72,15 +72,15 @@ Where the brief is silent, the page decides:
 - A phone held sideways shows a whole turn with no scrolling: the row, the lines above it, both
   laps, the buttons, both scores, both reaches, the news and any bend. The title and the scenery
   make way. That's any window that's wider than it's high, and under 1000 by 500 pixels.
-- The tiles use sixteen letters, and a new trip knows 17,469 words, and the family's own. No list is
+- The tiles use sixteen letters, and a new trip knows 17,502 words, and the family's own. No list is
   complete. This one was written by hand and isn't a whole dictionary, so the page shows whether a
   word counts before you push. British and American spellings both count, and names, abbreviations,
   slurs and crude words aren't built in.
 - A trip keeps the list that it began with, to its end. That goes for its scores, the lines above
   the row, hints, the computer, the words that got away and the count in the help. A first visit,
   **New trip** and **Drive again** deal and play by the newest list.
-- A saved game that names no list has the first, of 7,978 words. One that names a list which the
-  page doesn't have can't be read.
+- A saved game that names no list has the first, of 7,978 words. The second has 17,469. A game that
+  names a list which the page doesn't have can't be read.
 
 ### Reaching over
 
@@ -255,8 +255,8 @@ If a newer trip is played in that tab, the trip loses its added words and is sco
 - Each word list: its letters, its count at each length, a checksum, and that each word is found.
   The newest is also held to a sample of everyday words and to the rules for spelling endings. No
   list has been checked against a dictionary.
-- That games saved before lists had names keep their words, scores and winner, and that each part of
-  the page goes by the trip's list.
+- That games saved with an older list, or before lists had names, keep their words, scores and
+  winner, and that each part of the page goes by the trip's list.
 - That each part of the page goes by the trip's added words, and that a change to Our words leaves
   the trip under way alone.
 - Adding, removing and each refusal's words, and that keys there never pick or play. That the words

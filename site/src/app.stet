@@ -14,7 +14,13 @@ import ./scores { WordLists }
 with Speaker = BrowserSpeaker {}
 
 // Nothing goes around the check for a change from another tab.
-claim never uses Storage.set except [game.save, family.add, family.remove, family.save_changes, sound.toggle_mute]
+claim never uses Storage.set except [
+  game.save,
+  family.add,
+  family.remove,
+  family.save_changes,
+  sound.toggle_mute,
+]
 
 // A trip is replaced only from the result's Drive again, or New trip's Set off.
 claim never uses game.start except [Arrival, NewTripDialog]

@@ -58,7 +58,7 @@ test "scores and word lists add up, and the trip ends with a winner" {
 test "the page has the whole list, and a word that fills the row scores nine" {
   tab = open_game("ERQ STORINGXY JK")
   tab.click("How to play")
-  expect tab.has_text(css("dialog"), "the game knows 17,469 words")
+  expect tab.has_text(css("dialog"), "the game knows 17,502 words")
   tab.click("Got it")
   play(tab, "RE")
   expect scores(tab) == ["9", "0"] and tab.texts(css(".words.left li")) == ["RESTORING 9"]

@@ -4,36 +4,44 @@ pub const alphabet = "ABCDEGHILMNOPRST"
 
 // A saved game names its list, and is scored from it again at each visit. So a list that has been
 // released never changes. To add or remove a word, add another list, and make that the newest.
-pub type WordList = first | second
+pub type WordList = first | second | third
 
-pub const newest = WordList.second
+pub const newest = WordList.third
 
 const first_text: Str = embed "words/first.txt"
 const first_words = words_in(first_text)
 
-// The second list is kept as its changes to the first, so that the page has each word just once.
-const added_text: Str = embed "words/second_added.txt"
-const removed_text: Str = embed "words/second_removed.txt"
-const added_words = words_in(added_text)
-const removed_words = words_in(removed_text)
+// A later list is kept as its changes to the one before, so that the page has each word just once.
+const second_added_text: Str = embed "words/second_added.txt"
+const second_removed_text: Str = embed "words/second_removed.txt"
+const second_added = words_in(second_added_text)
+const second_removed = words_in(second_removed_text)
+
+const third_added_text: Str = embed "words/third_added.txt"
+const third_removed_text: Str = embed "words/third_removed.txt"
+const third_added = words_in(third_added_text)
+const third_removed = words_in(third_removed_text)
 
 fn words_in(text: Str) -> Set<Text> { Set.of(text.words().list().map(word => Text(word))) }
 
 pub fn WordList.has(self, text: Str) -> Bool {
   match self {
     :first => first_words.has(text)
-    :second => if first_words.has(text) {
-      not removed_words.has(text)
-    } else {
-      added_words.has(text)
-    }
+    :second => second_has(text)
+    :third => if second_has(text) { not third_removed.has(text) } else { third_added.has(text) }
   }
 }
 
+fn second_has(text: Str) -> Bool {
+  if first_words.has(text) { not second_removed.has(text) } else { second_added.has(text) }
+}
+
 pub fn WordList.size(self) -> Int {
+  second_size = first_words.size - second_removed.size + second_added.size
   match self {
     :first => first_words.size
-    :second => first_words.size - removed_words.size + added_words.size
+    :second => second_size
+    :third => second_size - third_removed.size + third_added.size
   }
 }
 

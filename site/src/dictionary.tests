@@ -5,11 +5,13 @@ import sha256
 fn listed(list: WordList) -> List<Text> {
   match list {
     :first => split(first_text)
-    :second => {
-      removed = split(removed_text)
-      split(first_text).filter(word => not removed.has(word)) + split(added_text)
-    }
+    :second => changed(listed(:first), split(second_removed_text), split(second_added_text))
+    :third => changed(listed(:second), split(third_removed_text), split(third_added_text))
   }
+}
+
+fn changed(words: [Text], removed: [Text], added: [Text]) -> List<Text> {
+  words.filter(word => not removed.has(word)) + added
 }
 
 fn split(text: Str) -> List<Text> {
@@ -20,11 +22,13 @@ fn split(text: Str) -> List<Text> {
 table counts_by_length(list: WordList) -> List<Int> {
   :first  => [294, 1071, 1703, 2148, 1748, 787, 227]
   :second => [326, 1172, 1988, 3127, 4079, 3872, 2905]
+  :third  => [326, 1173, 1988, 3133, 4086, 3881, 2915]
 }
 
 table checksum(list: WordList) -> Str {
   :first  => "0434d3ab305885b98510bf533330514e99d989aee43dfa6943a871c5b6455487"
   :second => "07f271282bbd08f87931ddee5fc8efe27baa7ba387c32f10ad033fabd06955e7"
+  :third  => "87a353110a8397272eb3aec6cdabe7a6597c7fb45d21eb72b2206b56c2d5dadf"
 }
 
 test "each list has all its words, at every length" {
@@ -78,6 +82,18 @@ test "everyday words are there, with their endings" {
 test "the second list has every word of the first, but for three misspellings" {
   expect listed(:first).filter(word => not WordList.second.has(word))
     == ["ENROLED", "ENROLING", "MISLEADED"]
+}
+
+test "the third list is the second without GASMANS, and with the owner's 34 words" {
+  added = """
+    BEECHES BESTRIDES CAMERAMEN CELEBS CHAPPED CHAPPING CHORTLE CHORTLED CHORTLES CHORTLING COERCION
+    GASMEN GOTCHAS GREATS HANDLEBAR ICEMEN ILLS LOATHSOME MELEES PALMTOPS PENTACLES PLAINSMEN POOPED
+    POOPING PRESSMEN SCRIPTING SIDEMEN SINGLED SINGLING SMARTEN SMARTENED SMARTENS THREATEN
+    THREATENS
+    """
+  expect listed(:second).filter(word => not WordList.third.has(word)) == ["GASMANS"]
+  expect listed(:third).filter(word => not WordList.second.has(word)) == split(added)
+  expect split(added).all(word => newest.has(word)) and newest.size() == 17_502
 }
 
 const everyday_words = """

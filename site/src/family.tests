@@ -151,15 +151,23 @@ test "the help counts a new trip's added words, and a removed one is unknown aga
   tab = open_game("ABC JKLMNOPQR XY")
   add_in_help(tab, [" tess ", "Gramps", "NED"])
   tab.reload()
-  expect_help(tab, "17,469", ["GRAMPS", "NED", "TESS"])
+  expect_help(tab, "17,502", ["GRAMPS", "NED", "TESS"])
   set_off(tab)
-  expect_help(tab, "17,472", ["GRAMPS", "NED", "TESS"])
+  expect_help(tab, "17,505", ["GRAMPS", "NED", "TESS"])
   remove_in_help(tab, "GRAMPS")
   set_off(tab)
-  expect_help(tab, "17,471", ["NED", "TESS"])
+  expect_help(tab, "17,504", ["NED", "TESS"])
   redeal(tab, gramps_seat)
   play(tab, "GR")
   expect scored(tab) == ["RAMPS 5"]
+}
+
+test "an added word that a newer list takes in is still listed, and is counted once" {
+  tab = open_game(gramps_seat, word_list: :second)
+  tab.store(:unsent, "our_words", `{"words":["NED","THREATEN"]}`)
+  set_off(tab)
+  tab.reload()
+  expect_help(tab, "17,503", ["NED", "THREATEN"])
 }
 
 test "Drive again has the words that were added on the last trip" {
@@ -168,7 +176,7 @@ test "Drive again has the words that were added on the last trip" {
   play(tab, "A")
   wait(2s)
   tab.click("Drive again")
-  expect_help(tab, "17,470", ["NED"])
+  expect_help(tab, "17,503", ["NED"])
 }
 
 test "adding a word changes nothing in the trip under way, before its first move or after" {
@@ -179,7 +187,7 @@ test "adding a word changes nothing in the trip under way, before its first move
   if not is_added_first { add_in_help(tab, ["GRAMPS"]) }
   tab.reload()
   expect scored(tab) == ["RAMPS 5"]
-  expect_help(tab, "17,469", ["GRAMPS"])
+  expect_help(tab, "17,502", ["GRAMPS"])
 }
 
 test "a removed word keeps its points, and counts to the end of the trip" {
@@ -190,7 +198,7 @@ test "a removed word keeps its points, and counts to the end of the trip" {
   if not is_removed_first { remove_in_help(tab, "GRAMPS") }
   tab.reload()
   expect scored(tab) == ["GRAMPS 6"]
-  expect_help(tab, "17,470", [])
+  expect_help(tab, "17,503", [])
 }
 
 test "Our words says that a change waits for a new trip, for just as long as it does" {
@@ -209,7 +217,7 @@ test "the words outlast a game that's lost or can't be read, and the deal in its
   text: Str? = each("from a newer version", none)
   tab.store(:local, "game", text, is_heard: false)
   tab.reload()
-  expect_help(tab, "17,470", ["NED"])
+  expect_help(tab, "17,503", ["NED"])
 }
 
 test "a tab that's behind sets off with the newest words" {

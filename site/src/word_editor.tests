@@ -119,7 +119,7 @@ test "when nothing can be saved, the page says so, and keeps a word until there'
   expect tab.is_visible("Your changes couldn't be saved on this device.")
   for label in ["Got it", "New trip", "Set off", "How to play"] { tab.click(label) }
 
-  expect listed_words(tab) == ["NED"] and tab.has_text(css("dialog"), "knows 17,470 words")
+  expect listed_words(tab) == ["NED"] and tab.has_text(css("dialog"), "knows 17,503 words")
   tab.set_storage_full(false)
   add_words(tab, ["TESS"])
   tab.reload()

@@ -118,6 +118,22 @@ test "an old trip that's finished keeps its words, its winner and the words that
   expect tab.texts(css(".missed")) == ["LAD (turn 3)", "STEEL (turn 8)"]
 }
 
+test "a trip that began with the second list keeps GASMANS, saved before its push or after" {
+  is_pushed = each(false, true)
+  tab = open_quietly(
+    `{"settings":{"opponent":"friend","destination":"pool"},`
+      + `"left":"BDGHLNR","row":"ASMANSBCD","right":"DGLMNPT",`
+      + `"road":["straight","straight","straight","straight"],"pushes":[`
+      + (if is_pushed { `{"one":2}` } else { "" })
+      + `],"revealed":[],"word_list":"second","has_reaches":true,"our_words":[]}`
+  )
+  if not is_pushed { play(tab, "G") }
+  tab.reload()
+  expect scores(tab) == ["7", "0"] and words(tab) == ["GASMANS 7"]
+  tab.click("How to play")
+  expect tab.has_text(css("dialog"), "the game knows 17,469 words")
+}
+
 test "the trip after an old one has the newest list, however it's begun" {
   tab = open_old_game(
     "HBCDGIP EROCLMNGB DGLMNPT",
@@ -133,13 +149,13 @@ test "the trip after an old one has the newest list, however it's begun" {
     tab.click(label)
   }
 
-  expect saved_game(tab).word_list == :second
+  expect saved_game(tab).word_list == :third
   tab.click("How to play")
-  expect tab.has_text(css("dialog"), "the game knows 17,469 words")
+  expect tab.has_text(css("dialog"), "the game knows 17,502 words")
 }
 
 test "a first visit has the newest list" {
-  expect saved_game(open_quietly(none)).word_list == :second
+  expect saved_game(open_quietly(none)).word_list == :third
 }
 
 test "on a new trip, the computer finds the new list's best word" {
@@ -151,7 +167,7 @@ test "on a new trip, the computer finds the new list's best word" {
 }
 
 test "a word got away only if it's in the trip's own list" {
-  list = each(WordList.first, :second)
+  list = each(WordList.first, :second, :third)
   tab = open_game(
     "HBCDGIP EROCLMNGB DGLMNPT",
     road: [:straight],
