@@ -1,5 +1,5 @@
-import test_tabs { BrowserTab, css, wait }
-import ./driver { open_game, play, push }
+import test_tabs { BrowserTab, becomes_true, css, wait }
+import ./driver { open_game, pick, play, push }
 import ./trip { Stretch }
 
 with test_tabs
@@ -40,4 +40,32 @@ test "with reduced motion, a bubble leaves the bend's sign clear, and a pick doe
   expect tab.texts(css(".bubble")) == [] and tab.is_visible(css(".sign"))
   tab.click(css(".lap.active button:first-child"))
   expect tab.texts(css(".bubble")) == []
+}
+
+// Reduced motion turns every animation off, so nothing may rely on one to come or to go.
+test "with or without reduced motion, the page says the same, and a remark lasts three seconds" {
+  set_time_limit(120s)
+  (width, height) = each((320, 640), (667, 375), (1280, 800))
+  var seen = List<List<Text>>()
+  for is_reduced in [false, true] {
+    tab = open_game("ABC JKLDOGMNP XY", road: [:straight, :straight, :bend(:left)])
+    tab.set_reduced_motion(is_reduced)
+    tab.resize(width, height)
+    var screens = List<Text>()
+    for letter in ["A", "X"] {
+      pick(tab, letter)
+      tab.click("Push")
+      expect becomes_true(2s, () => tab.count(css(".bubble")) == 1)
+      wait(2500ms)
+      expect tab.texts(css(".bubble")).size == 1
+      wait(600ms)
+      expect tab.texts(css(".bubble")) == []
+      screens.push(tab.screen())
+    }
+
+    seen.push(screens)
+    tab.close()
+  }
+
+  expect seen[0] == seen[1]
 }
