@@ -69,6 +69,7 @@ Where the brief is silent, the page decides:
   since on a small phone it appears where **Push** was.
 - A saved game that was edited by hand only has to be playable.
 - The computer moves only in a tab that can be seen.
+- A speech bubble goes after three seconds, with "reduce motion" on or off.
 - A phone held sideways shows a whole turn with no scrolling: the row, the lines above it, both
   laps, the buttons, both scores, both reaches, the news and any bend. The title and the scenery
   make way. That's any window that's wider than it's high, and under 1000 by 500 pixels.
@@ -284,6 +285,7 @@ If a newer trip is played in that tab, the trip loses its added words and is sco
 - That each stage of a reach fits six sizes of window, from 320 by 640 to 1280 by 800.
 - That thirty words of nine letters can be read and removed at 320 by 640 and 667 by 375, with
   buttons 44 pixels square, and that a refusal comes into view.
+- That a speech bubble goes, and that the page says the same with reduced motion as without.
 - That the Sound button silences the notes.
 
 The page has been tried only in Chromium. The sounds run without an error, but nobody has listened

@@ -55,7 +55,7 @@
   box-shadow: 0 3px 0 #0003;
   color: var(--ink);
   font: 800 max(12px, 0.24 * var(--u)) / 1.2 var(--font-heading);
-  animation: speak 3s both;
+  animation: speak both;
 }
 
 .bubble.left { left: calc(2.85 * var(--u)); border-bottom-left-radius: 0; transform-origin: 0 100%; }

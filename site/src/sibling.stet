@@ -4,6 +4,8 @@ import ./banter { Expression }
 import ./game
 import ./seat { Side }
 
+const speaking_time = 3s
+
 table mouth(expression: Expression) -> Str {
   :calm      => "M108 157q16 11 32 0q-16 11-32 0Z"
   :thinking  => "M114 161q14 4 24-5q-10 9-24 5Z"
@@ -46,7 +48,27 @@ pub view Sibling(side: Side) {
     <Arms/>
   </svg>
   if game.playback is none and banter.remark(game.trip, side) is some(remark) {
-    <p class="bubble {side.name}" aria-hidden="true">{remark}</p>
+    <Bubble key={game.trip.turns.size} side={side} remark={remark}/>
+  }
+}
+
+// A timer takes it away, since reduced motion turns off the animation that fades it.
+view Bubble(side: Side, remark: Str) {
+  var is_said = false
+
+  task fall_silent {
+    await sleep(speaking_time)
+    @is_said = true
+  }
+
+  if not @is_said {
+    <p
+      class="bubble {side.name}"
+      style.animation-duration="{speaking_time.ms()}ms"
+      aria-hidden="true"
+    >
+      {remark}
+    </p>
   }
 }
 
