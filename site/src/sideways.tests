@@ -71,6 +71,25 @@ fn expect_it_all_fits(tab: BrowserTab, area: BoundingBox) {
   }
 }
 
+test "a short phone shows a whole turn, with every tile of both laps, and it can be played" {
+  set_time_limit(240s)
+  (width, height) = each((568, 232), (568, 260), (667, 264))
+  seat = each("BDGHLNR AMPSBCDHL DGLMNPT", "BDGHLNRABCDE AMPSBCDHL PT")
+  tab = open_game(seat, road: [:straight, :bend(:left)])
+  tab.resize(width, height)
+  wait(1s)
+  expect_it_all_fits(tab, window(width, height))
+  expect tab.bounding_boxes(css(".tile")).all(tile => is_within(tile, window(width, height)))
+
+  for target in [socket("left", "G"), socket("left", "R"), "Push"] { tab.tap(target) }
+
+  wait(2s)
+  expect status(tab) == "Tess scored 5 for RAMPS. Ned, pick one or two tiles."
+  expect scores(tab) == ["5", "0"] and tab.is_visible(css(".sign"))
+  expect_it_all_fits(tab, window(width, height))
+  expect tab.bounding_boxes(css(".tile")).all(tile => is_within(tile, window(width, height)))
+}
+
 // The last two are a small phone, and one whose browser has drawn its own bars.
 fn each_phone() -> (Int, Int) {
   each((800, 380), (667, 375), (932, 430), (568, 320), (667, 320))
