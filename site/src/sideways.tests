@@ -90,10 +90,14 @@ test "a short phone shows a whole turn, with every tile of both laps, and it can
   expect tab.bounding_boxes(css(".tile")).all(tile => is_within(tile, window(width, height)))
 }
 
-// The last two are a small phone, and one whose browser has drawn its own bars.
-fn each_phone() -> (Int, Int) {
-  each((800, 380), (667, 375), (932, 430), (568, 320), (667, 320))
-}
+// These are the corners of all the windows under 320 high that README.md promises, and one between.
+const short_phones: List<(Int, Int)> = [(568, 232), (999, 232), (568, 319), (999, 319), (667, 264)]
+
+// The last two of these are a small phone, and one whose browser has drawn its own bars.
+const taller_phones: List<(Int, Int)> = [(800, 380), (667, 375), (932, 430), (568, 320), (667, 320)]
+
+fn each_of(sizes: [(Int, Int)]) -> (Int, Int) { sizes[each(0..sizes.size)] }
+fn each_phone() -> (Int, Int) { each_of(taller_phones + short_phones) }
 
 test "on any phone held sideways, each stage of a turn fits with nothing overlapping" {
   set_time_limit(240s)
@@ -105,8 +109,13 @@ test "on any phone held sideways, each stage of a turn fits with nothing overlap
   expect_it_all_fits(tab, window(width, height))
   tab.click("Hint")
   expect_it_all_fits(tab, window(width, height))
-  pick(tab, "DE")
+  pick(tab, "D")
   wait(1s)
+  expect_it_all_fits(tab, window(width, height))
+  expect_words_fit(tab)
+  pick(tab, "E")
+  wait(1s)
+  expect_words_fit(tab)
   expect_it_all_fits(tab, window(width, height))
   push(tab)
   wait(600ms)
@@ -123,8 +132,8 @@ test "on any phone held sideways, a tile is easy to tap, however the laps are sh
   wait(1s)
   expect_it_all_fits(tab, window(width, height))
 
-  // A fingertip needs 44 pixels. The smaller windows only have room for a little less.
-  least = if height >= 375 { 44.0 } else { 36.0 }
+  // A fingertip needs 44 pixels. The smaller windows only have room for less.
+  least = if height >= 375 { 44.0 } else if height >= 320 { 36.0 } else { 28.0 }
   for target in [".push", ".minor:last-child"] {
     expect tab.bounding_box(css(target)).height >= least
   }
@@ -179,7 +188,9 @@ test "a reach can be played by tapping on a small phone, either way up, with no 
 // This has the longest news and labels: a word of nine letters, and a reach that comes on turn 13.
 test "in any window, each stage of a reach fits with nothing overlapping" {
   set_time_limit(240s)
-  (width, height) = each((568, 320), (667, 375), (932, 430), (320, 640), (750, 700), (1280, 800))
+  (width, height) = each_of(
+    short_phones + [(568, 320), (667, 375), (932, 430), (320, 640), (750, 700), (1280, 800)]
+  )
   tab = open_quietly(json.encode(Record {
     settings: Settings { opponent: :friend },
     left: "BCDRT",
