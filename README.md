@@ -72,7 +72,8 @@ Where the brief is silent, the page decides:
 - A speech bubble goes after three seconds, with "reduce motion" on or off.
 - A phone held sideways shows a whole turn with no scrolling: the row, the lines above it, both
   laps, the buttons, both scores, both reaches, the news and any bend. The title and the scenery
-  make way. That's any window that's wider than it's high, and under 1000 by 500 pixels.
+  make way. That's any window that's wider than it's high, and under 1000 by 500 pixels, down to
+  568 by 232. Under 320 high, the tiles and buttons are smaller, and a lap has two lines of seven.
 - The tiles use sixteen letters, and a new trip knows 17,502 words, and the family's own. No list is
   complete. This one was written by hand and isn't a whole dictionary, so the page shows whether a
   word counts before you push. British and American spellings both count, and names, abbreviations,
@@ -280,9 +281,11 @@ If a newer trip is played in that tab, the trip loses its added words and is sco
 - Playing by the keyboard, and that Tab reaches every tooltip.
 - The layout, at four widths from 320 to 1280 pixels. In a short window, picking never scrolls the
   page, and each dialog opens at its top.
-- That a turn fits five sizes of phone held sideways, with nothing overlapping, however the tiles
-  are shared. At 667 by 375 and up, a lap's buttons are at least 44 pixels square.
-- That each stage of a reach fits six sizes of window, from 320 by 640 to 1280 by 800.
+- That a turn fits ten sizes of phone held sideways, down to 568 by 232, with nothing overlapping,
+  however the tiles are shared. A lap's buttons are at least 44 pixels square at 667 by 375 and up,
+  and 28 at the least size.
+- That each stage of a reach fits eleven sizes of window, from 568 by 232 and 320 by 640 to 1280 by
+  800.
 - That thirty words of nine letters can be read and removed at 320 by 640 and 667 by 375, with
   buttons 44 pixels square, and that a refusal comes into view.
 - That a speech bubble goes, and that the page says the same with reduced motion as without.

@@ -131,3 +131,20 @@
 
   .commentary.long { font-size: clamp(11px, 0.32 * var(--u), 14px); }
 }
+
+/* This query, here and in the views' sheets, is for a short phone held sideways, down to 568 by 232.
+   The car is wider and lower, and each tray has two lines of seven. */
+@media (568px <= width < 1000px) and (height < 320px) {
+  .car {
+    --u: min((100cqw - 8px) / 19, max(29px, (100dvh - 44px) / 6.48));
+    --width: 19;
+    --height: 6.48;
+    --sibling-top: 1.2;
+    --row-left: 5;
+    --lap-columns: 7;
+    --lap-rows: 2;
+  }
+
+  .commentary { font-size: min(14px, 0.42 * var(--u)); }
+  .commentary.long { font-size: min(14px, 0.38 * var(--u)); }
+}

@@ -91,3 +91,12 @@
   .push { font-size: calc(0.5 * var(--u)); }
   .minor { font-size: max(12px, 0.3 * var(--u)); }
 }
+
+@media (568px <= width < 1000px) and (height < 320px) {
+  .controls {
+    left: calc(7.55 * var(--u));
+    grid-template-rows: calc(1.02 * var(--u)) var(--u);
+  }
+
+  .minor { padding-inline: 2px; font-size: max(11px, 0.3 * var(--u)); }
+}

@@ -52,3 +52,7 @@
   .planner { --line: calc(0.54 * var(--u)); --caption: calc(0.36 * var(--u)); }
   .line { font-size: calc(0.4 * var(--u)); }
 }
+
+@media (568px <= width < 1000px) and (height < 320px) {
+  .caption { margin-inline: calc(-1.5 * var(--u)); }
+}

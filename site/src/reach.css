@@ -63,3 +63,7 @@
 @media (orientation: landscape) and (width < 1000px) and (height < 500px) {
   .reach { --inset: calc(0.08 * var(--u)); top: calc(1.07 * var(--u)); width: calc(2.82 * var(--u)); }
 }
+
+@media (568px <= width < 1000px) and (height < 320px) {
+  .reach { top: calc(1.12 * var(--u)); width: calc(3.9 * var(--u)); }
+}

@@ -63,3 +63,7 @@
   .tag.left { left: calc(0.22 * var(--u)); }
   .tag.right { right: calc(0.22 * var(--u)); }
 }
+
+@media (568px <= width < 1000px) and (height < 320px) {
+  .tag { width: calc(3.6 * var(--u)); }
+}

@@ -96,3 +96,9 @@
   .bubble.left { left: calc(0.1 * var(--u)); }
   .bubble.right { right: calc(0.1 * var(--u)); }
 }
+
+@media (568px <= width < 1000px) and (height < 320px) {
+  .sibling.left { left: var(--u); }
+  .sibling.right { right: var(--u); }
+  .bubble { max-width: calc(4.6 * var(--u)); }
+}
