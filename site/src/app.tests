@@ -82,7 +82,7 @@ test "a word that's left on the middle scores for whoever pushes next, as the he
   expect tab.texts(css(".words.left li")) == ["START 5"]
   expect tab.texts(css(".words.right li")) == ["TART 4"]
   tab.click("How to play")
-  expect tab.has_text(css("dialog"), "leave another new word on the middle, your sibling can score")
+  expect tab.has_text(css("dialog"), "on the middle, your sibling can score it with their move.")
 }
 
 test "the row is read after the bend, so a word that it carries off the middle scores nothing" {

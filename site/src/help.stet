@@ -29,7 +29,7 @@ pub view HelpDialog(on.close) {
         <b>"Land a word on the middle. "</b>
         "It needs three letters or more, reads left to right, and scores a point a letter. "
         "Only the longest new word counts, and each word scores once a trip. "
-        "If you leave another new word on the middle, your sibling can score it with their push."
+        "If you leave another new word on the middle, your sibling can score it with their move."
       </li>
       <li>
         <b>"Watch for bends. "</b>

@@ -40,7 +40,7 @@ view Marker(turn: Int, stretch: Stretch, is_passed: Bool) {
     match stretch {
       :straight => <span class="dot"></span>
       :bend(toward) => {
-        label = "Turn {turn + 1}: a bend slides everything {toward.name} after {name(side)}'s push"
+        label = "Turn {turn + 1}: a bend slides everything {toward.name} after {name(side)}'s move"
         <span class="bend" role="img" tabindex="0" aria-label={label} data-tip={label}>
           <Arrow toward={toward}/>
         </span>

@@ -9,8 +9,8 @@ const left_arrowhead = "M9 14 4 9l5-5"
 
 test "every bend is on the route from the start, and has a sign on its turn" {
   tab = open_game("ABC JKLMNOPQR XYZ", road: [:straight, :bend(:left), :bend(:right)])
-  expect tab.is_visible(role(:img, "Turn 2: a bend slides everything left after Ned's push"))
-  expect tab.is_visible(role(:img, "Turn 3: a bend slides everything right after Tess's push"))
+  expect tab.is_visible(role(:img, "Turn 2: a bend slides everything left after Ned's move"))
+  expect tab.is_visible(role(:img, "Turn 3: a bend slides everything right after Tess's move"))
   expect tab.count(css(".route .bend")) == 2 and tab.count(css(".sign")) == 0
   play(tab, "A")
   expect tab.texts(css(".sign")) == ["Bend after this move Everything slides left"]
@@ -62,5 +62,5 @@ test "the keyboard can reach the words that explain a bend" {
   tab = open_game("ABC JKLMNOPQR XYZ", road: [:straight, :bend(:left)])
   tab.press_in("New trip", "tab")
   wait(1s)
-  expect tab.texts(role(:tooltip)) == ["Turn 2: a bend slides everything left after Ned's push"]
+  expect tab.texts(role(:tooltip)) == ["Turn 2: a bend slides everything left after Ned's move"]
 }

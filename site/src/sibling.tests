@@ -40,6 +40,8 @@ test "with reduced motion, a bubble leaves the bend's sign clear, and a pick doe
   expect tab.texts(css(".bubble")) == [] and tab.is_visible(css(".sign"))
   tab.click(css(".lap.active button:first-child"))
   expect tab.texts(css(".bubble")) == []
+  expect tab.attribute(css(".route .bend"), "data-tip")
+    == "Turn 6: a bend slides everything left after Ned's move"
 }
 
 // Reduced motion turns every animation off, so nothing may rely on one to come or to go.
