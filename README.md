@@ -236,21 +236,25 @@ which was edited by hand has a fair deal, a fair road, a true count of **Show it
 that Our words would accept.
 
 A move, a **Show it** or a new trip is dropped if another tab has changed the game since this one
-last heard. A browser that's killed can still lose its last minute of turns.
+last heard. A word is added to, or removed from, the newest saved words, so a tab that's behind
+undoes nothing.
 
-A word is added to, or removed from, the newest saved words, so a tab that's behind undoes nothing.
-A browser has no lock on them, so of two tabs' changes within a few milliseconds, one can be lost.
-Saved words that can't be read count as none, and are set aside when a word is added.
+## Limits
 
-A tab that's still running the page from before lists had names knows only the first list. If a
-newer trip is played in that tab without reloading it, the trip goes over to the first list.
-
-A tab that's still running a page from before reaches knows nothing of them. If a newer trip is
-played in that tab before anyone has reached, the trip loses its reaches. Once someone has, that tab
-can't read the trip, and playing there replaces it. Reloading the tab first avoids both.
-
-A tab that's still running a page from before Our words leaves them alone, but knows none of them.
-If a newer trip is played in that tab, the trip loses its added words and is scored without them.
+- A tab that's still running an older page can show a wrong score for a newer trip, or another trip
+  altogether. It saves no move over the newer trip, and says that it couldn't save. Reload it.
+- If an older page is served again, as after a rollback, a move there does change a newer trip: it
+  loses what that page doesn't know, or is replaced if that page can't read it.
+- A browser that's killed can lose its last minute of turns, or a trip that has just set off. The
+  deal in its place may lack the added words, until the next trip.
+- Saved words that can't be read count as none, with no message. Their text is set aside when a word
+  is added, but the page can't bring it back.
+- If two tabs change Our words within a few milliseconds, one change can be lost. So is a change
+  that's still waiting for room when its tab is closed or reloaded.
+- A slow double tap, of about half a second, can remove two of Our words, since the next one slides
+  under the finger. The news names only the last.
+- Some everyday words and endings are still missing. Our words can hold 30 of them.
+- After a click on **Hint**, with no tile picked, Enter spends a **Show it**.
 
 ## What's only tested
 
