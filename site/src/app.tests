@@ -1,6 +1,7 @@
 import test_tabs { css, open_tab, role, wait }
 import ./driver {
   drawn, letters_in, open_game, open_quietly, pick, play, push, scores, socket, status,
+  words_scored_by,
 }
 
 with test_tabs
@@ -49,8 +50,8 @@ test "scores and word lists add up, and the trip ends with a winner" {
   play(tab, "S")
   play(tab, "K")
   expect scores(tab) == ["9", "0"]
-  expect tab.texts(css(".words.left li")) == ["START 5", "TART 4"]
-  expect tab.texts(css(".words.right li")).is_empty()
+  expect words_scored_by(tab, "left") == ["START 5", "TART 4"]
+  expect words_scored_by(tab, "right").is_empty()
   expect status(tab) == "Ned made no new word. Tess wins, 9 to 0."
   expect tab.count(css(".lap button:enabled")) == 0
 }
@@ -61,7 +62,7 @@ test "the page has the whole list, and a word that fills the row scores nine" {
   expect tab.has_text(css("dialog"), "the game knows 17,502 words")
   tab.click("Got it")
   play(tab, "RE")
-  expect scores(tab) == ["9", "0"] and tab.texts(css(".words.left li")) == ["RESTORING 9"]
+  expect scores(tab) == ["9", "0"] and words_scored_by(tab, "left") == ["RESTORING 9"]
   expect tab.texts(css(".bubble")) == ["RESTORING! Beat that."]
 }
 
@@ -79,8 +80,8 @@ test "a word that's left on the middle scores for whoever pushes next, as the he
   play(tab, "BS")
   play(tab, "G")
   expect letters_in(tab, "row") == "STARTGLMG"
-  expect tab.texts(css(".words.left li")) == ["START 5"]
-  expect tab.texts(css(".words.right li")) == ["TART 4"]
+  expect words_scored_by(tab, "left") == ["START 5"]
+  expect words_scored_by(tab, "right") == ["TART 4"]
   tab.click("How to play")
   expect tab.has_text(css("dialog"), "on the middle, your sibling can score it with their move.")
 }
@@ -95,8 +96,8 @@ test "each sibling's words are listed on their own side" {
   tab = open_game("AB XCATXDOGX YZ")
   play(tab, "A")
   play(tab, "YZ")
-  expect tab.texts(css(".words.left li")) == ["CAT 3"]
-  expect tab.texts(css(".words.right li")) == ["DOG 3"]
+  expect words_scored_by(tab, "left") == ["CAT 3"]
+  expect words_scored_by(tab, "right") == ["DOG 3"]
 }
 
 test "Push lights up only for a push that scores" {

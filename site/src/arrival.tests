@@ -1,6 +1,8 @@
 import random
 import test_tabs { BrowserTab, becomes_true, css, wait }
-import ./driver { open_game, open_trip, pick, play, push, saved_game, scores }
+import ./driver {
+  open_game, open_trip, pick, pick_oldest, play, push, push_oldest, saved_game, scores,
+}
 import ./record { Settings }
 
 with test_tabs
@@ -94,10 +96,7 @@ test "a dialog that's opened at any moment of the last turn is left alone, and t
 test "a word that got away is marked if it needed a reach" {
   tab = open_trip("HBCDGIP EROCLMNGB DGLMNPT")
   play(tab, "BH")
-  for _ in 1..12 {
-    tab.click(css(".lap.active button:first-child"))
-    push(tab)
-  }
+  for _ in 1..12 { push_oldest(tab) }
 
   wait(2s)
   expect tab.texts(css(".left .missed"))[0].starts_with("CLING (turn 1, by a reach)")
@@ -109,7 +108,7 @@ fn drive_to_the_end(width: Int, height: Int) -> BrowserTab {
   tab = open_trip("BDGHLNR AMPSBCDHL DGLMNPT")
   tab.resize(width, height)
   for turn in 1..=12 {
-    tab.click(css(".lap.active button:first-child"))
+    pick_oldest(tab)
     if turn < 12 { push(tab) }
   }
 
@@ -148,10 +147,7 @@ test "the result opens by itself at the end of each trip, unless it has been see
 
   tab.click("New trip")
   tab.click("Set off")
-  for _ in 0..12 {
-    tab.click(css(".lap.active button:first-child"))
-    push(tab)
-  }
+  for _ in 0..12 { push_oldest(tab) }
 
   expect headings(tab) == []
   wait(2s)

@@ -5,6 +5,7 @@ import test_tabs { BoundingBox, BrowserTab, css, open_blank_tab, wait }
 import ./deal { Destination }
 import ./dictionary { WordList, newest }
 import ./record { Opponent, Record, Settings, read_record }
+import ./seat { parts_of }
 import ./trip { Stretch }
 
 // Opens the page on a seat that's written as "LAP ROW LAP".
@@ -16,7 +17,7 @@ pub fn open_game(
   word_list: WordList = newest,
   has_reaches: Bool = true,
 ) -> BrowserTab {
-  [left, row, right] = picture.split(' ').list() else panic("a seat has three parts")
+  (left, row, right) = parts_of(picture)
   settings = Settings { opponent, destination }
   open_quietly(json.encode(Record { settings, left, row, right, road, word_list, has_reaches }))
 }
@@ -55,6 +56,8 @@ pub fn pick(tab: BrowserTab, letters: Str) {
   for letter in letters.chars { tab.click(css(".lap.active button", text: "{letter}")) }
 }
 
+pub fn pick_oldest(tab: BrowserTab) { tab.click(css(".lap.active button:first-child")) }
+
 pub fn play(tab: BrowserTab, letters: Str) {
   pick(tab, letters)
   push(tab)
@@ -64,6 +67,11 @@ pub fn play(tab: BrowserTab, letters: Str) {
 pub fn push(tab: BrowserTab) {
   tab.click("Push")
   wait(1800ms)
+}
+
+pub fn push_oldest(tab: BrowserTab) {
+  pick_oldest(tab)
+  push(tab)
 }
 
 // Opens a new trip of twelve turns, on a road that's straight after the first.
@@ -94,6 +102,13 @@ pub fn lines(tab: BrowserTab) -> List<Text> {
 pub fn reaches(tab: BrowserTab) -> List<Text> { tab.texts(css(".reach")) }
 pub fn status(tab: BrowserTab) -> Text { tab.texts(css(".commentary")).join("") }
 pub fn scores(tab: BrowserTab) -> List<Text> { tab.texts(css(".score")) }
+
+// Each is given with its points, as in "START 5", and Tess's come first.
+pub fn scored_words(tab: BrowserTab) -> List<Text> { tab.texts(css(".words li")) }
+
+pub fn words_scored_by(tab: BrowserTab, side: Str) -> List<Text> {
+  tab.texts(css(".words.{side} li"))
+}
 
 // Types each word into the help, which has to be open, and presses Enter.
 pub fn add_words(tab: BrowserTab, words: [Text]) {

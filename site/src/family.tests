@@ -5,11 +5,12 @@ import random
 import test_tabs { BrowserTab, css, open_tab, wait }
 import ./computer { Mood }
 import ./driver {
-  add_words, drawn, letters_in, listed_words, open_game, open_quietly, pick, play, push, reach,
-  saved_game, scores, status,
+  add_words, drawn, letters_in, listed_words, open_game, open_quietly, pick, play, push,
+  push_oldest, reach, saved_game, scored_words, scores, status,
 }
 import ./our_words { OurWords, thirty_words, words_of }
 import ./record { Opponent, Record, Settings }
+import ./seat { parts_of }
 import ./trip { Stretch }
 
 with test_tabs
@@ -47,7 +48,7 @@ fn set_off(tab: BrowserTab) {
 
 // Puts this seat and a straight road in place of those that the page dealt, and leaves the words.
 fn redeal(tab: BrowserTab, picture: Str, opponent: Opponent = :friend) {
-  [left, row, right] = picture.split(' ').list() else panic("a seat has three parts")
+  (left, row, right) = parts_of(picture)
   settings = Settings { opponent, destination: :pool }
   road = List.filled(12, Stretch.straight)
   tab.store(:local, "game", json.encode(Record {
@@ -68,8 +69,6 @@ fn open_with(words: [Text], picture: Str, opponent: Opponent = :friend) -> Brows
   tab
 }
 
-fn scored(tab: BrowserTab) -> List<Text> { tab.texts(css(".words li")) }
-
 fn expect_help(tab: BrowserTab, count: Str, listed: [Text]) {
   tab.click("How to play")
   expect tab.has_text(css("dialog"), "the game knows {count} words") and listed_words(tab) == listed
@@ -81,7 +80,7 @@ test "with no words added, GR scores for RAMPS" {
   tab.click("Hint")
   expect status(tab) == "Psst, Tess: you can make a word of 5 letters."
   play(tab, "GR")
-  expect scores(tab) == ["5", "0"] and scored(tab) == ["RAMPS 5"]
+  expect scores(tab) == ["5", "0"] and scored_words(tab) == ["RAMPS 5"]
 }
 
 test "an added word is hinted, shown and marked, and scores once" {
@@ -95,7 +94,7 @@ test "an added word is hinted, shown and marked, and scores once" {
   push(tab)
   expect scores(tab) == ["6", "0"] and drawn(tab) == "BDHLN GRAMPSBCD DGLMNPTHL"
   play(tab, "D")
-  expect scored(tab) == ["GRAMPS 6", "RAMPS 5"]
+  expect scored_words(tab) == ["GRAMPS 6", "RAMPS 5"]
   tab.reload()
   expect scores(tab) == ["6", "5"]
 }
@@ -105,7 +104,7 @@ test "the computer reaches for an added word, in every mood" {
   tab = open_with(["GRAMPS"], "BCDHLMN CGRTMPSBD DGLANPT", opponent: :computer(mood))
   play(tab, "B")
   wait(5s)
-  expect scores(tab) == ["0", "6"] and scored(tab) == ["GRAMPS 6"]
+  expect scores(tab) == ["0", "6"] and scored_words(tab) == ["GRAMPS 6"]
   expect drawn(tab) == "CDHLMNT BCGRAMPSB DGLNPTD"
 }
 
@@ -113,17 +112,14 @@ test "with no words added, the same reach scores for RAMPS" {
   tab = open_with([], "BCDHLMN CGRTMPSBD DGLANPT")
   play(tab, "B")
   reach(tab, "A", 5)
-  expect scores(tab) == ["0", "5"] and scored(tab) == ["RAMPS 5"]
+  expect scores(tab) == ["0", "5"] and scored_words(tab) == ["RAMPS 5"]
 }
 
 test "an added word can get away" {
   tab = open_with(["GRAMPS"], gramps_seat)
   play(tab, "D")
-  expect scored(tab) == ["DAMPS 5"]
-  for _ in 1..12 {
-    tab.click(css(".lap.active button:first-child"))
-    push(tab)
-  }
+  expect scored_words(tab) == ["DAMPS 5"]
+  for _ in 1..12 { push_oldest(tab) }
 
   wait(2s)
   expect tab.texts(css(".result.left .missed"))[0].starts_with("GRAMPS (turn 1)")
@@ -137,7 +133,7 @@ test "only the spelling that was added counts" {
   )
   play(tab, "DO")
   expect letters_in(tab, "row") == "DOSASBCDH"
-  expect scored(tab).join("") == if has_plural { "DOSAS 5" } else { "" }
+  expect scored_words(tab).join("") == if has_plural { "DOSAS 5" } else { "" }
 }
 
 test "an added word that has scored is called out before it's pushed again" {
@@ -159,7 +155,7 @@ test "the help counts a new trip's added words, and a removed one is unknown aga
   expect_help(tab, "17,504", ["NED", "TESS"])
   redeal(tab, gramps_seat)
   play(tab, "GR")
-  expect scored(tab) == ["RAMPS 5"]
+  expect scored_words(tab) == ["RAMPS 5"]
 }
 
 test "an added word that a newer list takes in is still listed, and is counted once" {
@@ -186,7 +182,7 @@ test "adding a word changes nothing in the trip under way, before its first move
   play(tab, "GR")
   if not is_added_first { add_in_help(tab, ["GRAMPS"]) }
   tab.reload()
-  expect scored(tab) == ["RAMPS 5"]
+  expect scored_words(tab) == ["RAMPS 5"]
   expect_help(tab, "17,502", ["GRAMPS"])
 }
 
@@ -197,7 +193,7 @@ test "a removed word keeps its points, and counts to the end of the trip" {
   play(tab, "GR")
   if not is_removed_first { remove_in_help(tab, "GRAMPS") }
   tab.reload()
-  expect scored(tab) == ["GRAMPS 6"]
+  expect scored_words(tab) == ["GRAMPS 6"]
   expect_help(tab, "17,503", [])
 }
 
@@ -274,10 +270,7 @@ test "whenever either tab saves the game, every change to Our words so far is sa
           wanted.add(word)
         }
       }
-      :move => {
-        tab.click(css(".lap.active button:first-child"))
-        push(tab)
-      }
+      :move => push_oldest(tab)
       :set_off => set_off(tab)
       :fill_or_clear_storage => {
         is_full = not is_full

@@ -3,7 +3,9 @@
 import json
 import test_tabs { BrowserTab, becomes_true, css, open_tab, wait }
 import ./dictionary { newest }
-import ./driver { drawn, open_game, open_quietly, pick, play, push, saved_game, scores }
+import ./driver {
+  drawn, open_game, open_quietly, pick, pick_oldest, play, push, saved_game, scores,
+}
 import ./record { Record, Settings }
 import ./trip { Stretch }
 
@@ -13,7 +15,7 @@ type Deed = pick | push | hint | set_off
 
 fn perform(tab: BrowserTab, deed: Deed) {
   match deed {
-    :pick => tab.click(css(".lap.active button:first-child"))
+    :pick => pick_oldest(tab)
     :push => {
       if tab.is_disabled("Push") { perform(tab, :pick) }
       push(tab)

@@ -1,6 +1,7 @@
 import test_tabs { css, wait }
 import ./driver {
   lines, open_game, open_trip, pick, play, push, reach, reaches, saved_game, scores, status,
+  words_scored_by,
 }
 import ./trip { Stretch }
 
@@ -140,7 +141,7 @@ test "Show it lines up a reach that's better, and doesn't spend it" {
   pick(tab, "I")
   play(tab, "BH")
   play(tab, "D")
-  expect tab.texts(css(".words.left li")) == ["HERO 4"]
+  expect words_scored_by(tab, "left") == ["HERO 4"]
   expect reaches(tab) == ["Reach ready", "Reach ready"]
 }
 

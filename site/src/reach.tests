@@ -3,8 +3,8 @@
 import test_tabs { BrowserTab, becomes_true, css, open_tab, role, wait }
 import ./computer { Mood }
 import ./driver {
-  drawn, letters_in, lines, open_quietly, open_trip, pick, play, push, reach, reaches, row_place,
-  saved_game, scores, status,
+  drawn, letters_in, lines, open_quietly, open_trip, pick, pick_oldest, play, push, push_oldest,
+  reach, reaches, row_place, saved_game, scored_words, scores, status, words_scored_by,
 }
 
 with test_tabs
@@ -21,7 +21,7 @@ test "each sibling reaches over, and the news says so" {
   expect status(tab) == "Tess reached over and scored 6 for PLANET. Ned, pick one or two tiles."
   reach(tab, "P", 3)
   expect drawn(tab) == "BCDGHMP GCPLANETB DGLMNTG" and scores(tab) == ["6", "5"]
-  expect tab.texts(css(".words li")) == ["PLANET 6", "PLANE 5"]
+  expect scored_words(tab) == ["PLANET 6", "PLANE 5"]
 }
 
 test "the line above the row shows a reach after the bend, and what would score" {
@@ -109,7 +109,7 @@ test "in each mood, the computer lines up a reach for a longer word, and plays i
 
 // Tries to reach with the first tile of the lap, by a tap and by a key, and returns the news.
 fn refusal(tab: BrowserTab) -> Text {
-  tab.click(css(".lap.active button:first-child"))
+  pick_oldest(tab)
   before = (drawn(tab), lines(tab), saved_game(tab))
   tab.click(row_place(5))
   news = status(tab)
@@ -121,11 +121,6 @@ fn refusal(tab: BrowserTab) -> Text {
   news
 }
 
-fn push_oldest(tab: BrowserTab) {
-  tab.click(css(".lap.active button:first-child"))
-  push(tab)
-}
-
 test "each sibling has one reach in six turns, and the page says when the next comes" {
   set_time_limit(120s)
   tab = open_trip("BCDGHMN GCPLGNETB DGLMNPT")
@@ -133,7 +128,7 @@ test "each sibling has one reach in six turns, and the page says when the next c
   reach(tab, "B", 1)
   expect scores(tab) == ["0", "0"] and reaches(tab) == ["Next reach: turn 7", "Reach ready"]
   play(tab, "D")
-  expect tab.texts(css(".words.right li")) == ["NET 3"]
+  expect words_scored_by(tab, "right") == ["NET 3"]
   for round in ["cg", "dl"] {
     for _ in 0..2 {
       expect refusal(tab) == "Tess, you've used your reach. The next comes on turn 7."
@@ -149,7 +144,7 @@ test "each sibling has one reach in six turns, and the page says when the next c
 
   expect letters_in(tab, "row") == "CPLGNETBL" and reaches(tab) == ["Reach ready", "Reach ready"]
   reach(tab, "G", 5)
-  expect tab.texts(css(".words.left li")).last() == "GET 3"
+  expect words_scored_by(tab, "left").last() == "GET 3"
   expect reaches(tab) == ["No more reaches", "Reach ready"]
   reach(tab, "M", 1)
   for who in ["Tess", "Ned", "Tess", "Ned"] {

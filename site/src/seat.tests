@@ -1,6 +1,11 @@
-// Reads a seat that's written as "LAP ROW LAP".
-pub fn seat_of(picture: Str) -> Seat {
+// The tests write a seat as "LAP ROW LAP", with each lap's oldest tile first.
+pub fn parts_of(picture: Str) -> (Text, Text, Text) {
   [left, row, right] = picture.split(' ').list() else panic("a seat has three parts")
+  (Text(left), Text(row), Text(right))
+}
+
+pub fn seat_of(picture: Str) -> Seat {
+  (left, row, right) = parts_of(picture)
   Seat.of(left, row, right) else panic("a row has nine tiles")
 }
 

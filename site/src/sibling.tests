@@ -1,5 +1,5 @@
 import test_tabs { BrowserTab, becomes_true, css, wait }
-import ./driver { open_game, pick, play, push }
+import ./driver { open_game, pick, pick_oldest, play, push_oldest }
 import ./trip { Stretch }
 
 with test_tabs
@@ -30,15 +30,12 @@ test "with reduced motion, a bubble leaves the bend's sign clear, and a pick doe
   tab = open_game("BCDGHMN GCPLGNETB DGLMNPT", road: road, destination: :pool)
   tab.set_reduced_motion(true)
   tab.resize(320, 640)
-  for _ in 0..5 {
-    tab.click(css(".lap.active button:first-child"))
-    push(tab)
-  }
+  for _ in 0..5 { push_oldest(tab) }
 
   expect tab.texts(css(".bubble")) == ["Stop breathing my air."]
   wait(4s)
   expect tab.texts(css(".bubble")) == [] and tab.is_visible(css(".sign"))
-  tab.click(css(".lap.active button:first-child"))
+  pick_oldest(tab)
   expect tab.texts(css(".bubble")) == []
   expect tab.attribute(css(".route .bend"), "data-tip")
     == "Turn 6: a bend slides everything left after Ned's move"

@@ -4,7 +4,7 @@ import random
 import test_tabs { css, wait }
 import ./computer { Mood }
 import ./dictionary { WordList }
-import ./driver { drawn, open_quietly, saved_game, scores }
+import ./driver { drawn, open_quietly, pick_oldest, saved_game, scores }
 import ./recap
 import ./record { Record, Settings }
 import ./seat { Move, Side, picture }
@@ -263,7 +263,7 @@ test "a first visit can be played to the end, and the page agrees with the model
     if round < 3 and tab.is_enabled(css(".minor[aria-label^=Show]")) {
       tab.click(css(".minor[aria-label^=Show]"))
     } else {
-      tab.click(css(".lap.active button:first-child"))
+      pick_oldest(tab)
     }
 
     tab.click(css(".push"))

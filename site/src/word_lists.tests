@@ -4,14 +4,16 @@ import test_tabs { BrowserTab, css, wait }
 import ./computer { Mood }
 import ./dictionary { WordList }
 import ./driver {
-  saved_game, letters_in, open_game, open_quietly, open_trip, pick, play, push, scores, status,
+  letters_in, open_game, open_quietly, open_trip, pick, play, push, saved_game, scored_words,
+  scores, status, words_scored_by,
 }
+import ./seat { parts_of }
 
 with test_tabs
 
 // Opens a game as the page saved it before a game named its list.
 fn open_old_game(picture: Str, pushes: Str = "", opponent: Str = `"friend"`) -> BrowserTab {
-  [left, row, right] = picture.split(' ').list() else panic("a seat has three parts")
+  (left, row, right) = parts_of(picture)
   open_quietly(
     `{"settings":{"opponent":`
       + opponent
@@ -30,14 +32,12 @@ fn open_old_game(picture: Str, pushes: Str = "", opponent: Str = `"friend"`) -> 
   )
 }
 
-fn words(tab: BrowserTab) -> List<Text> { tab.texts(css(".words li")) }
-
 test "on a new trip, Hint knows of HERO, and it scores" {
   tab = open_game("HBCDGIP EROCLMNGB DGLMNPT")
   tab.click("Hint")
   expect status(tab) == "Psst, Tess: a push makes a word of 4 letters, but a reach makes 5."
   play(tab, "BH")
-  expect letters_in(tab, "row") == "BHEROCLMN" and words(tab) == ["HERO 4"]
+  expect letters_in(tab, "row") == "BHEROCLMN" and scored_words(tab) == ["HERO 4"]
 }
 
 test "on a new trip, an everyday word scores in full and a misspelled one doesn't" {
@@ -48,23 +48,23 @@ test "on a new trip, an everyday word scores in full and a misspelled one doesn'
   )
   tab = open_game(seat)
   play(tab, letters)
-  expect scores(tab) == [score, "0"] and words(tab) == ["{word} {score}"]
+  expect scores(tab) == [score, "0"] and scored_words(tab) == ["{word} {score}"]
   tab.reload()
-  expect scores(tab) == [score, "0"] and words(tab) == ["{word} {score}"]
+  expect scores(tab) == [score, "0"] and scored_words(tab) == ["{word} {score}"]
 }
 
 test "an old trip keeps its points for a misspelled word" {
   tab = open_old_game("MIBCGOP SLEADEDCB DGLMNPT", pushes: `{"two":[0,1]}`)
-  expect scores(tab) == ["9", "0"] and words(tab) == ["MISLEADED 9"]
+  expect scores(tab) == ["9", "0"] and scored_words(tab) == ["MISLEADED 9"]
 }
 
 test "an old trip gains no longer word, even after another turn and a reload" {
   tab = open_old_game("DOBCGIP NATEGLMCB DGLMNPT", pushes: `{"two":[0,1]}`)
-  expect scores(tab) == ["3", "0"] and words(tab) == ["ATE 3"]
+  expect scores(tab) == ["3", "0"] and scored_words(tab) == ["ATE 3"]
   play(tab, "G")
   tab.reload()
   expect tab.is_visible("Turn 3 of 4")
-  expect scores(tab) == ["3", "0"] and words(tab) == ["ATE 3"]
+  expect scores(tab) == ["3", "0"] and scored_words(tab) == ["ATE 3"]
 }
 
 test "an old trip that was only just dealt has the first list in its hint, lines and help" {
@@ -92,7 +92,7 @@ test "on an old trip, the computer finds the first list's best word" {
   tab = open_old_game("BC GMISLEADG SDE", opponent: `{"computer":"bored"}`)
   play(tab, "B")
   wait(5s)
-  expect tab.texts(css(".words.right li")) == ["MISLEADED 9"]
+  expect words_scored_by(tab, "right") == ["MISLEADED 9"]
 }
 
 // The figures are those that the page showed when it saved this. LITE would make it a tie.
@@ -129,7 +129,7 @@ test "a trip that began with the second list keeps GASMANS, saved before its pus
   )
   if not is_pushed { play(tab, "G") }
   tab.reload()
-  expect scores(tab) == ["7", "0"] and words(tab) == ["GASMANS 7"]
+  expect scores(tab) == ["7", "0"] and scored_words(tab) == ["GASMANS 7"]
   tab.click("How to play")
   expect tab.has_text(css("dialog"), "the game knows 17,469 words")
 }
@@ -163,7 +163,7 @@ test "on a new trip, the computer finds the new list's best word" {
   tab = open_game(seat, opponent: :computer(:bored))
   play(tab, "B")
   wait(5s)
-  expect tab.texts(css(".words.right li")) == [word]
+  expect words_scored_by(tab, "right") == [word]
 }
 
 test "a word got away only if it's in the trip's own list" {
@@ -189,13 +189,13 @@ test "on a new trip, GASMAN's plural is GASMEN, and THREATEN is a word" {
   tab.click("Hint")
   expect status(tab) == "Psst, Tess: you can make a word of {word.size} letters."
   play(tab, letters)
-  expect words(tab) == ["{word} {word.size}"] and scores(tab) == ["{word.size}", "0"]
+  expect scored_words(tab) == ["{word} {word.size}"] and scores(tab) == ["{word.size}", "0"]
 }
 
 test "on a new trip, the computer doesn't play GASMANS in any mood" {
   tab = open_trip("BDHLMNR CGASMANDB DGLSNPT", opponent: :computer(Mood.all[each(0..3)]))
   play(tab, "B")
   wait(5s)
-  expect words(tab) == ["GASMAN 6", "STAND 5"] and scores(tab) == ["6", "5"]
+  expect scored_words(tab) == ["GASMAN 6", "STAND 5"] and scores(tab) == ["6", "5"]
   expect letters_in(tab, "row") == "BCGASTAND"
 }
