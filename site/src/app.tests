@@ -1,7 +1,7 @@
 import test_tabs { css, open_tab, role, wait }
 import ./driver {
-  drawn, letters_in, open_game, open_quietly, pick, play, push, scores, socket, status,
-  words_scored_by,
+  count_in_help, drawn, letters_in, newest_count, open_game, open_quietly, pick, play, push, scores,
+  socket, status, words_scored_by,
 }
 
 with test_tabs
@@ -58,9 +58,7 @@ test "scores and word lists add up, and the trip ends with a winner" {
 
 test "the page has the whole list, and a word that fills the row scores nine" {
   tab = open_game("ERQ STORINGXY JK")
-  tab.click("How to play")
-  expect tab.has_text(css("dialog"), "the game knows 17,502 words")
-  tab.click("Got it")
+  expect count_in_help(tab) == newest_count()
   play(tab, "RE")
   expect scores(tab) == ["9", "0"] and words_scored_by(tab, "left") == ["RESTORING 9"]
   expect tab.texts(css(".bubble")) == ["RESTORING! Beat that."]

@@ -1,22 +1,17 @@
 import random
 import test_tabs { BrowserTab, becomes_true, css, wait }
 import ./driver {
-  open_game, open_trip, pick, pick_oldest, play, push, push_oldest, saved_game, scores,
+  WayOn, finish_trip, open_game, open_trip, pick, pick_oldest, play, play_to_last_turn, push_oldest,
+  saved_game, scores, set_off, start_next_trip,
 }
 import ./record { Settings }
 
 with test_tabs
 
-fn finish(picture: Str, first: Str, second: Str) -> BrowserTab {
-  tab = open_game(picture, road: [:straight, :straight])
-  play(tab, first)
-  play(tab, second)
-  wait(2s)
-  tab
-}
-
 test "the result names the winner, the words and what got away" {
-  tab = finish("STQ ARTJDOGKL XY", "Q", "X")
+  tab = open_game("STQ ARTJDOGKL XY", road: [:straight, :straight])
+  play(tab, "Q")
+  finish_trip(tab)
   expect tab.texts(css("dialog h2")) == ["Ned wins, 3 to 0."]
   expect tab.texts(css(".result h3")) == ["Tess 0", "Ned 3"]
   expect tab.texts(css(".winner h3")) == ["Ned 3"]
@@ -26,20 +21,16 @@ test "the result names the winner, the words and what got away" {
 }
 
 test "level scores are a tie" {
-  tab = finish("ABC JKLMNOPQR XY", "A", "X")
+  tab = open_game("ABC JKLMNOPQR XY", road: [:straight, :straight])
+  finish_trip(tab)
   expect tab.texts(css("dialog h2")) == ["It's a tie, at 0 each."]
   expect tab.count(css(".winner")) == 0
 }
 
 test "another trip can start from the result, even after a look at the seat behind it" {
-  tab = finish("ABC JKLMNOPQR XY", "A", "X")
-  if each(false, true) {
-    tab.click("See the seat")
-    tab.click("Result")
-    wait(1s)
-  }
-
-  tab.click("Drive again")
+  tab = open_game("ABC JKLMNOPQR XY", road: [:straight, :straight])
+  finish_trip(tab)
+  start_next_trip(tab, each(WayOn.drive_again, :drive_again_after_a_look))
   expect tab.is_visible("Turn 1 of 18") and tab.count(css("dialog")) == 0
 }
 
@@ -50,16 +41,9 @@ test "another trip has the same opponent and destination" {
     opponent: :computer(:sly),
     destination: :pool,
   )
-  play(tab, "A")
-  wait(2s)
+  finish_trip(tab)
   expect tab.is_visible("Are we there yet? Yes! We're at the pool.")
-  if each(false, true) {
-    tab.click("See the seat")
-    tab.click("Result")
-    wait(1s)
-  }
-
-  tab.click("Drive again")
+  start_next_trip(tab, each(WayOn.drive_again, :drive_again_after_a_look))
   expect saved_game(tab).moves.is_empty()
   expect saved_game(tab).settings == Settings { opponent: :computer(:sly), destination: :pool }
 }
@@ -96,22 +80,16 @@ test "a dialog that's opened at any moment of the last turn is left alone, and t
 test "a word that got away is marked if it needed a reach" {
   tab = open_trip("HBCDGIP EROCLMNGB DGLMNPT")
   play(tab, "BH")
-  for _ in 1..12 { push_oldest(tab) }
-
-  wait(2s)
+  finish_trip(tab)
   expect tab.texts(css(".left .missed"))[0].starts_with("CLING (turn 1, by a reach)")
 }
 
-// Each sibling pushes their oldest tile for twelve turns. This returns as Push is tapped for the
-// last time.
-fn drive_to_the_end(width: Int, height: Int) -> BrowserTab {
+// This returns as Push is tapped for the last time, before the result has opened.
+fn tap_the_last_push(width: Int, height: Int) -> BrowserTab {
   tab = open_trip("BDGHLNR AMPSBCDHL DGLMNPT")
   tab.resize(width, height)
-  for turn in 1..=12 {
-    pick_oldest(tab)
-    if turn < 12 { push(tab) }
-  }
-
+  play_to_last_turn(tab)
+  pick_oldest(tab)
   tab.tap("Push")
   tab
 }
@@ -120,7 +98,7 @@ fn headings(tab: BrowserTab) -> List<Text> { tab.texts(css("dialog h2")) }
 
 test "a second tap where Push was opens the result, and Result opens it as often as is wanted" {
   set_time_limit(120s)
-  tab = drive_to_the_end(390, 844)
+  tab = tap_the_last_push(390, 844)
   where_push_was = tab.bounding_box("Push")
   wait(1s)
   expect tab.bounding_box(css(".push")) == where_push_was and headings(tab) == []
@@ -145,10 +123,9 @@ test "the result opens by itself at the end of each trip, unless it has been see
   tab.press("escape")
   always(() => headings(tab) == [], () => wait(5s))
 
-  tab.click("New trip")
-  tab.click("Set off")
-  for _ in 0..12 { push_oldest(tab) }
-
+  set_off(tab)
+  play_to_last_turn(tab)
+  push_oldest(tab)
   expect headings(tab) == []
   wait(2s)
   expect headings(tab).size == 1
@@ -156,7 +133,7 @@ test "the result opens by itself at the end of each trip, unless it has been see
 
 test "on a small phone, Drive again does nothing until the result has been open for a second" {
   set_time_limit(120s)
-  tab = drive_to_the_end(320, 640)
+  tab = tap_the_last_push(320, 640)
   expect becomes_true(3s, () => headings(tab) == ["Tess wins, 14 to 0."])
   wait(700ms)
   tab.tap("Drive again")
@@ -168,7 +145,7 @@ test "on a small phone, Drive again does nothing until the result has been open 
 
 test "held sideways, a tap on See the seat and one on the button behind it leave the trip alone" {
   set_time_limit(120s)
-  tab = drive_to_the_end(667, 375)
+  tab = tap_the_last_push(667, 375)
   wait(4s)
   tab.tap("See the seat")
   wait(600ms)

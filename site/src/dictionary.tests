@@ -93,8 +93,10 @@ test "the third list is the second without GASMANS, and with the owner's 34 word
     """
   expect listed(:second).filter(word => not WordList.third.has(word)) == ["GASMANS"]
   expect listed(:third).filter(word => not WordList.second.has(word)) == split(added)
-  expect split(added).all(word => newest.has(word)) and newest.size() == 17_502
+  expect split(added).all(word => WordList.third.has(word)) and WordList.third.size() == 17_502
 }
+
+test "the newest list is the last one that was added" { expect WordList.all.last() == newest }
 
 const everyday_words = """
   EPEE GOTH HERO IOTA LIEN LIRA LODE NOSH PITA TACO AGILE AMPED ANGST APHID ARDOR BACON BESET BETEL

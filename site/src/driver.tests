@@ -74,6 +74,42 @@ pub fn push_oldest(tab: BrowserTab) {
   push(tab)
 }
 
+// Each sibling pushes their oldest tile until just one turn is left.
+pub fn play_to_last_turn(tab: BrowserTab) {
+  game = saved_game(tab)
+  for _ in game.moves.size..game.road.size - 1 { push_oldest(tab) }
+}
+
+// Plays the last turn in the same way, and waits until the result's Drive again would work.
+pub fn finish_trip(tab: BrowserTab) {
+  play_to_last_turn(tab)
+  push_oldest(tab)
+  wait(2s)
+}
+
+// Each choice is the title of one in New trip, such as "A friend".
+pub fn set_off(tab: BrowserTab, choices: [Text] = []) {
+  tab.click("New trip")
+  for choice in choices { choose(tab, choice) }
+
+  tab.click("Set off")
+}
+
+pub fn choose(tab: BrowserTab, choice: Str) { tab.click(css("label b", text: choice)) }
+
+// The ways to leave a result for another trip.
+pub type WayOn = drive_again | drive_again_after_a_look | new_trip
+
+pub fn start_next_trip(tab: BrowserTab, way: WayOn) {
+  if way != :drive_again { tab.click("See the seat") }
+  if way == :drive_again_after_a_look {
+    tab.click("Result")
+    wait(1s)
+  }
+
+  if way == :new_trip { set_off(tab) } else { tab.click("Drive again") }
+}
+
 // Opens a new trip of twelve turns, on a road that's straight after the first.
 pub fn open_trip(
   picture: Str,
@@ -119,6 +155,38 @@ pub fn add_words(tab: BrowserTab, words: [Text]) {
 }
 
 pub fn listed_words(tab: BrowserTab) -> List<Text> { tab.texts(css(".our-words li")) }
+
+// These four open the help, and close it again.
+pub fn add_in_help(tab: BrowserTab, words: [Text]) {
+  tab.click("How to play")
+  add_words(tab, words)
+  tab.click("Got it")
+}
+
+pub fn remove_in_help(tab: BrowserTab, word: Str) {
+  tab.click("How to play")
+  tab.click("Remove {word}")
+  tab.click("Got it")
+}
+
+pub fn words_in_help(tab: BrowserTab) -> List<Text> {
+  tab.click("How to play")
+  listed = listed_words(tab)
+  tab.click("Got it")
+  listed
+}
+
+// How many words the help says that the game knows, as it's written there.
+pub fn count_in_help(tab: BrowserTab) -> Text {
+  tab.click("How to play")
+  help = tab.texts(css("dialog")).join("")
+  tab.click("Got it")
+  (_, some(rest)) = help.cut_text("the game knows ") else panic("the help gives a count")
+  Text(rest.cut_text(" words.").0)
+}
+
+// What that should be on a new trip. dictionary.tests has the size of each list.
+pub fn newest_count(added: Int = 0) -> Text { (newest.size() + added).with_commas() }
 
 pub fn is_within(inner: BoundingBox, outer: BoundingBox) -> Bool {
   inner.width > 0.0

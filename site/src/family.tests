@@ -5,8 +5,9 @@ import random
 import test_tabs { BrowserTab, css, open_tab, wait }
 import ./computer { Mood }
 import ./driver {
-  add_words, drawn, letters_in, listed_words, open_game, open_quietly, pick, play, push,
-  push_oldest, reach, saved_game, scored_words, scores, status,
+  add_in_help, add_words, count_in_help, drawn, finish_trip, letters_in, newest_count, open_game,
+  open_quietly, pick, play, push, push_oldest, reach, remove_in_help, saved_game, scored_words,
+  scores, set_off, status, words_in_help,
 }
 import ./our_words { OurWords, thirty_words, words_of }
 import ./record { Opponent, Record, Settings }
@@ -18,32 +19,8 @@ with test_tabs
 const gramps_seat = "BDGHLNR AMPSBCDHL DGLMNPT"
 const couldnt_save = "Your changes couldn't be saved on this device."
 
-fn add_in_help(tab: BrowserTab, words: [Text]) {
-  tab.click("How to play")
-  add_words(tab, words)
-  tab.click("Got it")
-}
-
-fn remove_in_help(tab: BrowserTab, word: Str) {
-  tab.click("How to play")
-  tab.click("Remove {word}")
-  tab.click("Got it")
-}
-
-fn words_in_help(tab: BrowserTab) -> List<Text> {
-  tab.click("How to play")
-  listed = listed_words(tab)
-  tab.click("Got it")
-  listed
-}
-
 fn saved_words(tab: BrowserTab) -> List<Text> {
   json.try_decode<OurWords>(tab.stored(:unsent, "our_words") else "")?.words else []
-}
-
-fn set_off(tab: BrowserTab) {
-  tab.click("New trip")
-  tab.click("Set off")
 }
 
 // Puts this seat and a straight road in place of those that the page dealt, and leaves the words.
@@ -67,12 +44,6 @@ fn open_with(words: [Text], picture: Str, opponent: Opponent = :friend) -> Brows
   set_off(tab)
   redeal(tab, picture, opponent: opponent)
   tab
-}
-
-fn expect_help(tab: BrowserTab, count: Str, listed: [Text]) {
-  tab.click("How to play")
-  expect tab.has_text(css("dialog"), "the game knows {count} words") and listed_words(tab) == listed
-  tab.click("Got it")
 }
 
 test "with no words added, GR scores for RAMPS" {
@@ -119,9 +90,7 @@ test "an added word can get away" {
   tab = open_with(["GRAMPS"], gramps_seat)
   play(tab, "D")
   expect scored_words(tab) == ["DAMPS 5"]
-  for _ in 1..12 { push_oldest(tab) }
-
-  wait(2s)
+  finish_trip(tab)
   expect tab.texts(css(".result.left .missed"))[0].starts_with("GRAMPS (turn 1)")
 }
 
@@ -147,12 +116,13 @@ test "the help counts a new trip's added words, and a removed one is unknown aga
   tab = open_game("ABC JKLMNOPQR XY")
   add_in_help(tab, [" tess ", "Gramps", "NED"])
   tab.reload()
-  expect_help(tab, "17,502", ["GRAMPS", "NED", "TESS"])
+  expect count_in_help(tab) == newest_count() and words_in_help(tab) == ["GRAMPS", "NED", "TESS"]
   set_off(tab)
-  expect_help(tab, "17,505", ["GRAMPS", "NED", "TESS"])
+  expect count_in_help(tab) == newest_count(added: 3)
+    and words_in_help(tab) == ["GRAMPS", "NED", "TESS"]
   remove_in_help(tab, "GRAMPS")
   set_off(tab)
-  expect_help(tab, "17,504", ["NED", "TESS"])
+  expect count_in_help(tab) == newest_count(added: 2) and words_in_help(tab) == ["NED", "TESS"]
   redeal(tab, gramps_seat)
   play(tab, "GR")
   expect scored_words(tab) == ["RAMPS 5"]
@@ -163,16 +133,15 @@ test "an added word that a newer list takes in is still listed, and is counted o
   tab.store(:unsent, "our_words", `{"words":["NED","THREATEN"]}`)
   set_off(tab)
   tab.reload()
-  expect_help(tab, "17,503", ["NED", "THREATEN"])
+  expect count_in_help(tab) == newest_count(added: 1) and words_in_help(tab) == ["NED", "THREATEN"]
 }
 
 test "Drive again has the words that were added on the last trip" {
   tab = open_game("ABC JKLMNOPQR XY", road: [:straight], word_list: :first)
   add_in_help(tab, ["NED"])
-  play(tab, "A")
-  wait(2s)
+  finish_trip(tab)
   tab.click("Drive again")
-  expect_help(tab, "17,503", ["NED"])
+  expect count_in_help(tab) == newest_count(added: 1) and words_in_help(tab) == ["NED"]
 }
 
 test "adding a word changes nothing in the trip under way, before its first move or after" {
@@ -183,7 +152,7 @@ test "adding a word changes nothing in the trip under way, before its first move
   if not is_added_first { add_in_help(tab, ["GRAMPS"]) }
   tab.reload()
   expect scored_words(tab) == ["RAMPS 5"]
-  expect_help(tab, "17,502", ["GRAMPS"])
+  expect count_in_help(tab) == newest_count() and words_in_help(tab) == ["GRAMPS"]
 }
 
 test "a removed word keeps its points, and counts to the end of the trip" {
@@ -194,7 +163,7 @@ test "a removed word keeps its points, and counts to the end of the trip" {
   if not is_removed_first { remove_in_help(tab, "GRAMPS") }
   tab.reload()
   expect scored_words(tab) == ["GRAMPS 6"]
-  expect_help(tab, "17,503", [])
+  expect count_in_help(tab) == newest_count(added: 1) and words_in_help(tab) == []
 }
 
 test "Our words says that a change waits for a new trip, for just as long as it does" {
@@ -213,7 +182,7 @@ test "the words outlast a game that's lost or can't be read, and the deal in its
   text: Str? = each("from a newer version", none)
   tab.store(:local, "game", text, is_heard: false)
   tab.reload()
-  expect_help(tab, "17,503", ["NED"])
+  expect count_in_help(tab) == newest_count(added: 1) and words_in_help(tab) == ["NED"]
 }
 
 test "a tab that's behind sets off with the newest words" {

@@ -4,7 +4,8 @@ import json
 import test_tabs { BrowserTab, becomes_true, css, open_tab, wait }
 import ./dictionary { newest }
 import ./driver {
-  drawn, open_game, open_quietly, pick, pick_oldest, play, push, saved_game, scores,
+  drawn, finish_trip, open_game, open_quietly, pick, pick_oldest, play, push, saved_game, scores,
+  set_off,
 }
 import ./record { Record, Settings }
 import ./trip { Stretch }
@@ -21,10 +22,7 @@ fn perform(tab: BrowserTab, deed: Deed) {
       push(tab)
     }
     :hint => if tab.is_visible("Hint") { tab.click("Hint") }
-    :set_off => {
-      tab.click("New trip")
-      tab.click("Set off")
-    }
+    :set_off => set_off(tab)
   }
 
   wait(5s)
@@ -87,8 +85,7 @@ fn miss_a_new_trip(tab: BrowserTab) -> Text {
 
 test "driving again from an old result doesn't wipe out the trip in another tab" {
   tab = open_game("ABC JKLMNOPQR XY", road: [:straight])
-  play(tab, "A")
-  wait(2s)
+  finish_trip(tab)
   other_trip = miss_a_new_trip(tab)
   tab.click("Drive again")
   expect tab.stored(:local, "game") == other_trip

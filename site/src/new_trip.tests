@@ -1,11 +1,9 @@
 import json
 import test_tabs { BrowserTab, css, open_tab, wait }
-import ./driver { drawn, open_game, pick, play, saved_game, scores, status }
+import ./driver { choose, drawn, open_game, pick, play, saved_game, scores, set_off, status }
 import ./record { Record, Settings }
 
 with test_tabs
-
-fn choose(tab: BrowserTab, choice: Str) { tab.click(css("label b", text: choice)) }
 
 test "the computer takes its turn, and finds its word" {
   tab = open_game("ABC JKLMSTAQQ TXR", opponent: :computer(:sly))
@@ -39,10 +37,7 @@ test "the computer still moves after a reload, and only once with two tabs open"
 test "a new trip has the opponent and the length that were chosen" {
   tab = open_tab("/")
   expect tab.texts(css(".tag small")) == ["you", "computer"]
-  tab.click("New trip")
-  choose(tab, "A friend")
-  choose(tab, "To the seaside")
-  tab.click("Set off")
+  set_off(tab, choices: ["A friend", "To the seaside"])
   expect tab.texts(css(".route p")) == ["Turn 1 of 30 to the seaside"]
   expect tab.texts(css(".tag small")).is_empty()
 }
@@ -64,8 +59,7 @@ test "setting off at any moment of a round leaves nothing of the old trip" {
   pick(tab, "AB")
   tab.click("Push")
   wait(each(100ms, 1500ms, 2500ms, 3200ms))
-  tab.click("New trip")
-  tab.click("Set off")
+  set_off(tab)
   dealt = drawn(tab)
   always(() => tab.count(css(".tile")) == 23, () => wait(10s))
   expect drawn(tab) == dealt
@@ -78,9 +72,7 @@ test "the computer plays in the mood that was chosen" {
   (choice, tiles_pushed) =
     each(("Sweet computer", "1"), ("Sly computer", "2"), ("Bored computer", "1 2"))
   tab = open_game("ABC JKLMNOPQR XY")
-  tab.click("New trip")
-  choose(tab, choice)
-  tab.click("Set off")
+  set_off(tab, choices: [choice])
   neds_turn = Record {
     ..saved_game(tab),
     left: "XX",
@@ -113,10 +105,7 @@ test "each destination has its own length" {
 
 test "the dialog opens on the last choices, and setting off again deals other tiles" {
   tab = open_game("ABC JKLMNOPQR XY")
-  tab.click("New trip")
-  choose(tab, "Sly computer")
-  choose(tab, "To the pool")
-  tab.click("Set off")
+  set_off(tab, choices: ["Sly computer", "To the pool"])
   first_deal = drawn(tab)
   tab.click("New trip")
   expect tab.texts(css("input:checked + span b")) == ["Sly computer", "To the pool"]

@@ -3,8 +3,9 @@
 import test_tabs { BrowserTab, becomes_true, css, open_tab, role, wait }
 import ./computer { Mood }
 import ./driver {
-  drawn, letters_in, lines, open_quietly, open_trip, pick, pick_oldest, play, push, push_oldest,
-  reach, reaches, row_place, saved_game, scored_words, scores, status, words_scored_by,
+  WayOn, drawn, finish_trip, letters_in, lines, open_quietly, open_trip, pick, pick_oldest, play,
+  push, push_oldest, reach, reaches, row_place, saved_game, scored_words, scores, start_next_trip,
+  status, words_scored_by,
 }
 
 with test_tabs
@@ -156,8 +157,7 @@ test "each sibling has one reach in six turns, and the page says when the next c
 
 test "a reach that was never used is gone once the trip is over" {
   tab = open_trip("ABC JKLMNOPQR XY")
-  for _ in 0..12 { push_oldest(tab) }
-
+  finish_trip(tab)
   expect reaches(tab) == ["No more reaches", "No more reaches"]
 }
 
@@ -265,18 +265,10 @@ test "a trip that began before reaches has none to its end, and the next trip ha
     tab.reload()
   }
 
-  wait(2s)
+  wait(3s)
   expect saved_game(tab).moves.size == 12 and not saved_game(tab).moves.any(move => move.is_reach())
   expect not tab.has_text(css("dialog"), "by a reach")
-  for label in each(
-    "Drive again",
-    "See the seat,Result,Drive again",
-    "See the seat,New trip,Set off",
-  ).split(',') {
-    wait(1s)
-    tab.click(label)
-  }
-
+  start_next_trip(tab, WayOn.all[each(0..WayOn.all.size)])
   expect reaches(tab) == ["Reach ready", "Reach ready"]
 }
 

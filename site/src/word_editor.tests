@@ -2,7 +2,10 @@
 
 import json
 import test_tabs { BrowserTab, css, open_tab, wait }
-import ./driver { add_words, is_within, listed_words, open_game, pick, saved_game, window }
+import ./driver {
+  add_in_help, add_words, count_in_help, is_within, listed_words, newest_count, open_game, pick,
+  saved_game, set_off, window, words_in_help,
+}
 import ./our_words { thirty_words, words_of }
 
 with test_tabs
@@ -117,14 +120,13 @@ test "when nothing can be saved, the page says so, and keeps a word until there'
   tab.set_storage_full(true)
   add_words(tab, ["NED"])
   expect tab.is_visible("Your changes couldn't be saved on this device.")
-  for label in ["Got it", "New trip", "Set off", "How to play"] { tab.click(label) }
-
-  expect listed_words(tab) == ["NED"] and tab.has_text(css("dialog"), "knows 17,503 words")
+  tab.click("Got it")
+  set_off(tab)
+  expect count_in_help(tab) == newest_count(added: 1) and words_in_help(tab) == ["NED"]
   tab.set_storage_full(false)
-  add_words(tab, ["TESS"])
+  add_in_help(tab, ["TESS"])
   tab.reload()
-  tab.click("How to play")
-  expect listed_words(tab) == ["NED", "TESS"]
+  expect words_in_help(tab) == ["NED", "TESS"]
 }
 
 test "saved words that can't be read are left alone by a refusal, and set aside by a new word" {

@@ -2,10 +2,10 @@
 
 import test_tabs { BrowserTab, css, wait }
 import ./computer { Mood }
-import ./dictionary { WordList }
+import ./dictionary { WordList, newest }
 import ./driver {
-  letters_in, open_game, open_quietly, open_trip, pick, play, push, saved_game, scored_words,
-  scores, status, words_scored_by,
+  WayOn, count_in_help, letters_in, newest_count, open_game, open_quietly, open_trip, pick, play,
+  push, saved_game, scored_words, scores, start_next_trip, status, words_scored_by,
 }
 import ./seat { parts_of }
 
@@ -76,8 +76,7 @@ test "an old trip that was only just dealt has the first list in its hint, lines
   expect tab.count(css(".planner .scores")) == 0
   push(tab)
   expect scores(tab) == ["0", "0"]
-  tab.click("How to play")
-  expect tab.has_text(css("dialog"), "the game knows 7,978 words")
+  expect count_in_help(tab) == "7,978"
 }
 
 test "on an old trip, Show it lines up the first list's best word" {
@@ -130,8 +129,7 @@ test "a trip that began with the second list keeps GASMANS, saved before its pus
   if not is_pushed { play(tab, "G") }
   tab.reload()
   expect scores(tab) == ["7", "0"] and scored_words(tab) == ["GASMANS 7"]
-  tab.click("How to play")
-  expect tab.has_text(css("dialog"), "the game knows 17,469 words")
+  expect count_in_help(tab) == "17,469"
 }
 
 test "the trip after an old one has the newest list, however it's begun" {
@@ -139,23 +137,14 @@ test "the trip after an old one has the newest list, however it's begun" {
     "HBCDGIP EROCLMNGB DGLMNPT",
     pushes: `{"one":0},{"one":0},{"one":0},{"one":0}`,
   )
-  wait(2s)
-  for label in each(
-    "Drive again",
-    "See the seat,Result,Drive again",
-    "See the seat,New trip,Set off",
-  ).split(',') {
-    wait(1s)
-    tab.click(label)
-  }
-
-  expect saved_game(tab).word_list == :third
-  tab.click("How to play")
-  expect tab.has_text(css("dialog"), "the game knows 17,502 words")
+  wait(3s)
+  start_next_trip(tab, WayOn.all[each(0..WayOn.all.size)])
+  expect saved_game(tab).word_list == newest
+  expect count_in_help(tab) == newest_count()
 }
 
 test "a first visit has the newest list" {
-  expect saved_game(open_quietly(none)).word_list == :third
+  expect saved_game(open_quietly(none)).word_list == newest
 }
 
 test "on a new trip, the computer finds the new list's best word" {
@@ -167,7 +156,7 @@ test "on a new trip, the computer finds the new list's best word" {
 }
 
 test "a word got away only if it's in the trip's own list" {
-  list = each(WordList.first, :second, :third)
+  list = WordList.all[each(0..WordList.all.size)]
   tab = open_game(
     "HBCDGIP EROCLMNGB DGLMNPT",
     road: [:straight],
