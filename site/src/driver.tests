@@ -135,6 +135,7 @@ pub fn lines(tab: BrowserTab) -> List<Text> {
   tab.texts(css(".planner .line")).map(line => line.replace(" ", ""))
 }
 
+pub fn move_label(tab: BrowserTab) -> Text { tab.texts(css(".push")).join("") }
 pub fn reaches(tab: BrowserTab) -> List<Text> { tab.texts(css(".reach")) }
 pub fn status(tab: BrowserTab) -> Text { tab.texts(css(".commentary")).join("") }
 pub fn scores(tab: BrowserTab) -> List<Text> { tab.texts(css(".score")) }

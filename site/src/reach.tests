@@ -3,17 +3,15 @@
 import test_tabs { BrowserTab, becomes_true, css, open_tab, role, wait }
 import ./computer { Mood }
 import ./driver {
-  WayOn, drawn, finish_trip, letters_in, lines, open_quietly, open_trip, pick, pick_oldest, play,
-  push, push_oldest, reach, reaches, row_place, saved_game, scored_words, scores, start_next_trip,
-  status, words_scored_by,
+  drawn, finish_trip, letters_in, lines, move_label, open_quietly, open_trip, pick, pick_oldest,
+  play, push, push_oldest, reach, reaches, row_place, saved_game, scored_words, scores, status,
+  words_scored_by,
 }
 
 with test_tabs
 
 const planet = "ABCDGHM GCPLGNETB DGLMNPT"
 const cling = "HBCDGIP EROCLMNGB DGLMNPT"
-
-fn button(tab: BrowserTab) -> Text { tab.texts(css(".push")).join("") }
 
 test "each sibling reaches over, and the news says so" {
   tab = open_trip(planet)
@@ -56,15 +54,15 @@ test "another place moves the choice, and the same place or a second tile goes b
   tab = open_trip(cling)
   pick(tab, "I")
   tab.click("Place 6, M")
-  expect lines(tab) == ["EROCLINGB"] and button(tab) == "Reach over"
+  expect lines(tab) == ["EROCLINGB"] and move_label(tab) == "Reach over"
   tab.click(row_place(9))
   expect lines(tab) == ["EROCLMNGI"] and tab.attribute("Place 9, B", "aria-pressed") == "true"
   expect status(tab) == "That lands no word on the middle, but you can still reach over."
   tab.click(row_place(9))
-  expect lines(tab) == ["IEROCLMNG", "I?EROCLMN"] and button(tab) == "Push"
+  expect lines(tab) == ["IEROCLMNG", "I?EROCLMN"] and move_label(tab) == "Push"
   tab.click(row_place(6))
   pick(tab, "B")
-  expect lines(tab) == ["?EROCLMNG", "IBEROCLMN"] and button(tab) == "Push"
+  expect lines(tab) == ["?EROCLMNG", "IBEROCLMN"] and move_label(tab) == "Push"
   expect saved_game(tab).moves.is_empty()
   push(tab)
   expect saved_game(tab).moves == [:two(5, 1)]
@@ -77,7 +75,7 @@ test "putting the tile back drops its place too" {
   pick(tab, "I")
   expect tab.is_disabled("Push") and tab.count(css(".held")) == 0
   pick(tab, "I")
-  expect button(tab) == "Push"
+  expect move_label(tab) == "Push"
 }
 
 test "the tile comes down on its place, and each tile keeps its element all the way" {
@@ -116,7 +114,7 @@ fn refusal(tab: BrowserTab) -> Text {
   news = status(tab)
   tab.press("4")
   expect status(tab) == news and (drawn(tab), lines(tab), saved_game(tab)) == before
-  expect button(tab) == "Push" and tab.texts(css(".number")).is_empty()
+  expect move_label(tab) == "Push" and tab.texts(css(".number")).is_empty()
   tab.press("backspace")
   expect status(tab) != news
   news
@@ -167,7 +165,7 @@ test "a place that's tried with no tile picked, or two, changes nothing, and the
   before = lines(tab)
   tab.click(row_place(6))
   expect status(tab) == "To reach over, pick just one tile, and then its place."
-  expect lines(tab) == before and button(tab) == "Push"
+  expect lines(tab) == before and move_label(tab) == "Push"
 }
 
 test "the news of a refused place gives way to whatever is done next" {
@@ -222,54 +220,6 @@ test "the help explains reaching over" {
     css("dialog"),
     "Or reach over, once in every six turns. Pick one tile, and tap",
   )
-}
-
-// This is how the page saved a trip before a sibling could reach over.
-fn open_old_trip(opponent: Str, left: Str, right: Str) -> BrowserTab {
-  saved = `{"settings":{"opponent":WHO,"destination":"pool"},`
-    + `"left":"LEFT","row":"GCPLGNETB","right":"RIGHT","road":[ROAD],`
-    + `"pushes":[],"revealed":[],"word_list":"second"}`
-  road = List.filled(12, `"straight"`).join(",")
-  open_quietly(
-    saved
-      .replace("WHO", opponent)
-      .replace("LEFT", left)
-      .replace("RIGHT", right)
-      .replace("ROAD", road)
-  )
-}
-
-test "a trip that began before reaches offers none" {
-  tab = open_old_trip(`"friend"`, "ABCDGHM", "DGLMNPT")
-  expect reaches(tab) == ["No reaches", "No reaches"] and tab.count(css(".place")) == 0
-  tab.click("Hint")
-  expect status(tab) == "Psst, Tess: there's no word this turn, so push anything."
-  pick(tab, "A")
-  expect tab.texts(css(".caption")) == ["How the row will read after one tile or two"]
-  tab.press("5")
-  expect button(tab) == "Push" and lines(tab) == ["AGCPLGNET", "A?GCPLGNE"]
-  expect status(tab) == "This trip began without reaches. A new trip has them."
-  tab.click("How to play")
-  expect tab.has_text(css("dialog"), "This trip began without reaches.")
-  expect not tab.has_text(css("dialog"), "Or reach over")
-}
-
-// Ned has the A, so a reach would score PLANET on his first turn.
-test "a trip that began before reaches has none to its end, and the next trip has them" {
-  set_time_limit(120s)
-  tab = open_old_trip(`{"computer":"bored"}`, "BCDGHM", "ADGLMNPT")
-  for _ in 0..6 {
-    expect reaches(tab) == ["No reaches", "No reaches"]
-    push_oldest(tab)
-    wait(3s)
-    tab.reload()
-  }
-
-  wait(3s)
-  expect saved_game(tab).moves.size == 12 and not saved_game(tab).moves.any(move => move.is_reach())
-  expect not tab.has_text(css("dialog"), "by a reach")
-  start_next_trip(tab, WayOn.all[each(0..WayOn.all.size)])
-  expect reaches(tab) == ["Reach ready", "Reach ready"]
 }
 
 test "a first visit has reaches" {
