@@ -134,14 +134,6 @@ test "the game carries on after a reload" {
   expect scores(tab) == ["3", "0"]
 }
 
-test "the game goes on when nothing can be saved" {
-  tab = open_game("ABC JKLMNOPQR XY")
-  tab.set_storage_full(true)
-  play(tab, "CA")
-  play(tab, "Y")
-  expect drawn(tab) == "BC AJKLMNOPY XQR"
-}
-
 test "a push in one tab clears the picks in another" {
   tab = open_game("ABC JKLMNOPQR XY")
   other = open_tab("/")

@@ -8,6 +8,9 @@ import ./record { Opponent, Record, Settings, read_record }
 import ./seat { parts_of }
 import ./trip { Stretch }
 
+// GR makes RAMPS here, or GRAMPS if that has been added.
+pub const gramps_seat = "BDGHLNR AMPSBCDHL DGLMNPT"
+
 // Opens the page on a seat that's written as "LAP ROW LAP".
 pub fn open_game(
   picture: Str,
@@ -118,6 +121,30 @@ pub fn open_trip(
 ) -> BrowserTab {
   road = [first] + List.filled(11, Stretch.straight)
   open_game(picture, road: road, opponent: opponent, destination: :pool)
+}
+
+// Adds these words, and sets off on a trip of twelve turns that has them and this seat.
+pub fn open_with_words(words: [Text], picture: Str, opponent: Opponent = :friend) -> BrowserTab {
+  tab = open_game("ABC JKLMNOPQR XY")
+  add_in_help(tab, words)
+  set_off(tab)
+  redeal(tab, picture, opponent: opponent)
+  tab
+}
+
+// Puts this seat and a straight road in place of those that the page dealt, and leaves the words.
+pub fn redeal(tab: BrowserTab, picture: Str, opponent: Opponent = :friend) {
+  (left, row, right) = parts_of(picture)
+  settings = Settings { opponent, destination: :pool }
+  road = List.filled(12, Stretch.straight)
+  tab.store(:local, "game", json.encode(Record {
+    ..saved_game(tab),
+    settings,
+    left,
+    row,
+    right,
+    road,
+  }))
 }
 
 // A place in the row, counting from 1.

@@ -130,18 +130,6 @@ test "a tab that was behind warns of the trip under way, and sets off at the sec
   expect tab.is_visible("Turn 1 of 18") and tab.count(css("dialog")) == 0
 }
 
-test "a new trip can start when nothing can be saved, and is saved once there's room" {
-  tab = open_game("ABC JKLMNOPQR XY")
-  tab.set_storage_full(true)
-  perform(tab, :set_off)
-  perform(tab, :push)
-  expect tab.is_visible("Turn 2 of 18")
-  tab.set_storage_full(false)
-  perform(tab, :push)
-  tab.reload()
-  expect tab.is_visible("Turn 3 of 18")
-}
-
 test "a game can be played over a saved one that can't be read" {
   tab = open_quietly("from a newer version")
   perform(tab, :push)

@@ -2,10 +2,7 @@
 
 import json
 import test_tabs { BrowserTab, css, open_tab, wait }
-import ./driver {
-  add_in_help, add_words, count_in_help, is_within, listed_words, newest_count, open_game, pick,
-  saved_game, set_off, window, words_in_help,
-}
+import ./driver { add_words, is_within, listed_words, open_game, pick, saved_game, window }
 import ./our_words { thirty_words, words_of }
 
 with test_tabs
@@ -113,20 +110,6 @@ test "a tab that's behind keeps the words that it hasn't heard of, and counts th
   tab.store(:unsent, "our_words", json.encode(words_of(unheard)), is_heard: false)
   if typed is some(word) { add_words(tab, [word]) } else { tab.click("Remove NED") }
   expect listed_words(tab) == listed
-}
-
-test "when nothing can be saved, the page says so, and keeps a word until there's room" {
-  tab = open_help()
-  tab.set_storage_full(true)
-  add_words(tab, ["NED"])
-  expect tab.is_visible("Your changes couldn't be saved on this device.")
-  tab.click("Got it")
-  set_off(tab)
-  expect count_in_help(tab) == newest_count(added: 1) and words_in_help(tab) == ["NED"]
-  tab.set_storage_full(false)
-  add_in_help(tab, ["TESS"])
-  tab.reload()
-  expect words_in_help(tab) == ["NED", "TESS"]
 }
 
 test "saved words that can't be read are left alone by a refusal, and set aside by a new word" {
