@@ -126,23 +126,6 @@ test "picks can be swapped, replaced and put back" {
   expect drawn(tab) == "B CAJKLMNOP XYQR"
 }
 
-test "the game carries on after a reload" {
-  tab = open_game("ABC ZZZDOGZZZ XY")
-  play(tab, "A")
-  tab.reload()
-  expect drawn(tab) == "BC AZZZDOGZZ XYZ"
-  expect scores(tab) == ["3", "0"]
-}
-
-test "a push in one tab clears the picks in another" {
-  tab = open_game("ABC JKLMNOPQR XY")
-  other = open_tab("/")
-  pick(other, "B")
-  play(tab, "CA")
-  expect drawn(other) == "B CAJKLMNOP XYQR"
-  expect other.is_disabled("Push")
-}
-
 test "the sound stays off once it's turned off" {
   tab = open_tab("/")
   expect tab.attribute("Sound", "aria-pressed") == "true"
@@ -157,18 +140,6 @@ test "a turn with every sound in it plays to its end" {
   play(tab, "C")
   expect scores(tab) == ["3", "0"]
   expect tab.browser_messages().is_empty()
-}
-
-test "a push for a turn that another tab has just played is dropped" {
-  tab = open_game("ABC JKLMNOPQR XY")
-  before = tab.stored(:local, "game") else ""
-  play(tab, "A")
-  after = tab.stored(:local, "game")
-  tab.store(:local, "game", before)
-  pick(tab, "CB")
-  tab.store(:local, "game", after, is_heard: false)
-  push(tab)
-  expect drawn(tab) == "BC AJKLMNOPQ XYR"
 }
 
 test "clicking at random never breaks the page" {

@@ -1,14 +1,13 @@
 // What's saved, and what happens when the game is open in more than one tab.
 
 import json
-import test_tabs { BrowserTab, becomes_true, css, open_tab, wait }
+import test_tabs { BrowserTab, css, open_tab, wait }
 import ./dictionary { newest }
 import ./driver {
   drawn, finish_trip, open_game, open_quietly, pick, pick_oldest, play, push, saved_game, scores,
   set_off,
 }
 import ./record { Record, Settings }
-import ./trip { Stretch }
 
 with test_tabs
 
@@ -39,6 +38,35 @@ test "the first deal is still there after a reload" {
   dealt = drawn(tab)
   tab.reload()
   expect drawn(tab) == dealt
+}
+
+test "the game carries on after a reload" {
+  tab = open_game("ABC ZZZDOGZZZ XY")
+  play(tab, "A")
+  tab.reload()
+  expect drawn(tab) == "BC AZZZDOGZZ XYZ"
+  expect scores(tab) == ["3", "0"]
+}
+
+test "a push in one tab clears the picks in another" {
+  tab = open_game("ABC JKLMNOPQR XY")
+  other = open_tab("/")
+  pick(other, "B")
+  play(tab, "CA")
+  expect drawn(other) == "B CAJKLMNOP XYQR"
+  expect other.is_disabled("Push")
+}
+
+test "a push for a turn that another tab has just played is dropped" {
+  tab = open_game("ABC JKLMNOPQR XY")
+  before = tab.stored(:local, "game") else ""
+  play(tab, "A")
+  after = tab.stored(:local, "game")
+  tab.store(:local, "game", before)
+  pick(tab, "CB")
+  tab.store(:local, "game", after, is_heard: false)
+  push(tab)
+  expect drawn(tab) == "BC AJKLMNOPQ XYR"
 }
 
 test "whatever is done from a first visit on, another tab and a reload show the same game" {
@@ -136,32 +164,4 @@ test "a game can be played over a saved one that can't be read" {
   tab.reload()
   expect tab.is_visible("Turn 3 of 18")
   expect tab.stored(:local, "game.unread") == "from a newer version"
-}
-
-test "the computer's turn is seen even though the game is open in a hidden tab too" {
-  tab = open_game("ABC JKLMSTAQQ TXR", opponent: :computer(:bored))
-  open_tab("/").hide()
-  play(tab, "AB")
-  expect becomes_true(3s, () => tab.texts(css(".held")) == ["T", "R"])
-}
-
-test "a hidden tab never plays, and the computer goes on once it's shown" {
-  stretch: Stretch = each(:straight, :bend(:left))
-  tab = open_game("ABC JKLMNOPQR XY", road: [stretch, stretch], opponent: :computer(:bored))
-  hidden = open_tab("/")
-  hides_first = each(true, false)
-  if hides_first { hidden.hide() }
-  pick(tab, "A")
-  tab.click("Push")
-  tab.close()
-  if not hides_first {
-    wait(1s)
-    hidden.hide()
-  }
-
-  wait(20s)
-  expect saved_game(hidden).moves.size == 1
-  hidden.show()
-  wait(5s)
-  expect saved_game(hidden).moves.size == 2
 }

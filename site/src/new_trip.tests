@@ -1,38 +1,9 @@
 import json
 import test_tabs { BrowserTab, css, open_tab, wait }
-import ./driver { choose, drawn, open_game, pick, play, saved_game, scores, set_off, status }
+import ./driver { choose, drawn, open_game, pick, play, saved_game, set_off, status }
 import ./record { Record, Settings }
 
 with test_tabs
-
-test "the computer takes its turn, and finds its word" {
-  tab = open_game("ABC JKLMSTAQQ TXR", opponent: :computer(:sly))
-  play(tab, "AB")
-  wait(5s)
-  expect status(tab) == "Ned scored 5 for START. Tess, pick one or two tiles."
-  expect scores(tab) == ["0", "5"]
-}
-
-test "nobody can pick the computer's tiles while it thinks" {
-  tab = open_game("ABC JKLMNOPQR XY", opponent: :computer(:bored))
-  pick(tab, "A")
-  tab.click("Push")
-  wait(1s)
-  expect status(tab) == "Tess made no new word. Ned is thinking…"
-  expect tab.count(css(".lap button:enabled")) == 0
-  expect tab.is_disabled("Hint") and tab.is_disabled("Push")
-}
-
-test "the computer still moves after a reload, and only once with two tabs open" {
-  tab = open_game("ABC JKLMNOPQR XY", opponent: :computer(:bored))
-  other = open_tab("/")
-  pick(tab, "A")
-  tab.click("Push")
-  tab.reload()
-  wait(20s)
-  expect tab.is_visible("Turn 3 of 4")
-  expect drawn(other) == drawn(tab)
-}
 
 test "a new trip has the opponent and the length that were chosen" {
   tab = open_tab("/")

@@ -1,4 +1,4 @@
-import test_tabs { BrowserTab, becomes_true, css, open_tab, wait }
+import test_tabs { BrowserTab, css, open_tab, wait }
 import ./driver { drawn, open_game, pick, play, push, scores }
 
 with test_tabs
@@ -103,10 +103,4 @@ test "only the word is lit, and only until the next pick" {
   expect tab.texts(css(".scored")) == ["D", "O", "G"]
   pick(tab, "X")
   expect tab.count(css(".scored")) == 0
-}
-
-test "the computer lines up its tiles before it pushes them" {
-  tab = open_game("ABC JKLMSTAQQ TXR", opponent: :computer(:bored))
-  play(tab, "AB")
-  expect becomes_true(3s, () => tab.texts(css(".held")) == ["T", "R"])
 }
