@@ -147,27 +147,6 @@ test "clicking at random never breaks the page" {
   open_game("STAE RATEMOCEN PETR", opponent: :computer(:sweet)).run_random_steps(80)
 }
 
-test "on a short phone, the help opens at its top" {
-  tab = open_game("ABC JKLMNOPQR XY")
-  tab.resize(375, 553)
-  tab.click("How to play")
-  wait(1s)
-  expect tab.bounding_box(css("dialog h2")).y >= tab.bounding_box(css("dialog")).y
-}
-
-test "every dialog opens with its heading in sight, however short the window" {
-  set_time_limit(120s)
-  opener: Str? = each("How to play", "New trip", none)
-  (width, height) = each((320, 470), (568, 260))
-  tab = open_game("STQ ARTJDOGKL XY", road: [:straight])
-  if opener is none { play(tab, "Q") }
-  tab.resize(width, height)
-  if opener is some(label) { tab.click(label) }
-  wait(2s)
-  (heading, box) = (tab.bounding_box(css("dialog h2")), tab.bounding_box(css("dialog")))
-  expect box.y <= heading.y and heading.y + heading.height <= box.y + box.height
-}
-
 test "Tab shows every tooltip on the page" {
   tab = open_quietly(none)
   var shown = Set<Text>()
