@@ -1,8 +1,8 @@
 import random
-import test_tabs { BrowserTab, becomes_true, css, wait }
+import test_tabs { BrowserTab, becomes_true, css, open_tab, wait }
 import ./driver {
-  WayOn, finish_trip, open_game, open_trip, pick, pick_oldest, play, play_to_last_turn, push_oldest,
-  saved_game, scores, set_off, start_next_trip,
+  WayOn, drawn, finish_trip, gramps_seat, headings, open_game, open_trip, pick, pick_oldest, play,
+  play_to_last_turn, push_oldest, reach, saved_game, scores, set_off, start_next_trip, status,
 }
 import ./record { Settings }
 
@@ -12,7 +12,7 @@ test "the result names the winner, the words and what got away" {
   tab = open_game("STQ ARTJDOGKL XY", road: [:straight, :straight])
   play(tab, "Q")
   finish_trip(tab)
-  expect tab.texts(css("dialog h2")) == ["Ned wins, 3 to 0."]
+  expect headings(tab) == ["Ned wins, 3 to 0."]
   expect tab.texts(css(".result h3")) == ["Tess 0", "Ned 3"]
   expect tab.texts(css(".winner h3")) == ["Ned 3"]
   expect tab.texts(css(".made")) == ["No words this time.", "DOG"]
@@ -23,7 +23,7 @@ test "the result names the winner, the words and what got away" {
 test "level scores are a tie" {
   tab = open_game("ABC JKLMNOPQR XY", road: [:straight, :straight])
   finish_trip(tab)
-  expect tab.texts(css("dialog h2")) == ["It's a tie, at 0 each."]
+  expect headings(tab) == ["It's a tie, at 0 each."]
   expect tab.count(css(".winner")) == 0
 }
 
@@ -53,7 +53,7 @@ test "the result doesn't cover a new trip that's being chosen" {
   play(tab, "A")
   tab.click("New trip")
   wait(2s)
-  expect tab.texts(css("dialog h2")) == ["New trip"]
+  expect headings(tab) == ["New trip"]
 }
 
 test "a dialog that's opened at any moment of the last turn is left alone, and the result follows" {
@@ -63,9 +63,9 @@ test "a dialog that's opened at any moment of the last turn is left alone, and t
   tab.click("Push")
   wait(each(0ms, 500ms, 1s, 2s))
   tab.click(opener)
-  always(() => tab.texts(css("dialog h2")) == [opener], () => wait(5s))
+  always(() => headings(tab) == [opener], () => wait(5s))
   tab.click(closer)
-  expect tab.texts(css("dialog h2")) == ["It's a tie, at 0 each."]
+  expect headings(tab) == ["It's a tie, at 0 each."]
 
   // Once it has been seen, it stays away.
   for label in ["See the seat", opener, closer] {
@@ -84,17 +84,40 @@ test "a word that got away is marked if it needed a reach" {
   expect tab.texts(css(".left .missed"))[0].starts_with("CLING (turn 1, by a reach)")
 }
 
+test "a trip can end with a reach, which is in the news and the result" {
+  tab = open_trip(gramps_seat)
+  play_to_last_turn(tab)
+  reach(tab, "T", 1)
+  expect drawn(tab) == "RBDGHLN TAMPSBCDH PLDGLMN"
+  expect status(tab) == "Ned reached over and scored 5 for TAMPS. Tess wins, 14 to 5."
+  wait(2s)
+  expect tab.texts(css(".made")) == ["AMPS, DAMPS, LAMPS", "TAMPS"]
+}
+
+test "each tab opens its own result, and Drive again in one starts the next trip in both" {
+  tab = open_trip(gramps_seat)
+  finish_trip(tab)
+  tab.click("See the seat")
+  other = open_tab("/")
+  wait(2s)
+  expect headings(other) == ["Tess wins, 14 to 0."] and headings(tab) == []
+  finished = drawn(tab)
+  tab.click("Result")
+  wait(2s)
+  tab.click("Drive again")
+  expect headings(other) == [] and drawn(other) == drawn(tab) and drawn(tab) != finished
+  expect tab.is_visible("Turn 1 of 12") and other.is_visible("Turn 1 of 12")
+}
+
 // This returns as Push is tapped for the last time, before the result has opened.
 fn tap_the_last_push(width: Int, height: Int) -> BrowserTab {
-  tab = open_trip("BDGHLNR AMPSBCDHL DGLMNPT")
+  tab = open_trip(gramps_seat)
   tab.resize(width, height)
   play_to_last_turn(tab)
   pick_oldest(tab)
   tab.tap("Push")
   tab
 }
-
-fn headings(tab: BrowserTab) -> List<Text> { tab.texts(css("dialog h2")) }
 
 test "a second tap where Push was opens the result, and Result opens it as often as is wanted" {
   set_time_limit(120s)

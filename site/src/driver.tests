@@ -11,6 +11,8 @@ import ./trip { Stretch }
 // GR makes RAMPS here, or GRAMPS if that has been added.
 pub const gramps_seat = "BDGHLNR AMPSBCDHL DGLMNPT"
 
+pub const twelve_straight = List.filled(12, Stretch.straight)
+
 // Opens the page on a seat that's written as "LAP ROW LAP".
 pub fn open_game(
   picture: Str,
@@ -66,6 +68,10 @@ pub fn play(tab: BrowserTab, letters: Str) {
   push(tab)
 }
 
+pub fn press_all(tab: BrowserTab, keys: Str) {
+  for key in keys.words() { tab.press(key) }
+}
+
 // Pushes what's picked, and waits for the tiles to settle.
 pub fn push(tab: BrowserTab) {
   tab.click("Push")
@@ -119,7 +125,7 @@ pub fn open_trip(
   first: Stretch = :straight,
   opponent: Opponent = :friend,
 ) -> BrowserTab {
-  road = [first] + List.filled(11, Stretch.straight)
+  road = [first] + twelve_straight[1..]
   open_game(picture, road: road, opponent: opponent, destination: :pool)
 }
 
@@ -132,11 +138,15 @@ pub fn open_with_words(words: [Text], picture: Str, opponent: Opponent = :friend
   tab
 }
 
-// Puts this seat and a straight road in place of those that the page dealt, and leaves the words.
-pub fn redeal(tab: BrowserTab, picture: Str, opponent: Opponent = :friend) {
+// Puts this seat and road in place of those that the page dealt, and leaves the words.
+pub fn redeal(
+  tab: BrowserTab,
+  picture: Str,
+  opponent: Opponent = :friend,
+  road: [Stretch] = twelve_straight,
+) {
   (left, row, right) = parts_of(picture)
   settings = Settings { opponent, destination: :pool }
-  road = List.filled(12, Stretch.straight)
   tab.store(:local, "game", json.encode(Record {
     ..saved_game(tab),
     settings,
@@ -162,6 +172,7 @@ pub fn lines(tab: BrowserTab) -> List<Text> {
   tab.texts(css(".planner .line")).map(line => line.replace(" ", ""))
 }
 
+pub fn headings(tab: BrowserTab) -> List<Text> { tab.texts(css("dialog h2")) }
 pub fn move_label(tab: BrowserTab) -> Text { tab.texts(css(".push")).join("") }
 pub fn reaches(tab: BrowserTab) -> List<Text> { tab.texts(css(".reach")) }
 pub fn status(tab: BrowserTab) -> Text { tab.texts(css(".commentary")).join("") }

@@ -3,10 +3,12 @@
 import test_tabs { css, wait }
 import ./computer { Mood }
 import ./driver {
-  add_in_help, add_words, count_in_help, drawn, finish_trip, gramps_seat, letters_in, newest_count,
-  open_game, open_quietly, open_with_words, pick, play, push, reach, redeal, remove_in_help,
-  saved_game, scored_words, scores, set_off, status, words_in_help,
+  add_in_help, add_words, count_in_help, drawn, finish_trip, gramps_seat, letters_in, lines,
+  newest_count, open_game, open_quietly, open_with_words, pick, play, press_all, push, push_oldest,
+  reach, reaches, redeal, remove_in_help, saved_game, scored_words, scores, set_off, status,
+  twelve_straight, words_in_help,
 }
+import ./trip { Stretch }
 
 with test_tabs
 
@@ -48,6 +50,28 @@ test "with no words added, the same reach scores for RAMPS" {
   play(tab, "B")
   reach(tab, "A", 5)
   expect scores(tab) == ["0", "5"] and scored_words(tab) == ["RAMPS 5"]
+}
+
+test "a typed reach scores an added word on a turn with a bend" {
+  seat = "BCDHLMN CGRTMPSBD DGLANPT"
+  tab = open_with_words(["GRAMPS"], seat)
+  redeal(tab, seat, road: [Stretch.straight, :bend(:left)] + twelve_straight[2..])
+  press_all(tab, "b enter")
+  wait(1s)
+  press_all(tab, "a 5")
+  expect lines(tab) == ["CGRAMPSBD"] and status(tab) == "Reach over to score 6 for GRAMPS!"
+  tab.press("enter")
+  wait(2s)
+  expect drawn(tab) == "CDHLMNTB CGRAMPSBD GLNPTD" and scores(tab) == ["0", "6"]
+  expect reaches(tab) == ["Reach ready", "Next reach: turn 7"]
+}
+
+test "a word that was taken out of the built-in list can be added, and scores" {
+  tab = open_with_words(["gasmans"], "BDGHLNR ASMANSBCD DGLMNPT")
+  expect count_in_help(tab) == newest_count(added: 1)
+  play(tab, "G")
+  push_oldest(tab)
+  expect scored_words(tab) == ["GASMANS 7", "MANS 4"] and scores(tab) == ["7", "4"]
 }
 
 test "an added word can get away" {

@@ -4,8 +4,9 @@ import json
 import random
 import test_tabs { BrowserTab, open_tab, wait }
 import ./driver {
-  add_in_help, add_words, count_in_help, drawn, gramps_seat, newest_count, open_game,
-  open_with_words, play, push_oldest, remove_in_help, saved_game, scores, set_off, words_in_help,
+  add_in_help, add_words, count_in_help, drawn, finish_trip, gramps_seat, headings, newest_count,
+  open_game, open_trip, open_with_words, play, push_oldest, remove_in_help, saved_game, scores,
+  set_off, words_in_help,
 }
 import ./our_words { OurWords, thirty_words, words_of }
 import ./trip { Stretch }
@@ -68,6 +69,55 @@ test "a word that was added while storage was full is saved with the next move o
   tab.reload()
   expect scores(tab) == [if is_move { "5" } else { "0" }, "0"]
   expect words_in_help(tab) == ["GRANDMAMA"]
+}
+
+test "a waiting word is saved with a Show it, though the notice was dismissed" {
+  tab = open_trip(gramps_seat)
+  tab.set_storage_full(true)
+  add_in_help(tab, ["GRANDMAMA"])
+  tab.click("Dismiss")
+  tab.set_storage_full(false)
+  tab.click("Hint")
+  wait(1s)
+  tab.click("Show it, 3 left")
+  tab.reload()
+  expect words_in_help(tab) == ["GRANDMAMA"] and saved_game(tab).moves.is_empty()
+  tab.click("Hint")
+  expect tab.is_visible("Show it, 2 left")
+}
+
+test "a waiting word is saved with Drive again, which still sits out its first second" {
+  tab = open_trip(gramps_seat)
+  finish_trip(tab)
+  tab.click("See the seat")
+  tab.set_storage_full(true)
+  add_in_help(tab, ["NED"])
+  tab.set_storage_full(false)
+  tab.click("Result")
+  wait(700ms)
+  tab.click("Drive again")
+  expect headings(tab) == ["Tess wins, 14 to 0."] and saved_game(tab).moves.size == 12
+  wait(1s)
+  tab.click("Drive again")
+  expect tab.is_visible("Turn 1 of 12")
+  tab.reload()
+  expect words_in_help(tab) == ["NED"] and count_in_help(tab) == newest_count(added: 1)
+}
+
+test "a word that's waiting in two tabs is listed once in both when a move is saved" {
+  tabs = [open_trip(gramps_seat), open_tab("/")]
+  for tab in tabs { tab.set_storage_full(true) }
+
+  add_in_help(tabs[0], ["NED"])
+  add_in_help(tabs[1], ["NED", "TESS"])
+  for tab in tabs { tab.set_storage_full(false) }
+
+  play(tabs[0], "GR")
+  for tab in tabs { expect words_in_help(tab) == ["NED", "TESS"] }
+
+  expect not tabs[0].is_visible(couldnt_save)
+  tabs[0].reload()
+  expect words_in_help(tabs[0]) == ["NED", "TESS"]
 }
 
 test "a word that was removed while storage was full stays out once a move is saved" {

@@ -1,12 +1,10 @@
-import test_tabs { BrowserTab, css, wait }
+import test_tabs { css, wait }
 import ./dictionary { alphabet }
-import ./driver { drawn, lines, open_game, open_trip, pick, row_place, saved_game, scores, socket }
+import ./driver {
+  drawn, lines, open_game, open_trip, pick, press_all, row_place, saved_game, scores, socket,
+}
 
 with test_tabs
-
-fn press_all(tab: BrowserTab, keys: Str) {
-  for key in keys.words() { tab.press(key) }
-}
 
 // Between turns the focus is on a disabled button, which mustn't swallow the next key.
 test "turn after turn can be typed" {

@@ -4,8 +4,9 @@
 import test_tabs { BrowserTab, css, wait }
 import ./dictionary { Vocabulary, newest }
 import ./driver {
-  WayOn, count_in_help, lines, move_label, newest_count, open_quietly, pick, play, push,
-  push_oldest, reaches, saved_game, scored_words, scores, start_next_trip, status, words_scored_by,
+  WayOn, add_words, count_in_help, headings, lines, listed_words, move_label, newest_count,
+  open_quietly, pick, play, push, push_oldest, reaches, saved_game, scored_words, scores,
+  start_next_trip, status, words_scored_by,
 }
 import ./record { Settings, read_record }
 import ./seat { Side, parts_of, picture }
@@ -132,7 +133,7 @@ test "an old trip that's finished keeps its words, its winner and the words that
       + `{"two":[3,5]},{"one":0},{"two":[0,4]},{"two":[11,8]}],"revealed":[]}`
   )
   wait(2s)
-  expect tab.texts(css("dialog h2")) == ["Tess wins, 32 to 30."]
+  expect headings(tab) == ["Tess wins, 32 to 30."]
   expect tab.texts(css(".made"))
     == ["CLAD, LOITERS, LITERS, LIT, DOOR, DONOR, DON", "TERSE, TERSER, ERST, LITER, TEPEE, LITRE"]
   expect tab.texts(css(".missed")) == ["LAD (turn 3)", "STEEL (turn 8)"]
@@ -147,6 +148,16 @@ test "a trip that began with the second list keeps GASMANS, saved before its pus
   tab.reload()
   expect scores(tab) == ["7", "0"] and scored_words(tab) == ["GASMANS 7"]
   expect count_in_help(tab) == "17,469"
+}
+
+test "a word that only a newer list has can't be added, and doesn't score" with test_tabs {
+  tab = open_old_trip(:before_third_list, "BDGHLNT REATENBCD DGLMNPT", turns: 12)
+  tab.click("How to play")
+  add_words(tab, ["threaten"])
+  expect tab.is_visible("The game already knows that word.") and listed_words(tab) == []
+  tab.click("Got it")
+  play(tab, "TH")
+  expect scored_words(tab) == ["THREAT 6"] and scores(tab) == ["6", "0"]
 }
 
 test "the trip after an old one has the newest list, however it's begun" with test_tabs {
