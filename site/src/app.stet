@@ -15,10 +15,10 @@ with Speaker = BrowserSpeaker {}
 
 // Nothing goes around the check for a change from another tab.
 claim never uses Storage.set except [
-  game.save,
+  game.save_with_waiting_words,
   family.add,
   family.remove,
-  family.save_changes,
+  family.save_waiting_changes,
   sound.toggle_mute,
 ]
 

@@ -3,57 +3,68 @@
 
 import json
 import storage
-import ./our_words { OurWords, Refusal }
+import ./our_words { Change, Changes, OurWords, Refusal }
 
 const storage_key = "our_words"
 
-// In this area, they outlast a browser that's killed.
+// In this area, they outlast a browser that's killed. If a save fails, the slot keeps the changed
+// words for this tab to list, and stops taking what other tabs save.
 live saved = storage.slot(storage_key, OurWords(), area: :unsent)
 
 pub live words = @saved.value.words
 
-// While this tab has changes that couldn't be saved, these are the words that they were made to.
-var before_changes: OurWords? = none
-
-// A slot whose save has failed stops taking what other tabs save, so this reads that for itself.
-fn stored() -> OurWords {
-  json.try_decode<OurWords>(Storage.get(:unsent, storage_key) else "") else OurWords()
-}
+// This tab's changes, for as long as it can't save them.
+var waiting: Changes? = none
 
 // A tab that was asleep may not have heard of the last change.
 pub fn newest_words() -> List<Text> {
   @saved.read_again()
-  before = @before_changes else return @words
-  stored().with_changes(before, @saved.value)?.words else @words
+  merged_words()?.words else @words
 }
 
 // Both of these change the newest saved words, so a tab that's behind can't undo another's change.
 pub fn add(typed: Str) -> Text fails Refusal {
   word = @saved.change(it => it.add(typed))
-  note_change()
+  note_change(word, :added)
   word
 }
 
 pub fn remove(word: Str) {
   @saved.change(it => it.remove(word))
-  note_change()
+  note_change(word, :removed)
 }
 
-fn note_change() {
-  @before_changes = if @saved.has_failed { @before_changes else stored() } else { none }
-  save_changes()
+// A change joins any that are waiting, since other tabs may have saved since those were made.
+fn note_change(word: Str, change: Change) {
+  if edit @waiting is some(earlier) {
+    earlier.note(word, change)
+  } else {
+    @waiting = unsaved_changes()
+  }
+
+  save_waiting_changes()
 }
 
-// Tries again to save this tab's changes, on top of any that other tabs have saved meanwhile.
-pub fn save_changes() {
-  before = @before_changes else return
-  theirs = stored()
-  merged = theirs.with_changes(before, @saved.value) else return
-  @saved.set(merged)
-  @before_changes = if @saved.has_failed { theirs } else { none }
+pub fn save_waiting_changes() {
+  @saved.set(merged_words() else return)
+  @waiting = unsaved_changes()
 }
 
-// If another tab has saved anything, there may be room again.
+// The waiting changes, on top of whatever other tabs have saved meanwhile. It's none if nothing is
+// waiting, or if together they'd make too many words.
+fn merged_words() -> OurWords? { read_storage().with_changes(try @waiting) }
+
+// Just after a save, whatever this tab lists differently from storage is what couldn't be saved.
+fn unsaved_changes() -> Changes? {
+  if @saved.has_failed { Changes.between(read_storage(), @saved.value) } else { none }
+}
+
+// This goes around the slot, which may have stopped listening.
+fn read_storage() -> OurWords {
+  json.try_decode<OurWords>(Storage.get(:unsent, storage_key) else "") else OurWords()
+}
+
+// Every key starts with "", so this hears whatever another tab saves, which may mean there's room.
 live other_tabs = storage.watch("", on.outside_change: save_after_other_tab())
 
 // That tab may be about to save its own words, and a browser has no lock on them.
@@ -61,5 +72,5 @@ action save_after_other_tab() {
   restart if running
 
   await sleep(200ms)
-  save_changes()
+  save_waiting_changes()
 }

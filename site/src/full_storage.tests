@@ -217,3 +217,15 @@ test "a word that another tab has left no room for stays listed, and is saved on
   remove_in_help(tab, "NED")
   expect saved_words(tab) == ["GRANDMAMA"] + thirty_words()[1..]
 }
+
+test "the words that a tab still lists outlast saved ones that can't be read, with a waiting one" {
+  tab = open_with_words(["NED"], gramps_seat)
+  tab.store(:unsent, "our_words", "from a newer version")
+  set_off(tab)
+  expect saved_game(tab).our_words == ["NED"]
+  tab.set_storage_full(true)
+  add_in_help(tab, ["TESS"])
+  tab.set_storage_full(false)
+  push_oldest(tab)
+  expect saved_words(tab) == ["NED", "TESS"]
+}

@@ -66,14 +66,15 @@ pub live can_reveal = @hint?.word is not none and @saved.value.may_reveal()
 task save_first_game {
   run while @saved.found is none and not @saved.is_unreadable
 
-  _ = save(@first_game)
+  _ = save_with_waiting_words(@first_game)
 }
 
 fn new_seed() -> Int { Random.below(1_000_000_000) }
 
 // Every change to the game is saved here. If another tab has moved on without this one hearing,
 // the change was meant for a game that's gone, so this tab catches up instead, and gets false.
-fn save(next: Record) -> Bool {
+// Either way, any change to Our words that's waiting for room is tried again too.
+fn save_with_waiting_words(next: Record) -> Bool {
   expected = @saved.value
   is_current = @saved.change(it => {
     if it != expected { return false }
@@ -81,14 +82,14 @@ fn save(next: Record) -> Bool {
     true
   })
 
-  family.save_changes()
+  family.save_waiting_changes()
   is_current
 }
 
 // Returns false if this tab was behind, since the player couldn't see which trip they'd end.
 pub fn start(chosen: Settings) -> Bool {
   forget_turn()
-  save(Record(chosen, new_seed(), our_words: family.newest_words()))
+  save_with_waiting_words(Record(chosen, new_seed(), our_words: family.newest_words()))
 }
 
 pub fn drive_again() { _ = start(@settings) }
@@ -126,7 +127,7 @@ pub fn reveal_hint() {
   if not @can_reveal { return }
 
   var next = copy @saved.value
-  if next.spend_reveal() and save(next) { @picks = Picks(@hint?.move) }
+  if next.spend_reveal() and save_with_waiting_words(next) { @picks = Picks(@hint?.move) }
   @is_target_refused = false
 }
 
@@ -151,7 +152,7 @@ action play(move: Move, beats: List<Beat>) {
 
   var next = copy @saved.value
   next.moves.push(move)
-  if not save(next) { return }
+  if not save_with_waiting_words(next) { return }
 
   bend: List<Beat> = if before.bend() is none { [] } else { [:bending] }
   for beat in beats + bend {

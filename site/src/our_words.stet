@@ -68,21 +68,67 @@ pub fn OurWords.remove(edit self, word: Str) {
   @words.retain(other => other != word)
 }
 
-// These words, with the changes that turned `before` into `after`. It's none if that's too many.
-pub fn OurWords.with_changes(self, before: OurWords, after: OurWords) -> OurWords? {
+pub type Change = added | removed
+
+// What has been done to each word, kept apart from any list so that it can be done to another.
+pub type Changes { pub readonly by_word: Map<Text, Change> }
+  claim every word, change in @by_word { change == :removed or fits_tiles(word) }
+
+pub fn Changes.between(before: OurWords, after: OurWords) -> Changes {
+  claim every word: Text {
+    result.by_word.get(word) == match (before.words.has(word), after.words.has(word)) {
+      (false, true) => some(Change.added)
+      (true, false) => some(Change.removed)
+      else => none
+    }
+  }
+
+  var by_word = Map<Text, Change>()
+  for word in before.words {
+    if not after.words.has(word) { by_word[word] = :removed }
+  }
+
+  for word in after.words {
+    if not before.words.has(word) { by_word[word] = :added }
+  }
+
+  Changes { by_word }
+}
+
+// Adding a word and removing it again, or the other way round, leaves no change to that word.
+pub fn Changes.note(edit self, word: Str, change: Change) {
+  require change == :removed or fits_tiles(word)
+  spec is_taken_back = (old @by_word).get(word) is some(earlier) and earlier != change
+  claim if is_taken_back { not @by_word.has(word) } else { @by_word.get(word) == change }
+  claim every other: Text {
+    if other != word { @by_word.get(other) == (old @by_word).get(other) }
+  }
+
+  if @by_word.get(word) is some(earlier) and earlier != change {
+    _ = @by_word.swap_remove(word)
+  } else {
+    @by_word[word] = change
+  }
+}
+
+// This is none if there would be too many words.
+pub fn OurWords.with_changes(self, changes: Changes) -> OurWords? {
+  // Each changed word is in or out as it was left, and every other is as it is in this list.
   claim if result is some(merged) {
     every word: Text {
-      is_changed = before.words.has(word) != after.words.has(word)
-      merged.words.has(word) == if is_changed { after.words.has(word) } else { @words.has(word) }
+      merged.words.has(word) == match changes.by_word.get(word) {
+        some(change) => change == :added
+        none => @words.has(word)
+      }
     }
   }
 
   var merged = OurWords {
-    words: @words.filter(word => after.words.has(word) or not before.words.has(word)),
+    words: @words.filter(word => changes.by_word.get(word) != Change.removed),
   }
 
-  for word in after.words {
-    if before.words.has(word) or merged.words.has(word) { continue }
+  for word, change in changes.by_word {
+    if change == :removed or merged.words.has(word) { continue }
     if merged.words.size == most_words { return none }
     merged.words.insert(merged.words.partition_point(other => other < word), word)
   }

@@ -67,11 +67,19 @@ test "saved words are still read once one of them is built in" {
 
 test "changes are laid over another tab's words, unless that would make more than thirty" {
   (before, after) = (words_of(["NED", "PAM"]), words_of(["DOSA", "PAM"]))
-  expect words_of(["NED", "TESS"]).with_changes(before, after)?.words == ["DOSA", "TESS"]
-  expect after.with_changes(before, after) == after
+  changes = Changes.between(before, after)
+  expect words_of(["NED", "TESS"]).with_changes(changes)?.words == ["DOSA", "TESS"]
+  expect after.with_changes(changes) == after
 
   others = thirty_words()[1..]
-  expect words_of(others + ["NED"]).with_changes(before, after)?.words == ["DOSA"] + others
-  expect words_of(others + ["DOSA"]).with_changes(before, after)?.words == ["DOSA"] + others
-  expect words_of(others + ["TESS"]).with_changes(before, after) is none
+  expect words_of(others + ["NED"]).with_changes(changes)?.words == ["DOSA"] + others
+  expect words_of(others + ["DOSA"]).with_changes(changes)?.words == ["DOSA"] + others
+  expect words_of(others + ["TESS"]).with_changes(changes) is none
+}
+
+test "a change that's taken back is no longer one" {
+  var changes = Changes.between(words_of(["NED"]), words_of(["DOSA"]))
+  changes.note("NED", :added)
+  changes.note("DOSA", :removed)
+  expect changes.by_word.is_empty()
 }
