@@ -6,7 +6,10 @@ import ./scoring { Word }
 import ./seat { Move, Tile }
 import ./trip { Trip, Turn }
 
-pub data Outlook { key count: Int, row: List<Tile?>, is_chosen: Bool, word: Word? }
+pub type MoveKind = push(tiles: Int) | reach
+
+// A line is chosen if it's for just the tiles that are picked, and so has no blanks.
+pub data Outlook { kind: MoveKind, row: List<Tile?>, is_chosen: Bool, word: Word? }
 
 pub fn outlooks(trip: Trip, picks: Picks) -> List<Outlook> {
   // A line without blanks promises just what the picked tiles would do.
@@ -22,57 +25,60 @@ pub fn outlooks(trip: Trip, picks: Picks) -> List<Outlook> {
     any line in result { line.is_chosen }
   }
 
-  if picks.move is some(move) and move.is_reach() {
-    if not trip.allows(move) { return [] }
-    turn = trip.preview(move)
-    row = turn.seat.row.map(tile => some(tile))
-    return [Outlook { count: 1, row, is_chosen: true, word: turn.word }]
+  lines: List<Outlook?> = match picks.move {
+    none => [with_blanks(trip, [], blanks: 1), with_blanks(trip, [], blanks: 2)]
+    some(:one(place)) => [chosen(trip, :one(place)), with_blanks(trip, [place], blanks: 1)]
+    some(:two(first, second)) => [
+      with_blanks(trip, [], blanks: 1),
+      chosen(trip, :two(first, second)),
+    ]
+    some(:reach(place, target)) => [chosen(trip, :reach(place, target))]
   }
 
-  [1, 2].filter_map(count => outlook(trip, picks, count))
+  lines.filter_map(line => line)
 }
 
 spec fn shows(line: Outlook, turn: Turn) -> Bool {
   line.word == turn.word and line.row == turn.seat.row.map(tile => some(tile))
 }
 
-fn outlook(trip: Trip, picks: Picks, count: Int) -> Outlook? {
-  proved require 1 <= count <= 2 and picks.move is not some(:reach(_, _))
-  claim if picks.move is some(move) and move.places().size == count {
-    if trip.allows(move) {
-      result is some(line) and line.is_chosen and shows(line, trip.preview(move))
-    } else {
-      result is none
-    }
-  } else {
-    if result is some(line) { not line.is_chosen and line.word is none }
-  }
+fn chosen(trip: Trip, move: Move) -> Outlook? {
+  claim (result is none) == not trip.allows(move)
+  claim if result is some(line) { line.is_chosen and shows(line, trip.preview(move)) }
 
-  picked = picks.places()
-  known = if picked.size <= count { picked } else { picked[..0] }
+  if not trip.allows(move) { return none }
+  turn = trip.preview(move)
+  Outlook {
+    kind: if move.is_reach() { :reach } else { :push(move.places().size) },
+    row: turn.seat.row.map(tile => some(tile)),
+    is_chosen: true,
+    word: turn.word,
+  }
+}
+
+// A push of the picked tiles and this many more. It's none if the lap hasn't enough.
+fn with_blanks(trip: Trip, picked: [Int], blanks: Int) -> Outlook? {
+  claim if result is some(line) { not line.is_chosen and line.word is none }
 
   // Any tiles can stand in for the blanks. The newest are used, since a bend takes the oldest.
   var places = List<Int>(), stand_ins = List<Tile>()
-  places.extend(known)
+  places.extend(picked)
   for place, tile in reverse trip.lap() {
-    invariant places.size == known.size + stand_ins.size and places.size <= count
-    invariant if known.size == count { places == known }
-
-    if places.size == count or places.has(place) { continue }
+    if stand_ins.size == blanks or places.has(place) { continue }
     places.push(place)
     stand_ins.push(tile)
   }
 
-  if places.size < count { return none }
-  move: Move = if count == 1 { :one(places[0]) } else { :two(places[0], places[1]) }
+  if stand_ins.size < blanks { return none }
+  move: Move = if places.size == 1 { :one(places[0]) } else { :two(places[0], places[1]) }
   if not trip.allows(move) { return none }
 
-  turn = trip.preview(move)
   Outlook {
-    count,
-    row: turn.seat.row.map(tile => if stand_ins.has(tile) { none } else { some(tile) }),
-    is_chosen: stand_ins.is_empty(),
-    word: if stand_ins.is_empty() { turn.word } else { none },
+    kind: :push(places.size),
+    row: trip.preview(move).seat.row
+      .map(tile => if stand_ins.has(tile) { none } else { some(tile) }),
+    is_chosen: false,
+    word: none,
   }
 }
 

@@ -18,14 +18,18 @@ pub view Planner() {
           if game.trip.bend() is not none { ", and the bend" }
         }
       </p>
-      for each in outlooks(game.trip, game.picks) { <Line outlook={each}/> }
+      // A reach's line takes over the first line's element, so that it doesn't fade in.
+      for order, each in outlooks(game.trip, game.picks) key order { <Line outlook={each}/> }
     }
   </div>
 }
 
 view Line(outlook: Outlook) {
   letters = outlook.row.map(cell => cell.map(tile => spell([tile])) else "?")
-  move = if game.is_reaching { "the reach" } else { outlook.count.with_noun("tile", "tiles") }
+  move = match outlook.kind {
+    :push(tiles) => tiles.with_noun("tile", "tiles")
+    :reach => "the reach"
+  }
 
   <div
     class="line"

@@ -4,11 +4,12 @@ import ./seat { Move, Seat, Side, Tile, row_size }
 import ./trip { Turn }
 
 // A place in the row can be off either end, for a tile that's about to go on or has just come off.
-// A tile that's held at one of the row's own places is above it, for a reach.
+// A tile that's lined up keeps its place in the lap, where a phone shows a push's tiles.
 pub type Spot =
   | row(place: Int)
   | lap(side: Side, place: Int)
-  | held(side: Side, place: Int, row_place: Int)
+  | beside_row(side: Side, lap_place: Int, row_place: Int)
+  | above_row(side: Side, lap_place: Int, target: Int)
 
 pub data Placed { key id: Int, tile: Tile, spot: Spot }
 
@@ -26,7 +27,7 @@ pub fn at_rest(seat: Seat) -> List<Placed> {
     match each.spot {
       :row(place) => seat.row.get(place) == each.tile
       :lap(side, place) => seat.lap(side).get(place) == each.tile
-      :held(_, _, _) => false
+      :beside_row(_, _, _) | :above_row(_, _, _) => false
     }
   }
 
@@ -51,21 +52,20 @@ pub fn at_rest(seat: Seat) -> List<Placed> {
   placed.sorted_by(each => each.id)
 }
 
-// The tiles of a push wait just off the end of the row, and a reach's waits above its place.
+// The tiles of a push wait just off the end of the row, and a reach's hovers above its place.
 pub fn lined_up(seat: Seat, side: Side, move: Move) -> List<Placed> {
   claim is_permutation(result.map(each => each.tile), seat.tiles())
 
   places = move.places()
-  first_row_place = match move {
-    :reach(_, target) => target
-    else => if side == :left { -places.size } else { row_size }
-  }
-
+  first_row_place = if side == :left { -places.size } else { row_size }
   var placed = at_rest(seat)
   for edit each in placed {
     :lap(owner, place) = each.spot else continue
     if owner == side and places.find(place) is some(order) {
-      each.spot = :held(side, place, first_row_place + order)
+      each.spot = match move {
+        :reach(_, target) => :above_row(side, place, target)
+        :one(_) | :two(_, _) => :beside_row(side, place, first_row_place + order)
+      }
     }
   }
 
@@ -76,7 +76,7 @@ fn shoved(seat: Seat, side: Side, move: Move) -> List<Placed> {
   shift = move.places().size * if side == :left { 1 } else { -1 }
   var placed = lined_up(seat, side, move)
   for edit each in placed {
-    if each.spot is :row(place) | :held(_, _, place) { each.spot = :row(place + shift) }
+    if each.spot is :row(place) | :beside_row(_, _, place) { each.spot = :row(place + shift) }
   }
 
   placed
@@ -87,7 +87,7 @@ fn knocked(seat: Seat, side: Side, move: Move, target: Int) -> List<Placed> {
   var placed = lined_up(seat, side, move)
   for edit each in placed {
     if each.spot == :row(target) { each.spot = :lap(side.other, seat.lap(side.other).size) }
-    if each.spot is :held(_, _, _) { each.spot = :row(target) }
+    if each.spot is :above_row(_, _, _) { each.spot = :row(target) }
   }
 
   placed

@@ -2,7 +2,7 @@
 
 import ./game
 import ./outlook { loose_tile }
-import ./seat { row_size, spell }
+import ./seat { spell }
 import ./spots { Placed }
 
 live placed = if game.playback is some(now) {
@@ -27,17 +27,17 @@ pub view Tiles() {
 view TileFace(placed: Placed) {
   (area, place) = match placed.spot {
     :row(at) => ("row", at)
-    :lap(side, at) | :held(side, at, _) => (side.name, at)
+    :lap(side, at) | :beside_row(side, at, _) | :above_row(side, at, _) => (side.name, at)
   }
 
-  row_place = if placed.spot is :held(_, _, at) { at } else { place }
+  row_place = if placed.spot is :beside_row(_, _, at) | :above_row(_, _, at) { at } else { place }
 
   // Only a tile that's lined up takes clicks. The keyboard uses its button in the lap.
   <div
     class="tile"
     role="presentation"
-    class.held={placed.spot is :held(_, _, _)}
-    class.reaching={placed.spot is :held(_, _, _) and 0 <= row_place < row_size}
+    class.held={placed.spot is :beside_row(_, _, _) | :above_row(_, _, _)}
+    class.reaching={placed.spot is :above_row(_, _, _)}
     class.loose={@loose_id == placed.id}
     class.scored={area == "row" and (@lit_word?.covers(place) else false)}
     data-area={area}
