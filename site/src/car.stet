@@ -18,8 +18,8 @@ live status = if game.playback is some(now) {
   commentary.refusal(game.trip)
 } else if game.planned is some(turn) {
   commentary.forecast(turn, game.trip.vocabulary)
-} else if game.hint is some(best) {
-  commentary.hint(game.trip, best)
+} else if game.hint is some(hint) {
+  commentary.whisper(game.trip, hint)
 } else {
   "{commentary.last_turn(game.trip)} {commentary.prompt(game.trip, game.is_computer_thinking)}"
 }

@@ -1,7 +1,7 @@
 // The sentences that say what has happened and what to do next.
 
-import ./computer
 import ./dictionary { Vocabulary }
+import ./hint { Hint }
 import ./scoring { longest_new_word, points }
 import ./seat { Side }
 import ./spots { Beat }
@@ -62,9 +62,9 @@ pub fn refusal(trip: Trip) -> Text {
   }
 }
 
-pub fn hint(trip: Trip, best: Turn) -> Text {
-  "Psst, {name(best.side)}: " + match best.word {
-    some(word) if best.move.is_reach() => match computer.best_push(trip).word {
+pub fn whisper(trip: Trip, hint: Hint) -> Text {
+  "Psst, {name(hint.best.side)}: " + match hint.best.word {
+    some(word) if hint.best.move.is_reach() => match hint.best_push.word {
       some(pushed) =>
         "a push makes a word of {pushed.text.size} letters, but a reach makes {word.text.size}."
       none => "no push scores, but a reach makes a word of {word.text.size} letters."

@@ -3,6 +3,7 @@
 import storage
 import ./computer
 import ./family
+import ./hint { Hint, hint_for }
 import ./picks { Picks }
 import ./record { Record, Settings, read_record }
 import ./seat { Move, Side }
@@ -26,8 +27,8 @@ pub var picks = Picks()
 // Whether the last thing that the player tried was a place in the row that they couldn't choose.
 pub var is_target_refused = false
 
-// The best that this turn allows, once the player has asked.
-pub var hint: Turn? = none
+// This is none until the player asks, and lasts for the turn.
+pub var hint: Hint? = none
 pub var playback: Playback? = none
 
 live latest = @saved.value.replay() else panic("only playable games are read or saved")
@@ -59,7 +60,7 @@ pub live planned: Turn? = match @picks.move {
 }
 
 pub live reveals_left = @saved.value.reveals_left(@trip.side())
-pub live can_reveal = @hint?.word is not none and @saved.value.may_reveal()
+pub live can_reveal = @hint?.best.word is not none and @saved.value.may_reveal()
 
 // A slot doesn't save its default. Text that can't be read may be a newer version's game, so that
 // is left alone until someone plays.
@@ -120,14 +121,14 @@ pub fn play_picks() {
 pub fn ask_for_hint() {
   if not @can_pick { return }
   clear_plans()
-  @hint = computer.best_turn(@trip)
+  @hint = hint_for(@trip)
 }
 
 pub fn reveal_hint() {
   if not @can_reveal { return }
 
   var next = copy @saved.value
-  if next.spend_reveal() and save_with_waiting_words(next) { @picks = Picks(@hint?.move) }
+  if next.spend_reveal() and save_with_waiting_words(next) { @picks = Picks(@hint?.best.move) }
   @is_target_refused = false
 }
 
