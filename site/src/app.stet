@@ -9,7 +9,7 @@ import ./keyboard
 import ./car { Car }
 import ./new_trip { NewTripDialog }
 import ./route { Route }
-import ./scores { WordLists }
+import ./scores { ScoredWords }
 
 with Speaker = BrowserSpeaker {}
 
@@ -55,7 +55,7 @@ view Page() {
     </header>
     <Route/>
     <Car/>
-    <WordLists/>
+    <ScoredWords/>
     if game.trip.is_over() { <Arrival is_held_back={@popup is not none}/> }
     if @popup == :help { <HelpDialog on.close={@popup = none}/> }
     if @popup == :new_trip { <NewTripDialog on.close={@popup = none}/> }

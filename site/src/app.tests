@@ -101,9 +101,9 @@ test "each sibling's words are listed on their own side" {
 test "Push lights up only for a push that scores" {
   tab = open_game("TSQ ARTZZZZZZ JK")
   pick(tab, "S")
-  expect tab.is_enabled("Push") and tab.count(css(".push.scoring")) == 0
+  expect tab.is_enabled("Push") and tab.count(css(".major.scoring")) == 0
   pick(tab, "T")
-  expect tab.count(css(".push.scoring")) == 1
+  expect tab.count(css(".major.scoring")) == 1
 }
 
 test "a screen reader is told the row, the picks and where they'd land" {

@@ -124,8 +124,8 @@ test "a second tap where Push was opens the result, and Result opens it as often
   tab = tap_the_last_push(390, 844)
   where_push_was = tab.bounding_box("Push")
   wait(1s)
-  expect tab.bounding_box(css(".push")) == where_push_was and headings(tab) == []
-  tab.tap(css(".push"))
+  expect tab.bounding_box(css(".major")) == where_push_was and headings(tab) == []
+  tab.tap(css(".major"))
   expect headings(tab) == ["Tess wins, 14 to 0."]
   for is_reloaded in [false, false, true] {
     wait(600ms)
@@ -172,7 +172,7 @@ test "held sideways, a tap on See the seat and one on the button behind it leave
   wait(4s)
   tab.tap("See the seat")
   wait(600ms)
-  tab.tap(css(".push"))
+  tab.tap(css(".major"))
   expect scores(tab) == ["14", "0"] and headings(tab) == ["Tess wins, 14 to 0."]
 }
 

@@ -35,7 +35,7 @@ pub fn expression(trip: Trip, side: Side) -> Expression {
   if not trip.is_over() and trip.side() == side { :thinking } else { :calm }
 }
 
-// What the sibling who has just pushed has to say about it.
+// What the sibling who has just moved has to say about it.
 pub fn remark(trip: Trip, side: Side) -> Text? {
   turn = try trip.turns.last()
   if turn.side != side { return none }

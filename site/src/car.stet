@@ -15,7 +15,7 @@ import ./tiles { Tiles }
 live status = if game.playback is some(now) {
   commentary.in_motion(now.turn, now.beat)
 } else if game.is_target_refused {
-  commentary.refusal(game.trip)
+  commentary.why_no_reach(game.trip)
 } else if game.planned is some(turn) {
   commentary.forecast(turn, game.trip.vocabulary)
 } else if game.hint is some(hint) {

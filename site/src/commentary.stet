@@ -47,7 +47,7 @@ pub fn reach_label(trip: Trip, side: Side) -> Text {
 }
 
 // Why a place in the row couldn't be chosen.
-pub fn refusal(trip: Trip) -> Text {
+pub fn why_no_reach(trip: Trip) -> Text {
   if not trip.has_reaches {
     return "This trip began without reaches. A new trip has them."
   }

@@ -76,8 +76,8 @@ pub fn new_trip(destination: Destination, seed: Int, our_words: [Text] = []) -> 
   trips.max_by(trip => liveliness(trip)) else panic("there's always a deal")
 }
 
-// Each leg has one bend for each sibling, so that neither is favored. Most bends go the same way
-// as the push, which carries fresh letters to the middle.
+// Each leg has one bend for each sibling, so that neither is favored. Most bends go the way that
+// the mover pushes, which carries fresh letters to the middle.
 fn lay_road(destination: Destination, edit rng: Rng) -> List<Stretch> {
   claim is_fair_road(result, destination)
 
@@ -89,8 +89,8 @@ fn lay_road(destination: Destination, edit rng: Rng) -> List<Stretch> {
     first_round = if leg == 0 { 1 } else { 0 }
     for sibling in 0..2 {
       turn = leg * turns_per_leg + 2 * rng.between(first_round, 2) + sibling
-      pusher = side_at(turn)
-      road[turn] = :bend(if is_with_push { pusher.other } else { pusher })
+      mover = side_at(turn)
+      road[turn] = :bend(if is_with_push { mover.other } else { mover })
     }
   }
 

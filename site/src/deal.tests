@@ -26,10 +26,10 @@ test "a deal keeps the family's words off the middle too" {
   expect trip.vocabulary.has(middle) and not spell(trip.seat.row[2..7]).contains(middle)
 }
 
-fn bends(road: [Stretch], pusher: Side, toward: Side) -> Int {
+fn bends(road: [Stretch], mover: Side, toward: Side) -> Int {
   List
     .filled_by(road.size, turn => turn)
-    .count(turn => side_at(turn) == pusher and road[turn] == :bend(toward))
+    .count(turn => side_at(turn) == mover and road[turn] == :bend(toward))
 }
 
 test "the road treats both siblings alike" (destination: Destination, seed: Int) {
@@ -49,8 +49,8 @@ test "each sibling has one bend in every six turns, and none in the first two" (
   road = lay_road(destination, edit rng)
   expect road[0] == :straight and road[1] == :straight
   for leg in road.chunks(6) {
-    for pusher in Side.all {
-      expect bends(leg, pusher, :left) + bends(leg, pusher, :right) == 1
+    for mover in Side.all {
+      expect bends(leg, mover, :left) + bends(leg, mover, :right) == 1
     }
   }
 }
@@ -62,9 +62,9 @@ test "a bend can come on any later turn, and after the first six it can go eithe
   })
 
   for turn in 2..30 {
-    pusher = side_at(turn)
-    with_push = roads.count(road => road[turn] == :bend(pusher.other))
-    against_push = roads.count(road => road[turn] == :bend(pusher))
+    mover = side_at(turn)
+    with_push = roads.count(road => road[turn] == :bend(mover.other))
+    against_push = roads.count(road => road[turn] == :bend(mover))
     expect with_push > against_push and (against_push > 0) == (turn >= 6)
   }
 }

@@ -173,7 +173,7 @@ pub fn lines(tab: BrowserTab) -> List<Text> {
 }
 
 pub fn headings(tab: BrowserTab) -> List<Text> { tab.texts(css("dialog h2")) }
-pub fn move_label(tab: BrowserTab) -> Text { tab.texts(css(".push")).join("") }
+pub fn move_label(tab: BrowserTab) -> Text { tab.texts(css(".major")).join("") }
 pub fn reaches(tab: BrowserTab) -> List<Text> { tab.texts(css(".reach")) }
 pub fn status(tab: BrowserTab) -> Text { tab.texts(css(".commentary")).join("") }
 pub fn scores(tab: BrowserTab) -> List<Text> { tab.texts(css(".score")) }

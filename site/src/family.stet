@@ -3,7 +3,7 @@
 
 import json
 import storage
-import ./our_words { Change, Changes, OurWords, Refusal }
+import ./our_words { Change, Changes, OurWords, WordRefusal }
 
 const storage_key = "our_words"
 
@@ -23,7 +23,7 @@ pub fn newest_words() -> List<Text> {
 }
 
 // Both of these change the newest saved words, so a tab that's behind can't undo another's change.
-pub fn add(typed: Str) -> Text fails Refusal {
+pub fn add(typed: Str) -> Text fails WordRefusal {
   word = @saved.change(it => it.add(typed))
   note_change(word, :added)
   word

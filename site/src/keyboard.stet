@@ -1,4 +1,5 @@
-// Playing by typing. Each key leaves the focus on Push, so that Enter doesn't press another button.
+// Playing by typing. Each key leaves the focus on the move button, which says Push or Reach over,
+// so that Enter doesn't press another.
 
 import browser
 import widgets/shortcuts { Command, Listener }
@@ -47,7 +48,7 @@ pub fn press(event: KeyEvent) {
     :swap => game.swap_picks()
   }
 
-  focus_push()
+  focus_move_button()
 }
 
 fn take_back() {
@@ -63,11 +64,19 @@ fn pick_letter(letter: Letter) {
   game.toggle_pick(free else places.last() else return)
 }
 
-// `Window.focus` would scroll to Push, and on a short screen that moves the lap between two taps.
-pub action focus_push() {
+// After a click with the pointer, Enter should make the move. Someone who tabbed to a button and
+// pressed it keeps their place.
+pub fn focus_move_button_after(click: PointerEvent) {
+  if click.click_count > 0 { focus_move_button() }
+}
+
+// `Window.focus` would scroll to it, and on a short screen that moves the lap between two taps.
+action focus_move_button() {
   restart if running
 
-  // Push can't take the focus until it's drawn as enabled.
+  // It can't take the focus until it's drawn as enabled.
   await next_draw()
-  if document.get_element_by_id("push") is some(button) { button.focus(prevent_scroll: true) }
+  if document.get_element_by_id("move-button") is some(button) {
+    button.focus(prevent_scroll: true)
+  }
 }

@@ -49,7 +49,7 @@
 .controls button:disabled { opacity: 0.4; }
 .controls button:focus-visible { outline: 3px solid var(--cream); outline-offset: 2px; }
 
-.push {
+.major {
   --face: var(--side);
 
   grid-column: span 2;
@@ -59,9 +59,9 @@
   font: 800 calc(0.38 * var(--u)) / 1 var(--font-heading);
 }
 
-.right .push { flex-direction: row-reverse; }
-.push.scoring { --face: var(--mustard); color: var(--ink); }
-.push:enabled:active { translate: 0 3px; box-shadow: none; }
+.right .major { flex-direction: row-reverse; }
+.major.scoring { --face: var(--mustard); color: var(--ink); }
+.major:enabled:active { translate: 0 3px; box-shadow: none; }
 
 .minor { background: #fff2; color: var(--cream); font-size: max(12px, 0.2 * var(--u)); font-weight: 600; }
 .minor:enabled:hover { background: #fff4; }
@@ -77,7 +77,7 @@
     width: calc(8.8 * var(--u));
   }
 
-  .push { grid-area: 1 / 2; font-size: calc(0.5 * var(--u)); }
+  .major { grid-area: 1 / 2; font-size: calc(0.5 * var(--u)); }
   .minor { font-size: 14px; }
 }
 
@@ -88,7 +88,7 @@
     width: calc(3.9 * var(--u));
   }
 
-  .push { font-size: calc(0.5 * var(--u)); }
+  .major { font-size: calc(0.5 * var(--u)); }
   .minor { font-size: max(12px, 0.3 * var(--u)); }
 }
 

@@ -25,7 +25,7 @@ pub view Lap(side: Side) {
         aria-pressed={@is_active and game.picks.places().has(place)}
         on.click={
           game.toggle_pick(place)
-          ready_to_push(event)
+          keyboard.focus_move_button_after(event)
         }
       >
         {spell([tile])}
@@ -34,15 +34,10 @@ pub view Lap(side: Side) {
   </div>
 }
 
-// After a click with the pointer, Enter should push. Someone who tabbed here keeps their place.
-pub fn ready_to_push(event: PointerEvent) {
-  if event.click_count > 0 { keyboard.focus_push() }
-}
-
 pub view Controls() {
   <div class="controls {game.trip.side().name}">
     if game.trip.is_over() {
-      <button class="plain push scoring" on.click={arrival.open_result()}>"Result"</button>
+      <button class="plain major scoring" on.click={arrival.open_result()}>"Result"</button>
     } else {
       <TurnButtons/>
       <HintButton/>
@@ -52,8 +47,8 @@ pub view Controls() {
 
 view TurnButtons() {
   <button
-    id="push"
-    class="plain push"
+    id="move-button"
+    class="plain major"
     class.scoring={game.planned?.word is not none}
     disabled={game.planned is none}
     on.click={game.play_picks()}
@@ -70,7 +65,7 @@ view TurnButtons() {
     disabled={game.picks.places().size < 2}
     on.click={
       game.swap_picks()
-      ready_to_push(event)
+      keyboard.focus_move_button_after(event)
     }
   >
     <Icon name={icons.arrow_left_right}/>
@@ -90,7 +85,7 @@ view HintButton() {
       // A double click on Hint mustn't go on to spend a Show it.
       if event.click_count > 1 { return }
       if @is_asked { game.reveal_hint() } else { game.ask_for_hint() }
-      ready_to_push(event)
+      keyboard.focus_move_button_after(event)
     }
   >
     if @is_asked {

@@ -28,7 +28,7 @@ const parts: List<Text> = [
   ".planner",
   ".lap.left",
   ".lap.right",
-  ".push",
+  ".major",
   ".minor:last-child",
   ".tag.left",
   ".tag.right",
@@ -42,7 +42,7 @@ const worded_parts: List<Text> = [
   "html",
   ".commentary",
   ".caption",
-  ".push",
+  ".major",
   ".minor:last-child",
   ".tag.right",
   ".reach.left",
@@ -150,7 +150,7 @@ test "on any phone held sideways, a tile is easy to tap, however the laps are sh
 
   // A fingertip needs 44 pixels. The smaller windows only have room for less.
   least = if height >= 375 { 44.0 } else if height >= 320 { 36.0 } else { 28.0 }
-  for target in [".push", ".minor:last-child"] {
+  for target in [".major", ".minor:last-child"] {
     expect tab.bounding_box(css(target)).height >= least
   }
 

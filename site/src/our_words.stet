@@ -8,7 +8,7 @@ import ./seat { row_size }
 
 pub const most_words = 30
 
-pub type Refusal = not_a_tile(Char) | too_short | too_long | built_in | already_added | no_room
+pub type WordRefusal = not_a_tile(Char) | too_short | too_long | built_in | already_added | no_room
 
 // That no word is built in is left out here, so that a later list which takes one in doesn't make
 // the family's saved words unreadable.
@@ -46,14 +46,14 @@ pub fn OurWords.add(edit self, typed: Str) -> Text {
 
   word = tidied(typed)
   if word.bytes.find_where(letter => not alphabet.has(letter)) is some(place) {
-    fail Refusal.not_a_tile(word[place..].chars.first() else panic("a character starts there"))
+    fail WordRefusal.not_a_tile(word[place..].chars.first() else panic("a character starts there"))
   }
 
-  if word.size < shortest_word { fail Refusal.too_short }
-  if word.size > row_size { fail Refusal.too_long }
-  if dictionary.newest.has(word) { fail Refusal.built_in }
-  if @words.has(word) { fail Refusal.already_added }
-  if @words.size == most_words { fail Refusal.no_room }
+  if word.size < shortest_word { fail WordRefusal.too_short }
+  if word.size > row_size { fail WordRefusal.too_long }
+  if dictionary.newest.has(word) { fail WordRefusal.built_in }
+  if @words.has(word) { fail WordRefusal.already_added }
+  if @words.size == most_words { fail WordRefusal.no_room }
 
   @words.insert(@words.partition_point(other => other < word), word)
   word

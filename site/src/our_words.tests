@@ -19,7 +19,7 @@ test "words are kept in capitals and in order, without the spaces around them" {
 
 test "a refusal says what the trouble is" {
   (typed, trouble) = each(
-    ("", Refusal.too_short),
+    ("", WordRefusal.too_short),
     ("     ", :too_short),
     (" MO ", :too_short),
     ("GRANDPAPAS", :too_long),
@@ -44,8 +44,8 @@ test "a word that only an older list had can be added" {
 
 test "there's room for thirty, and removing one makes room for another" {
   var ours = words_of(thirty_words())
-  expect ours.add("PANEER") fails Refusal.no_room
-  expect ours.add(thirty_words()[7]) fails Refusal.already_added
+  expect ours.add("PANEER") fails WordRefusal.no_room
+  expect ours.add(thirty_words()[7]) fails WordRefusal.already_added
   ours.remove(thirty_words()[0])
   expect ours.add("PANEER") == "PANEER"
   expect ours.words == thirty_words()[1..] + ["PANEER"]

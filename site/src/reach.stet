@@ -2,7 +2,7 @@
 
 import ./commentary
 import ./game
-import ./laps { ready_to_push }
+import ./keyboard
 import ./seat { Side, spell }
 
 pub view ReachLabel(side: Side) {
@@ -24,7 +24,7 @@ pub view RowPlaces() {
           disabled={not game.can_pick}
           on.click={
             game.toggle_target(target)
-            ready_to_push(event)
+            keyboard.focus_move_button_after(event)
           }
         >
           <span class="number">{target + 1}</span>

@@ -107,7 +107,7 @@ test "in each mood, the computer lines up a reach for a longer word, and plays i
 }
 
 // Tries to reach with the first tile of the lap, by a tap and by a key, and returns the news.
-fn refusal(tab: BrowserTab) -> Text {
+fn try_to_reach(tab: BrowserTab) -> Text {
   pick_oldest(tab)
   before = (drawn(tab), lines(tab), saved_game(tab))
   tab.click(row_place(5))
@@ -130,7 +130,7 @@ test "each sibling has one reach in six turns, and the page says when the next c
   expect words_scored_by(tab, "right") == ["NET 3"]
   for round in ["cg", "dl"] {
     for _ in 0..2 {
-      expect refusal(tab) == "Tess, you've used your reach. The next comes on turn 7."
+      expect try_to_reach(tab) == "Tess, you've used your reach. The next comes on turn 7."
       expect reaches(tab) == ["Next reach: turn 7", "Reach ready"]
       tab.reload()
     }
@@ -148,7 +148,7 @@ test "each sibling has one reach in six turns, and the page says when the next c
   reach(tab, "M", 1)
   for who in ["Tess", "Ned", "Tess", "Ned"] {
     expect reaches(tab) == ["No more reaches", "No more reaches"]
-    expect refusal(tab) == "{who}, you've used your reach. There are no more on this trip."
+    expect try_to_reach(tab) == "{who}, you've used your reach. There are no more on this trip."
     push_oldest(tab)
   }
 }

@@ -25,7 +25,7 @@
 
 @keyframes bump { 35% { scale: 1.5; } }
 
-.word-lists {
+.scored-words {
   display: grid;
   grid-template-columns: 1fr 1fr;
   gap: 16px;

@@ -21,8 +21,8 @@ pub view ScoreTag(side: Side) {
   </p>
 }
 
-pub view WordLists() {
-  <div class="word-lists">
+pub view ScoredWords() {
+  <div class="scored-words">
     for side in Side.all {
       words = game.trip.words(side)
       <section class="words {side.name}">

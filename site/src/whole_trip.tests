@@ -266,7 +266,7 @@ test "a first visit can be played to the end, and the page agrees with the model
       pick_oldest(tab)
     }
 
-    tab.click(css(".push"))
+    tab.click(css(".major"))
     wait(6800ms)
     record = saved_game(tab)
     expect record.moves.size == 2 * round + 2

@@ -4,7 +4,7 @@ import icons { Icon }
 import ./dictionary
 import ./family
 import ./game
-import ./our_words { Refusal, most_words }
+import ./our_words { WordRefusal, most_words }
 import ./scoring { shortest_word }
 import ./seat { row_size }
 
@@ -77,7 +77,7 @@ pub view WordEditor() {
   </section>
 }
 
-fn explain(refusal: Refusal) -> Text {
+fn explain(refusal: WordRefusal) -> Text {
   match refusal {
     :not_a_tile(char) => {
       culprit = if char.is_space() { "A space" } else { "“{char}”" }
