@@ -180,7 +180,7 @@ pub proof fn an_added_word_counts_for_all(
   require trip.allows(move) and 0 <= start <= 4 < end <= 9 and end - start >= 3
 
   spec word = spell(trip.preview(move).seat.row[start..end])
-  claim if trip.vocabulary.our_words.has(word) and not trip.used.has(word) {
+  claim if trip.vocabulary.words_at_deal.has(word) and not trip.used.has(word) {
     points(trip.preview(move).word) >= end - start
       and points(trip.preview(choose(trip, mood, seed)).word) >= end - start
       and best_turn(trip) is some(hinted)

@@ -46,12 +46,12 @@ pub spec fn is_fair_road(road: [Stretch], destination: Destination) -> Bool {
 
 // Nobody has moved yet, and the trip has reaches. By the newest list and our words, no word is
 // lying on the middle, but the first push can put one there.
-pub spec fn is_fresh_deal(trip: Trip, our_words: [Text]) -> Bool {
+pub spec fn is_fresh_deal(trip: Trip, words_at_deal: [Text]) -> Bool {
   opaque
 
   trip.turns.is_empty()
     and trip.vocabulary.list == dictionary.newest
-    and trip.vocabulary.our_words == our_words
+    and trip.vocabulary.words_at_deal == words_at_deal
     and trip.has_reaches
     and Seat.of(spell(trip.seat.left), spell(trip.seat.row), spell(trip.seat.right)) == trip.seat
     and trip.seat.left.size == 7
@@ -63,16 +63,16 @@ pub spec fn is_fresh_deal(trip: Trip, our_words: [Text]) -> Bool {
 }
 
 // Some deals hardly allow a word, so this tries several and keeps the liveliest.
-pub fn new_trip(destination: Destination, seed: Int, our_words: [Text] = []) -> Trip {
+pub fn new_trip(destination: Destination, seed: Int, words_at_deal: [Text]) -> Trip {
   claim is_fair_road(result.road, destination)
-  claim is_fresh_deal(result, our_words)
+  claim is_fresh_deal(result, words_at_deal)
 
   var rng = random.new(seed)
   road = lay_road(destination, edit rng)
-  trips = List.filled_by(deals_to_try, _ => deal_with_opening(road, our_words, edit rng))
+  trips = List.filled_by(deals_to_try, _ => deal_with_opening(road, words_at_deal, edit rng))
 
   // Whichever deal is kept, it's a fresh one on this road.
-  prove every trip in trips { trip.road == road and is_fresh_deal(trip, our_words) }
+  prove every trip in trips { trip.road == road and is_fresh_deal(trip, words_at_deal) }
   trips.max_by(trip => liveliness(trip)) else panic("there's always a deal")
 }
 
@@ -98,10 +98,10 @@ fn lay_road(destination: Destination, edit rng: Rng) -> List<Stretch> {
 }
 
 // Deals until the first push has a word to make, and none is there already.
-fn deal_with_opening(road: [Stretch], our_words: [Text], edit rng: Rng) -> Trip {
-  claim result.road == road and is_fresh_deal(result, our_words)
+fn deal_with_opening(road: [Stretch], words_at_deal: [Text], edit rng: Rng) -> Trip {
+  claim result.road == road and is_fresh_deal(result, words_at_deal)
 
-  vocabulary = Vocabulary { list: dictionary.newest, our_words }
+  vocabulary = Vocabulary { list: dictionary.newest, words_at_deal }
   loop {
     trip = Trip(deal(edit rng), road, vocabulary, has_reaches: true)
     if longest_new_word(trip.vocabulary, trip.seat.row, []) is not none { continue }

@@ -3,7 +3,7 @@ import ./seat { Side, picture }
 
 test "a deal has seven tiles in each lap, and no two tiles share an id" {
   seed = each(0..4)
-  dealt = new_trip(:pool, seed).seat
+  dealt = new_trip(:pool, seed, []).seat
   expect dealt.left.size == 7 and dealt.right.size == 7
   expect Set.of(dealt.tiles().map(tile => tile.id)).size == 23
 }
@@ -14,15 +14,15 @@ test "the bags hold the letters that the word list was made for" {
 
 test "no word is dealt onto the middle, but the first push can make one" {
   seed = each(0..4)
-  trip = new_trip(:pool, seed)
-  expect longest_new_word(Vocabulary { list: newest }, trip.seat.row, []) is none
+  trip = new_trip(:pool, seed, [])
+  expect longest_new_word(Vocabulary { list: newest, words_at_deal: [] }, trip.seat.row, []) is none
   expect computer.best_push(trip).word is not none
 }
 
 test "a deal keeps the family's words off the middle too" {
   seed = each(0..4)
-  middle = Text(spell(new_trip(:pool, seed).seat.row[3..6]))
-  trip = new_trip(:pool, seed, our_words: [middle])
+  middle = Text(spell(new_trip(:pool, seed, []).seat.row[3..6]))
+  trip = new_trip(:pool, seed, [middle])
   expect trip.vocabulary.has(middle) and not spell(trip.seat.row[2..7]).contains(middle)
 }
 
@@ -87,7 +87,7 @@ test "a new trip is livelier than a deal that's taken as it comes" {
   set_time_limit(120s)
   var chosen = 0, as_it_comes = 0
   for seed in 0..6 {
-    trip = new_trip(:pool, seed)
+    trip = new_trip(:pool, seed, [])
     var rng = random.new(seed)
     chosen += liveliness(trip)
     as_it_comes += liveliness(deal_with_opening(trip.road, [], edit rng))
@@ -104,5 +104,5 @@ test "a seed deals the seat that it always has" {
     (2, "HILAPRT RENASEBET SSMOCDA"),
     (3, "ANRATBG LOTERINID CHLEDSE"),
   )
-  expect picture(new_trip(:pool, seed).seat) == dealt
+  expect picture(new_trip(:pool, seed, []).seat) == dealt
 }

@@ -47,14 +47,16 @@ pub fn WordList.size(self) -> Int {
 
 // All the words that a trip knows: a built-in list, and those that the family had added when it was
 // dealt.
-pub data Vocabulary { list: WordList, our_words: List<Text> = [] }
+pub data Vocabulary { list: WordList, words_at_deal: List<Text> }
 
-pub fn Vocabulary.has(self, text: Str) -> Bool { @list.has(text) or @our_words.has(text) }
+pub fn Vocabulary.has(self, text: Str) -> Bool { @list.has(text) or @words_at_deal.has(text) }
 
 // A later list may take in a word that a family has added, and it's still just one word.
-pub fn Vocabulary.size(self) -> Int { @list.size() + @our_words.count(word => not @list.has(word)) }
+pub fn Vocabulary.size(self) -> Int {
+  @list.size() + @words_at_deal.count(word => not @list.has(word))
+}
 
 // A word that's neither built in nor added never counts, however like an added one it is.
 pub proof fn only_listed_words_count(known: Vocabulary, text: Text) {
-  claim if known.our_words.all(word => word != text) { known.has(text) == known.list.has(text) }
+  claim if known.words_at_deal.all(word => word != text) { known.has(text) == known.list.has(text) }
 }

@@ -59,8 +59,8 @@ test "each word of a list is found, and a near miss is found only if it's listed
 }
 
 test "an added word is counted once, even if the list has it too" {
-  expect Vocabulary { list: :second, our_words: ["HERO", "NED"] }.size() == 17_470
-  expect Vocabulary { list: :first, our_words: ["HERO", "NED"] }.size() == 7_980
+  expect Vocabulary { list: :second, words_at_deal: ["HERO", "NED"] }.size() == 17_470
+  expect Vocabulary { list: :first, words_at_deal: ["HERO", "NED"] }.size() == 7_980
 }
 
 test "every word has three to nine letters that a tile can have" {

@@ -11,15 +11,16 @@ const storage_key = "our_words"
 // words for this tab to list, and stops taking what other tabs save.
 live saved = storage.slot(storage_key, OurWords(), area: :unsent)
 
-pub live words = @saved.value.words
+// Our words as this tab lists them. A trip goes by its own copy, which is made at the deal.
+pub live words_today = @saved.value.words
 
 // This tab's changes, for as long as it can't save them.
 var waiting: Changes? = none
 
-// A tab that was asleep may not have heard of the last change.
-pub fn newest_words() -> List<Text> {
+// A tab that was asleep may not have heard of the last change, so this looks again.
+pub fn words_for_next_deal() -> List<Text> {
   @saved.read_again()
-  merged_words()?.words else @words
+  merged_words()?.words else @words_today
 }
 
 // Both of these change the newest saved words, so a tab that's behind can't undo another's change.

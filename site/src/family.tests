@@ -177,5 +177,5 @@ test "a tab that's behind sets off with the newest words" {
   tab = open_quietly(none)
   tab.store(:unsent, "our_words", `{"words":["NED"]}`, is_heard: false)
   set_off(tab)
-  expect saved_game(tab).our_words == ["NED"]
+  expect saved_game(tab).words_at_deal == ["NED"]
 }

@@ -177,7 +177,7 @@ test "a tab that's behind saves its word with its next move or trip, and undoes 
   is_move = each(true, false)
   if is_move { play(tab, "GR") } else { set_off(tab) }
   expect saved_words(tab) == ["GRANDMAMA", "TESS"] and not tab.is_visible(couldnt_save)
-  expect saved_game(tab).our_words == if is_move { ["NED"] } else { saved_words(tab) }
+  expect saved_game(tab).words_at_deal == if is_move { ["NED"] } else { saved_words(tab) }
 }
 
 test "a word that was saved late stays out once another tab has removed it" {
@@ -222,7 +222,7 @@ test "the words that a tab still lists outlast saved ones that can't be read, wi
   tab = open_with_words(["NED"], gramps_seat)
   tab.store(:unsent, "our_words", "from a newer version")
   set_off(tab)
-  expect saved_game(tab).our_words == ["NED"]
+  expect saved_game(tab).words_at_deal == ["NED"]
   tab.set_storage_full(true)
   add_in_help(tab, ["TESS"])
   tab.set_storage_full(false)

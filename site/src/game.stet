@@ -14,7 +14,7 @@ import ./trip { Trip, Turn }
 
 const thinking_time = 1400ms
 
-var first_game = Record(Settings {}, new_seed(), our_words: family.words)
+var first_game = Record(Settings {}, new_seed(), family.words_today)
 
 live saved =
   storage.slot("game", @first_game, from_text: read_record, on.outside_change: forget_turn())
@@ -90,7 +90,7 @@ fn save_with_waiting_words(next: Record) -> Bool {
 // Returns false if this tab was behind, since the player couldn't see which trip they'd end.
 pub fn start(chosen: Settings) -> Bool {
   forget_turn()
-  save_with_waiting_words(Record(chosen, new_seed(), our_words: family.newest_words()))
+  save_with_waiting_words(Record(chosen, new_seed(), family.words_for_next_deal()))
 }
 
 pub fn drive_again() { _ = start(@settings) }

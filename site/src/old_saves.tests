@@ -53,7 +53,7 @@ test "a game that's already in someone's browser comes back turn for turn" {
   expect record.settings == Settings { opponent: :computer(:sly), destination: :pool }
   expect trip.turns.map(turn => picture(turn.seat)) == ["B CAJKLMNOP XYQR", "BCA JKLMNOPYX QR"]
   expect trip.bend() == :right
-    and trip.vocabulary == Vocabulary { list: :first }
+    and trip.vocabulary == Vocabulary { list: :first, words_at_deal: [] }
     and not trip.has_reaches
   expect Side.all.map(side => record.reveals_left(side)) == [2, 3]
 }

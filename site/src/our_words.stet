@@ -1,4 +1,5 @@
-// The words that a family has added, and which ones it may.
+// The list that the page calls Our words: those that a family has added, as they are today, and
+// which ones it may add. A trip never reads this list, but has a fixed copy, `words_at_deal`.
 
 import json { Json }
 import unicode

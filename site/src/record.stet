@@ -34,29 +34,30 @@ pub data Record {
   // A game that doesn't say began before a sibling could reach over.
   has_reaches: Bool = false,
   // The family's words as they were at the deal, so that a later change to them rescores nothing.
-  our_words: List<Text> = [],
+  words_at_deal: List<Text> = [],
 }
 
-Record is Json { moves as "pushes" }
+// Games that people have saved use these names. "pushes" dates from when every move was one.
+Record is Json { moves as "pushes", words_at_deal as "our_words" }
 
 // Whether this is a trip of just the record's seat, road, words, reaches and moves.
 pub spec fn Record.describes(self, trip: Trip) -> Bool {
   Seat.of(@left, @row, @right) == trip.start
     and trip.road == @road
-    and trip.vocabulary == Vocabulary { list: @word_list, our_words: @our_words }
+    and trip.vocabulary == Vocabulary { list: @word_list, words_at_deal: @words_at_deal }
     and trip.has_reaches == @has_reaches
     and trip.turns.size == @moves.size
     and every number, turn in trip.turns { turn.move == @moves[number] }
 }
 
-pub fn Record.new(settings: Settings, seed: Int, our_words: [Text] = []) -> Record {
+pub fn Record.new(settings: Settings, seed: Int, words_at_deal: [Text]) -> Record {
   claim result.settings == settings and result.moves.is_empty() and result.revealed.is_empty()
-  claim result.word_list == dictionary.newest and result.our_words == our_words
+  claim result.word_list == dictionary.newest and result.words_at_deal == words_at_deal
   claim result.has_reaches
   claim deal.is_fair_road(result.road, settings.destination)
-  claim result.replay() is some(trip) and deal.is_fresh_deal(trip, our_words)
+  claim result.replay() is some(trip) and deal.is_fresh_deal(trip, words_at_deal)
 
-  dealt = deal.new_trip(settings.destination, seed, our_words: our_words)
+  dealt = deal.new_trip(settings.destination, seed, words_at_deal)
   Record {
     settings,
     left: spell(dealt.seat.left),
@@ -65,7 +66,7 @@ pub fn Record.new(settings: Settings, seed: Int, our_words: [Text] = []) -> Reco
     road: dealt.road,
     word_list: dealt.vocabulary.list,
     has_reaches: dealt.has_reaches,
-    our_words: dealt.vocabulary.our_words,
+    words_at_deal: dealt.vocabulary.words_at_deal,
   }
 }
 
@@ -83,7 +84,7 @@ pub fn Record.replay(self) -> Trip? {
   start = try Seat.of(@left, @row, @right)
   if start.left.is_empty() or @road.is_empty() { return none }
 
-  vocabulary = Vocabulary { list: @word_list, our_words: @our_words }
+  vocabulary = Vocabulary { list: @word_list, words_at_deal: @words_at_deal }
   var trip = Trip(start, @road, vocabulary, @has_reaches)
   for number, move in @moves {
     invariant Seat.of(@left, @row, @right) == trip.start and trip.road == @road

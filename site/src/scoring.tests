@@ -2,7 +2,7 @@ import ./dictionary { newest }
 import ./seat { seat_of }
 
 fn word_in(row: Str, used: [Text]) -> Word? {
-  longest_new_word(Vocabulary { list: newest }, seat_of("X {row} X").row, used)
+  longest_new_word(Vocabulary { list: newest, words_at_deal: [] }, seat_of("X {row} X").row, used)
 }
 
 test "a word scores only if it covers the middle seat" {

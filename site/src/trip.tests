@@ -1,7 +1,7 @@
 import ./dictionary { Vocabulary, newest }
 import ./seat { picture, seat_of }
 
-pub const built_in = Vocabulary { list: newest }
+pub const built_in = Vocabulary { list: newest, words_at_deal: [] }
 
 pub fn straight_trip(start: Str, turns: Int, has_reaches: Bool = false) -> Trip {
   Trip(seat_of(start), List.filled(turns, Stretch.straight), built_in, has_reaches)

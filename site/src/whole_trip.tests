@@ -13,7 +13,7 @@ import ./trip { Stretch, Trip }
 // Index 0 is the left sibling, and 1 is the right.
 data Model {
   list: WordList,
-  our_words: List<Text>,
+  words_at_deal: List<Text>,
   laps: List<Text>,
   row: Text,
   used: List<Text> = [],
@@ -26,7 +26,7 @@ data Model {
 fn model_of(record: Record) -> Model {
   var model = Model {
     list: record.word_list,
-    our_words: record.our_words,
+    words_at_deal: record.words_at_deal,
     laps: [record.left, record.right],
     row: record.row,
     has_reaches: record.has_reaches,
@@ -84,7 +84,7 @@ fn Model.score(edit self, who: Int) {
   for size in reverse 3..=9 {
     for start in 0..=9 - size {
       word = Text(@row[start..start + size])
-      is_known = @list.has(word) or @our_words.has(word)
+      is_known = @list.has(word) or @words_at_deal.has(word)
       if start <= 4 < start + size and is_known and not @used.has(word) {
         @scores[who] += size
         @used.push(word)
@@ -138,22 +138,22 @@ test "random moves against the computer match the model, and it misses nothing" 
   mood = Mood.all[seed % 3]
   word_list = WordList.all[each(0..WordList.all.size)]
   has_reaches = each(false, true)
-  record = Record { ..Record(Settings { destination: :seaside }, seed), word_list, has_reaches }
+  record = Record { ..Record(Settings { destination: :seaside }, seed, []), word_list, has_reaches }
   _ = play_beside_model(record, mood, seed)
 }
 
 test "with thirty words added, the moves still match the model, and some of those words score" {
   set_time_limit(120s)
   seed = each(0..6)
-  dealt = Record(Settings { destination: :seaside }, seed)
+  dealt = Record(Settings { destination: :seaside }, seed, [])
 
   // Pieces of the row are likely to turn up again as it slides.
   pieces = [3, 4, 5, 6, 7, 8, 9].flat_map(size => {
     List.filled_by(10 - size, start => Text(dealt.row[start..start + size]))
   })
 
-  our_words = pieces + ["NED", "TESS"]
-  trip = play_beside_model(Record { ..dealt, our_words }, Mood.all[seed % 3], seed)
+  words_at_deal = pieces + ["NED", "TESS"]
+  trip = play_beside_model(Record { ..dealt, words_at_deal }, Mood.all[seed % 3], seed)
   expect trip.used.any(word => not dealt.word_list.has(word))
 }
 
@@ -186,7 +186,7 @@ test "by the model, a sly computer leaves the least and a sweet one the most way
   set_time_limit(120s)
   (mood, seed) = (each(Mood.sweet, :sly), each(0..2))
   record = Record {
-    ..Record(Settings { destination: :pool }, seed),
+    ..Record(Settings { destination: :pool }, seed, []),
     has_reaches: each(false, true),
   }
 
@@ -215,7 +215,7 @@ test "by the model, the words that got away are all listed, and each really was 
   set_time_limit(120s)
   seed = each(0..4)
   has_reaches = each(false, true)
-  record = Record { ..Record(Settings { destination: :seaside }, seed), has_reaches }
+  record = Record { ..Record(Settings { destination: :seaside }, seed, []), has_reaches }
   var trip = record.replay() else panic("a new game is playable")
   var model = model_of(record), rng = random.new(seed)
 

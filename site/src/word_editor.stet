@@ -57,9 +57,9 @@ pub view WordEditor() {
       </button>
     </form>
     <p id="our-words-news" class="news" class.danger={@is_refused} role="status">{@news}</p>
-    if not family.words.is_empty() {
+    if not family.words_today.is_empty() {
       <ul>
-        for word in family.words {
+        for word in family.words_today {
           <li>
             <span>{word}</span>
             <button class="ghost icon" aria-label="Remove {word}" on.click={remove(word)}>
@@ -69,7 +69,7 @@ pub view WordEditor() {
         }
       </ul>
     }
-    if game.trip.vocabulary.our_words != family.words {
+    if game.trip.vocabulary.words_at_deal != family.words_today {
       <p class="pending">
         "This trip keeps the words that it began with. Press New trip to use these."
       </p>
