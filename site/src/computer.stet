@@ -84,15 +84,19 @@ fn highest_scoring(trip: Trip, moves: [Move]) -> List<Move> {
   moves.filter(move => points_for(trip, move) == most)
 }
 
-// No move would score more than this one. If it's a reach, no push would score as much.
-spec fn is_best(trip: Trip, best: Move) -> Bool {
+// This is the brief's third rule: no move would make a word that this one overlooks, or a longer
+// one.
+spec fn overlooks_no_word(trip: Trip, best: Move) -> Bool {
   trip.allows(best) and every move: Move {
-    if trip.allows(move) {
-      if best is :reach(_, _) and move is not :reach(_, _) {
-        points_for(trip, move) < points_for(trip, best)
-      } else {
-        points_for(trip, move) <= points_for(trip, best)
-      }
+    if trip.allows(move) { points_for(trip, move) <= points_for(trip, best) }
+  }
+}
+
+// A reach is best only if no push would score as much.
+spec fn is_best(trip: Trip, best: Move) -> Bool {
+  overlooks_no_word(trip, best) and every move: Move {
+    if trip.allows(move) and best is :reach(_, _) and move is not :reach(_, _) {
+      points_for(trip, move) < points_for(trip, best)
     }
   }
 }
@@ -148,15 +152,9 @@ pub fn best_turn(trip: Trip) -> Turn? {
 // The same seed gives the same choice.
 pub fn choose(trip: Trip, mood: Mood, seed: Int) -> Move {
   require not trip.is_over()
-  claim trip.allows(result)
 
-  // The computer never overlooks a word, or settles for a shorter one.
-  claim every move: Move {
-    if trip.allows(move) { points_for(trip, move) <= points_for(trip, result) }
-  }
-
-  // It never spends its reach where a push would do, and no move that's as good would suit its mood
-  // better.
+  // The computer never overlooks a word, or spends its reach where a push would do. No move that's
+  // as good would suit its mood better.
   claim is_best(trip, result)
   claim every rival: Move {
     if is_best(trip, rival) { appeal(trip, rival, mood) <= appeal(trip, result, mood) }

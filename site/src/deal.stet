@@ -132,8 +132,9 @@ fn deal(edit rng: Rng) -> Seat {
 
 fn shuffled(bag: Str, edit rng: Rng) -> List<u8> { rng.sample(bag.bytes, bag.size) }
 
-// Rehearses the opening of a trip with pushes alone, and counts the words of the sibling who does
-// worse.
+// Rehearses the opening of a trip, and counts the words of the sibling who does worse. Reaches are
+// left out because the owner wants the deal to go by pushes alone. Counting them would favor other
+// deals, and change what each seed gives.
 fn liveliness(start: Trip) -> Int {
   var trip = Trip(start.start, start.road, start.vocabulary, has_reaches: false)
   for turn in 0..2 * turns_per_leg { trip.play(computer.choose(trip, :bored, turn)) }

@@ -29,12 +29,14 @@
 .socket[aria-pressed="true"] { background: #0004; color: #fff9; }
 
 .controls {
+  --controls-width: 2.76;
+
   top: calc((var(--lap-top) - 0.09) * var(--u));
-  left: calc(6.12 * var(--u));
+  left: calc((var(--width) - var(--controls-width)) / 2 * var(--u));
   display: grid;
   grid-template: calc(0.95 * var(--u)) calc(0.62 * var(--u)) / 1fr 1fr;
   gap: calc(0.16 * var(--u)) calc(0.08 * var(--u));
-  width: calc(2.76 * var(--u));
+  width: calc(var(--controls-width) * var(--u));
 }
 
 .controls button {
@@ -70,11 +72,11 @@
 
 @container (width < 700px) {
   .controls {
+    --controls-width: 8.8;
+
     top: calc((var(--height) - 1.6) * var(--u));
-    left: calc(0.25 * var(--u));
     grid-template: calc(1.25 * var(--u)) / 1fr 1.6fr 1fr;
     gap: calc(0.2 * var(--u));
-    width: calc(8.8 * var(--u));
   }
 
   .major { grid-area: 1 / 2; font-size: calc(0.5 * var(--u)); }
@@ -83,9 +85,9 @@
 
 @media (orientation: landscape) and (width < 1000px) and (height < 500px) {
   .controls {
-    left: calc(5.55 * var(--u));
+    --controls-width: 3.9;
+
     grid-template-rows: calc(1.7 * var(--u)) calc(1.3 * var(--u));
-    width: calc(3.9 * var(--u));
   }
 
   .major { font-size: calc(0.5 * var(--u)); }
@@ -93,10 +95,6 @@
 }
 
 @media (568px <= width < 1000px) and (height < 320px) {
-  .controls {
-    left: calc(7.55 * var(--u));
-    grid-template-rows: calc(1.02 * var(--u)) var(--u);
-  }
-
+  .controls { grid-template-rows: calc(1.02 * var(--u)) var(--u); }
   .minor { padding-inline: 2px; font-size: max(11px, 0.3 * var(--u)); }
 }
