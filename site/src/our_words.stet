@@ -84,16 +84,14 @@ pub fn Changes.between(before: OurWords, after: OurWords) -> Changes {
     }
   }
 
-  var by_word = Map<Text, Change>()
-  for word in before.words {
-    if not after.words.has(word) { by_word[word] = :removed }
+  changed =
+    (before.words + after.words).filter(word => before.words.has(word) != after.words.has(word))
+  Changes {
+    by_word: Map.of(
+      changed,
+      word => (word, if after.words.has(word) { Change.added } else { :removed }),
+    ),
   }
-
-  for word in after.words {
-    if not before.words.has(word) { by_word[word] = :added }
-  }
-
-  Changes { by_word }
 }
 
 // Adding a word and removing it again, or the other way round, leaves no change to that word.
